@@ -1,0 +1,73 @@
+// These tests run the real main on a simulated network, disk and clock.
+import time
+import server/scenarios {
+  checkpoint, power_loss, send_sigterm, set_disk_fault, start, udp_connect_to, write_bytes,
+}
+import ./state { Entry }
+import ./tally { Birds, Subject }
+import ./wire { Envelope, Reply, Request }
+
+with scenarios
+
+const ospreys = Subject { day: time.Date { year: 2026, month: 9, day: 15 }, species: "osprey" }
+
+fn with_peer(scene: fn()) {
+  scenarios.run(main, settings: ["--observer", "ann", "--local", "8090"], () => {
+    udp_connect_to("local", 8090)
+    scene()
+  })
+}
+
+// Sends one packet, and returns the reply if there is one.
+fn send(line: Str, id: Int, request: Request) -> Reply? {
+  packet = write_bytes(line, wire.encode(Envelope { id, message: :request(request) }), 1s).bytes()
+  envelope = try wire.decode(packet)
+  expect envelope.id == id
+  if envelope.message is :reply(reply) { reply } else { none }
+}
+
+fn sighting(birds: Birds) -> Request { :enter(Entry { subject: ospreys, birds }) }
+
+test "confirmed sightings outlast a power failure" {
+  with_peer(() => {
+    expect send("local", 1, sighting(3)) == :entered(:counted(3))
+    expect send("local", 2, sighting(4)) == :entered(:counted(7))
+    power_loss()
+    start([])
+    expect send("local", 3, sighting(1)) == :entered(:counted(8))
+  })
+}
+
+test "a sighting that can't be saved isn't confirmed" {
+  with_peer(() => {
+    set_disk_fault(:full)
+    expect send("local", 1, sighting(3)) == :not_saved
+    set_disk_fault(:ok)
+    expect send("local", 2, sighting(4)) == :entered(:counted(4))
+  })
+}
+
+test "a sighting that would overflow its tally is refused" {
+  with_peer(() => {
+    expect send("local", 1, sighting(tally.max_birds)) == :entered(:counted(tally.max_birds))
+    expect send("local", 2, sighting(1)) == :entered(:too_many)
+  })
+}
+
+test "a packet that isn't a request gets no reply" {
+  with_peer(() => {
+    request = wire.encode(Envelope { id: 1, message: :request(sighting(1)) })
+    reply = wire.encode(Envelope { id: 1, message: :reply(:not_saved) })
+    for packet in [reply, copy request[..request.size - 1], request + [0], copy "hello".bytes] {
+      expect write_bytes("local", packet, 1s).bytes().is_empty()
+    }
+  })
+}
+
+test "a peer stops cleanly when it's told to" {
+  with_peer(() => {
+    since = checkpoint()
+    send_sigterm()
+    expect since.exit_codes() == [0]
+  })
+}
