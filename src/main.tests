@@ -1,4 +1,5 @@
 // These tests run the real main on a simulated network, disk and clock.
+import tasks
 import time
 import server/scenarios {
   checkpoint, power_loss, send_sigterm, set_disk_fault, start, udp_connect_to, write_bytes,
@@ -35,6 +36,40 @@ test "confirmed sightings outlast a power failure" {
     power_loss()
     start([])
     expect send("local", 3, sighting(1)) == :entered(:counted(8))
+  })
+}
+
+test "a repeated sighting counts once, even after a restart" {
+  with_peer(() => {
+    expect send("local", 1, sighting(3)) == :entered(:counted(3))
+    expect send("local", 2, sighting(3)) == :entered(:counted(6))
+    power_loss()
+    start([])
+    expect send("local", 1, sighting(3)) == :entered(:counted(3))
+    expect send("local", 1, sighting(9)) == :entered(:id_in_use)
+    expect send("local", 3, sighting(1)) == :entered(:counted(7))
+  })
+}
+
+test "sightings and their copies that arrive together each count once" {
+  with_peer(() => {
+    for i in 0..4 { udp_connect_to("line-{i}", 8090) }
+
+    replies =
+      simulate(only: [], () => tasks.map_index(4, i => send("line-{i}", i % 2, sighting(5))))
+    expect replies[0] == replies[2] and replies[1] == replies[3]
+    expect send("local", 9, sighting(1)) == :entered(:counted(11))
+  })
+}
+
+test "whatever fails while a sighting is saved, sending it again counts it once" {
+  with_peer(() => {
+    _ = simulate(() => send("local", 1, sighting(3)))
+    udp_connect_to("retry", 8090)
+    expect send("retry", 1, sighting(3)) == :entered(:counted(3))
+    power_loss()
+    start([])
+    expect send("retry", 2, sighting(1)) == :entered(:counted(4))
   })
 }
 

@@ -35,7 +35,7 @@ fn handle(socket: net.Socket, author: Author, datagram: Datagram) {
   // stop.
   Envelope { id, message: :request(request) } =
     (wire.decode(datagram.packet) else return) else return
-  reply = answer(author, request) catch e {
+  reply = answer(author, id, request) catch e {
     Log.line("can't save a change: {e}")
     Reply.not_saved
   }
@@ -45,9 +45,9 @@ fn handle(socket: net.Socket, author: Author, datagram: Datagram) {
 }
 
 // A change is on disk before its reply is made.
-fn answer(author: Author, request: Request) -> Reply {
+fn answer(author: Author, id: Int, request: Request) -> Reply {
   match request {
     :enter(entry) =>
-      :entered(database.change(rules.no_caller(), (state, _) => state.enter(author, entry)))
+      :entered(database.change(rules.no_caller(), (state, _) => state.enter(author, id, entry)))
   }
 }

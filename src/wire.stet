@@ -15,7 +15,8 @@ pub type Reply =
 
 pub type Message = request(Request) | reply(Reply)
 
-// Whoever asks picks a random id, which the reply repeats.
+// Whoever asks picks a random id, which the reply repeats. A request that is sent again keeps its
+// id.
 pub data Envelope { id: Int, message: Message }
 
 Envelope is Bytes
