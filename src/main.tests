@@ -1,16 +1,14 @@
 // These tests run the real main on a simulated network, disk and clock.
 import tasks
-import time
 import server/scenarios {
   checkpoint, power_loss, send_sigterm, set_disk_fault, start, udp_connect_to, write_bytes,
 }
+import ./samples { ospreys }
 import ./state { Entry }
-import ./tally { Birds, Subject }
+import ./tally { Birds }
 import ./wire { Envelope, Reply, Request }
 
 with scenarios
-
-const ospreys = Subject { day: time.Date { year: 2026, month: 9, day: 15 }, species: "osprey" }
 
 fn with_peer(scene: fn()) {
   scenarios.run(main, settings: ["--observer", "ann", "--local", "8090"], () => {
@@ -27,7 +25,11 @@ fn send(line: Str, id: Int, request: Request) -> Reply? {
   if envelope.message is :reply(reply) { reply } else { none }
 }
 
-fn sighting(birds: Birds) -> Request { :enter(Entry { subject: ospreys, birds }) }
+fn sighting(birds: Birds) -> Request { :enter(Entry { kind: :sighting, subject: ospreys, birds }) }
+
+fn correction(birds: Birds) -> Request {
+  :enter(Entry { kind: :correction, subject: ospreys, birds })
+}
 
 test "confirmed sightings outlast a power failure" {
   with_peer(() => {
@@ -70,6 +72,31 @@ test "whatever fails while a sighting is saved, sending it again counts it once"
     power_loss()
     start([])
     expect send("retry", 2, sighting(1)) == :entered(:counted(4))
+  })
+}
+
+test "a correction lowers a count that was entered over several runs" {
+  with_peer(() => {
+    expect send("local", 1, sighting(3)) == :entered(:counted(3))
+    power_loss()
+    start([])
+    expect send("local", 2, sighting(4)) == :entered(:counted(7))
+    expect send("local", 3, correction(1)) == :entered(:counted(1))
+    power_loss()
+    start([])
+    expect send("local", 4, sighting(1)) == :entered(:counted(2))
+  })
+}
+
+test "a late copy of a correction doesn't undo newer sightings, even if it was refused" {
+  with_peer(() => {
+    expect send("local", 1, sighting(3)) == :entered(:counted(3))
+    expect send("local", 2, correction(5)) == :entered(:count_is_lower(3))
+    expect send("local", 3, correction(2)) == :entered(:counted(2))
+    expect send("local", 4, sighting(10)) == :entered(:counted(12))
+    expect send("local", 2, correction(5)) == :entered(:count_is_lower(3))
+    expect send("local", 3, correction(2)) == :entered(:counted(2))
+    expect send("local", 5, sighting(1)) == :entered(:counted(13))
   })
 }
 

@@ -19,6 +19,13 @@ pub fn State.new() -> State { State {} }
 pub State is saved_state.Stored {
   // This runs after every change, and nothing is saved if a rule is broken.
   fn rules(before: State, after: State, edit tx: saved_state.Tx) {
+    tallies_advance = after.tallies.all_changes(
+      before.tallies,
+      (_, was, now) => now is some(tally) and tally.includes(was else Tally {}),
+    )
+    kept_tallies = tx.keeps_rule("a tally never loses a sighting or a correction", tallies_advance)
+    proved require kept_tallies
+
     receipts_stay = after.receipts.all_old_rows(before.receipts, _ => false)
     kept_receipts = tx.keeps_rule("a receipt is never changed or removed", receipts_stay)
     proved require kept_receipts
@@ -28,40 +35,110 @@ pub State is saved_state.Stored {
 // A tally that nobody has reported is at zero.
 pub fn State.tally(self, key: TallyKey) -> Tally { @tallies.get(key) else Tally {} }
 
+// Whether this state has every sighting and correction that the other has.
+pub spec fn State.includes(self, other: State) -> Bool {
+  every key: TallyKey {
+    if other.tallies.row(key) is some(theirs) {
+      @tallies.row(key) is some(ours) and ours.includes(theirs)
+    }
+  }
+}
+
 // ## An observer's entries
 
 pub type EntryId = Int
-pub data Entry { subject: Subject, birds: Birds }
+
+// A sighting adds its birds to the observer's count, and a correction lowers the count to them.
+pub type EntryKind = sighting | correction
+pub data Entry { kind: EntryKind, subject: Subject, birds: Birds }
 
 pub type Outcome =
-  | counted(Int)  // with the observer's own count for that day and species, after the entry
+  | counted(Int)         // with the observer's own count for that day and species, after the entry
+  | count_is_lower(Int)  // than the correction, which would have raised it
   | too_many
   | id_in_use  // by a different entry
 
 data Receipt { entry: Entry, outcome: Outcome }
 
-// Applies an entry the first time that its id is seen, and gives every repeat the same answer.
+// Applies an entry the first time that its id is seen, and gives every repeat the same answer. That
+// includes a refusal, or a late copy of a refused correction could wipe out newer sightings.
 pub fn State.enter(edit self, author: Author, id: EntryId, entry: Entry) -> Outcome {
   // **Repeats.** An id is remembered, and an entry whose id is remembered changes nothing.
   claim @receipts.row(id) is not none
   claim if (old @receipts).row(id) is not none { identical(self, old self) }
 
+  // **Ownership.** An entry changes only its own observer's count, for its own day and species.
+  claim every key: TallyKey {
+    if key.0 != entry.subject or key.1 != author.observer {
+      @tallies.row(key) == (old @tallies).row(key)
+    }
+  }
+
+  claim @includes(old self)
+
   if @receipts.get(id) is some(receipt) {
     return if receipt.entry == entry { receipt.outcome } else { :id_in_use }
   }
 
-  outcome = @add_sighting(author, entry.subject, entry.birds)
+  outcome = match entry.kind {
+    :sighting => @add_sighting(author, entry.subject, entry.birds)
+    :correction => @correct(author.observer, entry.subject, entry.birds)
+  }
+
   @receipts.insert(id, Receipt { entry, outcome })
   outcome
 }
 
 fn State.add_sighting(edit self, author: Author, subject: Subject, birds: Birds) -> Outcome {
+  claim @tallies.sum_change(old @tallies, tally => tally.count())
+    == if result is :counted(_) { birds } else { 0 }
+
   key: TallyKey = (subject, author.observer, author.run)
-  seen = Birds.of(@tally(key).seen + birds) else return :too_many
-  @tallies.put(key, Tally { seen })
+  @tallies.put(key, @tally(key).plus(birds) else return :too_many)
   :counted(@own_count(author.observer, subject))
 }
 
+// The observer's birds may be spread over the tallies of several runs.
+fn State.correct(edit self, observer: Observer, subject: Subject, birds: Birds) -> Outcome {
+  spec count_before = (old self).own_count(observer, subject)
+
+  claim (result is :counted(_)) == (birds <= count_before)
+  claim @tallies.sum_change(old @tallies, tally => tally.count()) == min(birds - count_before, 0)
+  claim every key: TallyKey {
+    if key.0 != subject or key.1 != observer { @tallies.row(key) == (old @tallies).row(key) }
+  }
+
+  claim @includes(old self)
+
+  count = @own_count(observer, subject)
+  if birds > count { return :count_is_lower(count) }
+
+  own = @own_tallies(observer, subject)
+  var excess = count - birds
+  for done, (key, tally) in own {
+    invariant 0 <= excess <= own[done..].sum(row => row.1.count())
+    invariant @tallies.sum_change(old @tallies, each => each.count()) == birds - count + excess
+    invariant every i in done..own.size { @tallies.row(own[i].0) == own[i].1 }
+    invariant every other: TallyKey {
+      if other.0 != subject or other.1 != observer {
+        @tallies.row(other) == (old @tallies).row(other)
+      }
+    }
+
+    withdrawn = min(excess, tally.count())
+    if withdrawn > 0 { @tallies.put(key, tally.minus(withdrawn)) }
+    excess -= withdrawn
+  }
+
+  :counted(birds)
+}
+
+fn State.own_tallies(self, observer: Observer, subject: Subject) -> List<(TallyKey, Tally)> {
+  claim every row in result { row.0.0 == subject and row.0.1 == observer }
+
+  @tallies.all().under((subject, observer)).to_list()
+}
+
 fn State.own_count(self, observer: Observer, subject: Subject) -> Int {
-  @tallies.all().under((subject, observer)).values().sum(tally => tally.count())
+  @own_tallies(observer, subject).sum(row => row.1.count())
 }

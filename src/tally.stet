@@ -23,13 +23,35 @@ pub type Run = Int
 pub data Author { observer: Observer, run: Run }
 
 // What one total is about.
-pub data Subject is Ordered { day: time.Date, species: Species }
+pub data Subject is Ordered { day: time.DayNumber, species: Species }
 
 pub Subject is Bytes
 
 // The order of the parts keeps the tallies that add up to one total next to each other.
 pub type TallyKey = (Subject, Observer, Run)
 
-pub data Tally { seen: Birds = 0 }
+// A correction adds to `withdrawn`, so neither number ever falls. That's how a newer report is told
+// from an older one, with no clock.
+pub data Tally { seen: Birds = 0, withdrawn: Birds = 0 } where withdrawn <= seen
 
-pub fn Tally.count(self) -> Birds { @seen }
+pub fn Tally.count(self) -> Birds { @seen - @withdrawn }
+
+// Whether this tally has every sighting and correction that the other has.
+pub fn Tally.includes(self, other: Tally) -> Bool {
+  @seen >= other.seen and @withdrawn >= other.withdrawn
+}
+
+// Returns none if the tally can't hold that many more.
+pub fn Tally.plus(self, birds: Birds) -> Tally? {
+  claim (result is none) == (@seen + birds > max_birds)
+  claim if result is some(next) { next.count() == @count() + birds and next.includes(self) }
+
+  Tally { seen: try Birds.of(@seen + birds), withdrawn: @withdrawn }
+}
+
+pub fn Tally.minus(self, birds: Birds) -> Tally {
+  require birds <= @count()
+  claim result.count() == @count() - birds and result.includes(self)
+
+  Tally { seen: @seen, withdrawn: @withdrawn + birds }
+}
