@@ -6,6 +6,7 @@ import server/scenarios {
 import ./samples { ospreys }
 import ./state { Entry }
 import ./tally { Birds }
+import ./totals { Page, Query, Total }
 import ./wire { Envelope, Reply, Request }
 
 with scenarios
@@ -100,12 +101,16 @@ test "a late copy of a correction doesn't undo newer sightings, even if it was r
   })
 }
 
-test "a sighting that can't be saved isn't confirmed" {
+test "a sighting that can't be saved is neither confirmed nor shown" {
   with_peer(() => {
     set_disk_fault(:full)
     expect send("local", 1, sighting(3)) == :not_saved
+    expect send("local", 2, :totals(Query {})) == :totals(Page { totals: [], has_more: false })
+
     set_disk_fault(:ok)
-    expect send("local", 2, sighting(4)) == :entered(:counted(4))
+    expect send("local", 3, sighting(4)) == :entered(:counted(4))
+    expect send("local", 4, :totals(Query {}))
+      == :totals(Page { totals: [Total { subject: ospreys, birds: 4 }], has_more: false })
   })
 }
 

@@ -5,6 +5,7 @@ import tasks
 import server/rules
 import ./state { database }
 import ./tally { Author }
+import ./totals
 import ./wire { Envelope, Reply, Request }
 
 const max_requests_at_once = 64
@@ -47,6 +48,7 @@ fn handle(socket: net.Socket, author: Author, datagram: Datagram) {
 // A change is on disk before its reply is made.
 fn answer(author: Author, id: Int, request: Request) -> Reply {
   match request {
+    :totals(query) => :totals(totals.page(database.state(), query))
     :enter(entry) =>
       :entered(database.change(rules.no_caller(), (state, _) => state.enter(author, id, entry)))
   }
