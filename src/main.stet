@@ -1,25 +1,63 @@
 // A peer that keeps an observer's tallies of migrating birds.
 import cli
+import error
 import io
 import net
 import serving
 import system
 import tasks
+import time
 import server/saved_state
+import ./client
+import ./link
 import ./peer
-import ./state { database }
-import ./tally { Author, Observer }
+import ./state { database, Entry, EntryId, EntryKind }
+import ./tally { Author, Birds, Observer, Species, Subject }
+import ./totals { Query }
 
-data Options is cli.Cli {
-  observer: Observer,      // whose device this is
-  local: net.Port = 7401,  // the port for entries, which only this device can reach
-  data: cli.File?,         // the folder for the tallies (data by default)
+// Counts migrating birds, and shares the counts along a ridge.
+data Options {
+  local: net.Port = 7401,  // the peer's port for entries, which only this device can reach
+  command: Command,
 }
 
-fn serve(options: Options) -> u8 {
-  author = Author { observer: options.observer, run: Random.below(Int.max_value()) }
+Options is cli.Cli { command as "COMMAND" }
+
+type Command =
+  | serve(ServeOptions)                                                 // run this device's peer
+  | add(day: time.Date, species: Text, birds: Birds, EntryOptions)      // add birds to your count
+  | correct(day: time.Date, species: Text, birds: Birds, EntryOptions)  // lower your count to BIRDS
+  | totals(TotalsOptions)                                               // print the ridge's totals
+
+data ServeOptions {
+  observer: Text,   // whose device this is
+  data: cli.File?,  // the folder for the tallies (data by default)
+}
+
+data EntryOptions {
+  id: EntryId?,  // the id of an entry that got no answer, to send it again
+}
+
+data TotalsOptions {
+  day: time.Date?,  // only this day
+  observer: Text?,  // only this observer's counts
+}
+
+fn observer_named(typed: Str) -> Observer {
+  Observer.of(client.plain_name(typed))
+    else fail cli.invalid("hawks", "an observer's name takes 1 to {tally.max_observer_size} bytes")
+}
+
+fn subject_of(day: time.Date, typed: Str) -> Subject {
+  species = Species.of(client.plain_name(typed))
+    else fail cli.invalid("hawks", "a species' name takes 1 to {tally.max_species_size} bytes")
+  Subject { day: day.day_number(), species }
+}
+
+fn run_peer(observer: Observer, local_port: net.Port) -> u8 {
+  author = Author { observer, run: Random.below(Int.max_value()) }
   _serving = serving.begin()
-  local = net.listen_udp("127.0.0.1", options.local)
+  local = net.listen_udp("127.0.0.1", local_port)
   Console.line("ready")
   was_told_to_stop = tasks.cancel_when(
     () => {
@@ -28,12 +66,48 @@ fn serve(options: Options) -> u8 {
     },
     () => { _ = Signal.wait_for_term() },
   )
-  if was_told_to_stop { 0 } else { io.report(1, "a socket failed") }
+  if was_told_to_stop { 0 } else { io.report(1, "hawks: a socket failed") }
+}
+
+fn serve(options: ServeOptions, local: net.Port) -> u8 {
+  system.private_file_modes()
+  observer = observer_named(options.observer)
+  data: Path = options.data?.path() else "data"
+  with saved_state.Store = database.open_in(data) {
+    database.upkeep().run(() => run_peer(observer, local))
+  }
+}
+
+fn enter(entry: Entry, options: EntryOptions, local: net.Port) -> u8 {
+  client.enter(link.open("127.0.0.1", local), options.id else link.new_id(), entry)
+}
+
+fn show_totals(options: TotalsOptions, local: net.Port) -> u8 {
+  var query = Query { day: options.day?.day_number() }
+  if options.observer is some(typed) { query.observer = observer_named(typed) }
+  client.show_totals(link.open("127.0.0.1", local), query)
+}
+
+fn run() -> u8 {
+  Options { local, command } = cli.read<Options>("hawks")
+  match command {
+    :serve(options) => serve(options, local)
+    :add(day, species, birds, options) => {
+      enter(Entry { kind: :sighting, subject: subject_of(day, species), birds }, options, local)
+    }
+    :correct(day, species, birds, options) => {
+      enter(Entry { kind: :correction, subject: subject_of(day, species), birds }, options, local)
+    }
+    :totals(options) => show_totals(options, local)
+  }
 }
 
 fn main() -> u8 {
-  system.private_file_modes()
-  options = cli.read<Options>("hawks") catch e { return cli.report(e) }
-  data: Path = options.data?.path() else "data"
-  with saved_state.Store = database.open_in(data) { database.upkeep().run(() => serve(options)) }
+  run() catch e {
+    match e {
+      cli.Error(usage) => cli.report(usage)
+      link.Failure(failure) => io.report(3, "hawks: {failure}")
+      error.Error(failure) => fail failure
+    }
+  }
 }

@@ -12,7 +12,7 @@ import ./wire { Envelope, Reply, Request }
 with scenarios
 
 fn with_peer(scene: fn()) {
-  scenarios.run(main, settings: ["--observer", "ann", "--local", "8090"], () => {
+  scenarios.run(main, settings: ["serve", "--observer", "ann", "--local", "8090"], () => {
     udp_connect_to("local", 8090)
     scene()
   })

@@ -1,0 +1,74 @@
+// The commands that an observer types. Each returns its exit code.
+import io
+import time
+import unicode
+import ./link { Failure, Link }
+import ./state { Entry, EntryId }
+import ./tally { Species }
+import ./totals { Query, Total }
+
+// Names that differ only in case or spacing have to land in the same total.
+pub fn plain_name(typed: Str) -> Text { unicode.name_key(typed).words().list().join(" ") }
+
+pub fn enter(peer: Link, id: EntryId, entry: Entry) -> u8 {
+  outcome = send_entry(peer, id, entry) catch e {
+    Log.line("hawks: {e}, so this entry may or may not be saved")
+    return io.report(3, "hawks: repeat the command with --id {id}, and it will count just once")
+  }
+
+  match outcome {
+    :counted(birds) => {
+      day = time.Date.from_day_number(entry.subject.day)
+      Console.print("your count of {entry.subject.species} on {day} is {birds}")
+      0
+    }
+    :count_is_lower(birds) => {
+      io.report(1, "hawks: your count is {birds}, and a correction can only lower it")
+    }
+    :too_many => io.report(1, "hawks: that would make your count too large")
+    :id_in_use => io.report(1, "hawks: that id belongs to a different entry")
+  }
+}
+
+fn send_entry(peer: Link, id: EntryId, entry: Entry) -> state.Outcome {
+  :entered(outcome) = peer.ask_with_id(id, :enter(entry)) else fail Failure.wrong_reply
+  outcome
+}
+
+pub fn show_totals(peer: Link, query: Query) -> u8 {
+  all = fetch_totals(peer, query) catch e { return io.report(3, "hawks: {e}") }
+  Console.print(table_of(all.filter(total => total.birds > 0)).trim_end())
+  0
+}
+
+fn fetch_totals(peer: Link, take query: Query) -> List<Total> {
+  var all = List<Total>()
+  loop {
+    :totals(page) = peer.ask(:totals(query)) else fail Failure.wrong_reply
+    all.extend(page.totals)
+    if not page.has_more { return all }
+
+    last = page.totals.last() else fail Failure.wrong_reply
+    if query.after is some(previous) and last.subject <= previous { fail Failure.wrong_reply }
+    query.after = last.subject
+  }
+}
+
+// Has a line for each day and species, and then for each species if there are several days.
+fn table_of(all: [Total]) -> Text {
+  var rows = List<List<Text>>(), days = Set<Int>(), by_species = Map<Species, i128>()
+  for Total { subject, birds } in all {
+    rows.push(["{time.Date.from_day_number(subject.day)}", subject.species, "{birds}"])
+    days.add(subject.day)
+    by_species.get_or_insert(subject.species, 0) += birds
+  }
+
+  if days.size > 1 {
+    for sum in by_species.entry_list().sorted_by(sum => sum.key[..]) {
+      rows.push(["all days", sum.key, "{sum.value}"])
+    }
+  }
+
+  rows.push(["total", "", "{by_species.values().sum()}"])
+  unicode.format_table(rows, [:left, :left, :right])
+}

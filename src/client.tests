@@ -1,0 +1,77 @@
+// These tests type commands on a simulated device that runs the real peer.
+import server/scenarios { CommandResult, kill, run_command, set_disk_fault, start }
+import ./main
+
+with scenarios
+
+fn with_peer(scene: fn()) {
+  scenarios.run(main.main, settings: ["serve", "--observer", "Ann", "--local", "8090"], scene)
+}
+
+fn hawks(arguments: Str) -> CommandResult { run_command("--local 8090 {arguments}") }
+
+test "entries show in the totals, by day and by species" {
+  with_peer(() => {
+    expect hawks("totals").stdout == "total    0\n"
+    expect hawks("add 2026-09-16 osprey 12").stdout == "your count of osprey on 2026-09-16 is 12\n"
+    for entry in ["add 2026-09-15 OSPREY 3", "add 2026-09-16 merlin 4", "add 2026-09-16 merlni 1"] {
+      expect hawks(entry).exit_code == 0
+    }
+
+    expect hawks("correct 2026-09-16 merlni 0").stdout
+      == "your count of merlni on 2026-09-16 is 0\n"
+    expect hawks("totals").stdout == """
+      2026-09-15  osprey   3
+      2026-09-16  merlin   4
+      2026-09-16  osprey  12
+      all days    merlin   4
+      all days    osprey  15
+      total               19
+
+      """
+    expect hawks("totals --day 2026-09-15 --observer ANN").stdout
+      == "2026-09-15  osprey  3\ntotal               3\n"
+    expect hawks("totals --observer bo").stdout == "total    0\n"
+  })
+}
+
+test "totals that take several packets are all printed" {
+  with_peer(() => {
+    for n in 1..=30 { expect hawks("add 2026-09-15 hawk-{n} {n}").exit_code == 0 }
+
+    lines = copy hawks("totals").stdout
+    expect lines.lines().size == 31 and lines.ends_with(" 465\n")
+  })
+}
+
+test "a bad entry is refused, and changes nothing" {
+  with_peer(() => {
+    expect hawks("add 2026-09-15 osprey 3").exit_code == 0
+    for bad in ["2026-02-30 osprey 1", "2026-09-15 osprey -1", "2026-09-15 {"x".repeat(65)} 1"] {
+      expect hawks("add {bad}").exit_code == 2
+    }
+
+    raised = hawks("correct 2026-09-15 osprey 4")
+    expect raised.exit_code == 1 and raised.stderr.contains("your count is 3")
+    expect hawks("totals").stdout == "2026-09-15  osprey  3\ntotal               3\n"
+  })
+}
+
+test "an entry that isn't confirmed can be repeated by its id, and counts once" {
+  with_peer(() => {
+    is_down = each(true, false)
+    if is_down { kill() } else { set_disk_fault(:full) }
+    lost = hawks("add 2026-09-15 osprey 3")
+    expect lost.exit_code == 3
+    if is_down { start([]) } else { set_disk_fault(:ok) }
+
+    (_, advice) = lost.stderr.cut_text("--id ")
+    (id, _) = (advice else "").cut(',')
+    for _ in 0..2 {
+      expect hawks("add 2026-09-15 osprey 3 --id {id}").stdout.ends_with(" is 3\n")
+    }
+  })
+}
+
+expect plain_name("  Cooper's   HAWK ") == "cooper's hawk"
+expect plain_name("E\u{301}pervier") == plain_name("épervier")
