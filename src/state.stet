@@ -1,7 +1,7 @@
 // What a peer saves, and the only ways in which that changes.
 import server/saved_state
 import server/store
-import ./tally { Author, Birds, Observer, Subject, Tally, TallyKey }
+import ./tally { Author, Birds, Observer, Report, Subject, Tally, TallyKey }
 
 pub type State {
   pub readonly tallies: store.Table<TallyKey, Tally> = store.Table(),
@@ -141,4 +141,37 @@ fn State.own_tallies(self, observer: Observer, subject: Subject) -> List<(TallyK
 
 fn State.own_count(self, observer: Observer, subject: Subject) -> Int {
   @own_tallies(observer, subject).sum(row => row.1.count())
+}
+
+// ## Reports from other peers
+
+pub fn State.knows(self, report: Report) -> Bool {
+  @tallies.get(report.key) is some(tally) and tally.includes(report.tally)
+}
+
+pub fn State.merge(edit self, reports: [Report]) {
+  // **Merging.** Every report is taken in, and nothing that was known is lost.
+  claim every report in reports { @knows(report) }
+  claim @includes(old self)
+
+  // Every number is the one that was there, or one that was reported for that very tally.
+  claim every key: TallyKey {
+    @tally(key).seen == (old self).tally(key).seen
+      or any report in reports { report.key == key and report.tally.seen == @tally(key).seen }
+  }
+
+  claim every key: TallyKey {
+    @tally(key).withdrawn == (old self).tally(key).withdrawn or any report in reports {
+      report.key == key and report.tally.withdrawn == @tally(key).withdrawn
+    }
+  }
+
+  // Old news changes nothing.
+  claim if reports.all(report => (old self).knows(report)) { identical(self, old self) }
+
+  for report in reports {
+    if not @knows(report) {
+      @tallies.put(report.key, @tally(report.key).merged(report.tally))
+    }
+  }
 }

@@ -48,3 +48,29 @@ test "each observer's count follows their own entries, over any runs" (steps: Li
     expect state.own_count("anna", ospreys) == counts.get(false)
   }
 }
+
+fn State.reports(self) -> List<Report> {
+  @tallies.all().to_list().map(((key, tally)) => Report { key, tally })
+}
+
+test "a device that lost its disk, or went back to a backup, still counts and corrects" {
+  first_run = Author { observer: "ann", run: 2 }
+  second_run = Author { observer: "ann", run: each(1, 3) }
+  var device = State.new(), ridge = State.new()
+  _ = device.enter(first_run, 1, Entry { kind: :sighting, subject: ospreys, birds: 2 })
+  backup = copy device
+  _ = device.enter(first_run, 2, Entry { kind: :sighting, subject: ospreys, birds: 48 })
+  ridge.merge(device.reports())
+
+  device = if each(true, false) { backup } else { State.new() }
+  _ = device.enter(second_run, 3, Entry { kind: :sighting, subject: ospreys, birds: 1 })
+  ridge.merge(device.reports())
+  expect ridge.own_count("ann", ospreys) == 51
+
+  device.merge(ridge.reports())
+  stale = device.reports()
+  _ = device.enter(second_run, 4, Entry { kind: :correction, subject: ospreys, birds: 7 })
+  ridge.merge(device.reports())
+  ridge.merge(stale)
+  expect ridge.own_count("ann", ospreys) == 7
+}

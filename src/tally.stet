@@ -58,3 +58,33 @@ pub fn Tally.minus(self, birds: Birds) -> Tally {
 
   Tally { seen: @seen, withdrawn: @withdrawn + birds }
 }
+
+// ## Reports from other peers
+
+pub data Report { key: TallyKey, tally: Tally }
+
+pub Tally is Bytes
+pub Report is Bytes
+
+pub fn Tally.merged(self, other: Tally) -> Tally {
+  // Nothing is lost, and nothing is made up.
+  claim result.includes(self) and result.includes(other)
+  claim result.seen == @seen or result.seen == other.seen
+  claim result.withdrawn == @withdrawn or result.withdrawn == other.withdrawn
+
+  Tally { seen: max(@seen, other.seen), withdrawn: max(@withdrawn, other.withdrawn) }
+}
+
+// The order in which reports arrive doesn't matter, nor the route, nor how often they're repeated.
+pub proof fn delivery_does_not_matter(a: Tally, b: Tally, c: Tally) {
+  claim a.merged(b) == b.merged(a)
+  claim a.merged(b).merged(c) == a.merged(b.merged(c))
+  claim a.merged(b).merged(b) == a.merged(b)
+}
+
+// A report from any time before a correction leaves the corrected count, whichever arrives first.
+pub proof fn corrections_stand(earlier: Tally, current: Tally, birds: Birds) {
+  require current.includes(earlier) and birds <= current.count()
+  claim current.minus(birds).merged(earlier).count() == current.count() - birds
+  claim earlier.merged(current.minus(birds)).count() == current.count() - birds
+}
