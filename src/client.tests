@@ -1,11 +1,12 @@
 // These tests type commands on a simulated device that runs the real peer.
-import server/scenarios { CommandResult, kill, run_command, set_disk_fault, start }
+import server/scenarios { CommandResult, host, kill, run_command, set_disk_fault, start }
 import ./main
+import ./samples
 
 with scenarios
 
 fn with_peer(scene: fn()) {
-  scenarios.run(main.main, settings: ["serve", "--observer", "Ann", "--local", "8090"], scene)
+  scenarios.run(main.main, settings: samples.anns_settings, scene)
 }
 
 fn hawks(arguments: Str) -> CommandResult { run_command("--local 8090 {arguments}") }
@@ -41,6 +42,22 @@ test "totals that take several packets are all printed" {
 
     lines = copy hawks("totals").stdout
     expect lines.lines().size == 31 and lines.ends_with(" 465\n")
+  })
+}
+
+test "anyone can ask a peer for its totals, with no key and no peer of their own" {
+  with_peer(() => {
+    expect hawks("add 2026-09-15 osprey 3").exit_code == 0
+    expect host("visitor").run_command("RIDGE_KEY= totals --from server:7400").stdout
+      == "2026-09-15  osprey  3\ntotal               3\n"
+  })
+}
+
+test "a peer doesn't start with a missing or short key" {
+  with_peer(() => {
+    key = each("", "fifteen-letters")
+    refused = host("bo").run_command("RIDGE_KEY={key} serve --observer bo --listen 0.0.0.0:7400")
+    expect refused.exit_code == 2 and refused.stderr.contains("RIDGE_KEY")
   })
 }
 

@@ -4,6 +4,7 @@ import error
 import io
 import net
 import serving
+import settings
 import system
 import tasks
 import time
@@ -11,6 +12,7 @@ import server/saved_state
 import ./client
 import ./link
 import ./peer
+import ./ridge_key { RidgeKey }
 import ./state { database, Entry, EntryId, EntryKind }
 import ./tally { Author, Birds, Observer, Species, Subject }
 import ./totals { Query }
@@ -30,8 +32,9 @@ type Command =
   | totals(TotalsOptions)                                               // print the ridge's totals
 
 data ServeOptions {
-  observer: Text,   // whose device this is
-  data: cli.File?,  // the folder for the tallies (data by default)
+  listen: net.Address,  // where neighbors, and anyone who wants the totals, reach this peer
+  observer: Text,       // whose device this is
+  data: cli.File?,      // the folder for the tallies (data by default)
 }
 
 data EntryOptions {
@@ -39,8 +42,9 @@ data EntryOptions {
 }
 
 data TotalsOptions {
-  day: time.Date?,  // only this day
-  observer: Text?,  // only this observer's counts
+  day: time.Date?,       // only this day
+  from: settings.Peer?,  // ask this peer, and not this device's
+  observer: Text?,       // only this observer's counts
 }
 
 fn observer_named(typed: Str) -> Observer {
@@ -54,27 +58,29 @@ fn subject_of(day: time.Date, typed: Str) -> Subject {
   Subject { day: day.day_number(), species }
 }
 
-fn run_peer(observer: Observer, local_port: net.Port) -> u8 {
-  author = Author { observer, run: Random.below(Int.max_value()) }
+fn run_peer(options: ServeOptions, local_port: net.Port, author: Author, key: RidgeKey) -> u8 {
   _serving = serving.begin()
   local = net.listen_udp("127.0.0.1", local_port)
+  radio = net.listen_udp(options.listen.host, options.listen.port)
   Console.line("ready")
-  was_told_to_stop = tasks.cancel_when(
-    () => {
-      peer.serve(local, author)
-      tasks.is_canceled()
-    },
-    () => { _ = Signal.wait_for_term() },
+
+  // Whichever of these ends first stops the others.
+  (signal, _, _) = tasks.race(
+    () => Signal.wait_for_term(),
+    () => peer.serve(local, :local(author)),
+    () => peer.serve(radio, :radio(key)),
   )
-  if was_told_to_stop { 0 } else { io.report(1, "hawks: a socket failed") }
+  if signal is :canceled { io.report(1, "hawks: a socket failed") } else { 0 }
 }
 
 fn serve(options: ServeOptions, local: net.Port) -> u8 {
   system.private_file_modes()
-  observer = observer_named(options.observer)
+  author = Author { observer: observer_named(options.observer), run: Random.below(Int.max_value()) }
+  key = ridge_key.from_env()
+    else fail cli.invalid("hawks", "set RIDGE_KEY to at least {ridge_key.min_size} bytes")
   data: Path = options.data?.path() else "data"
   with saved_state.Store = database.open_in(data) {
-    database.upkeep().run(() => run_peer(observer, local))
+    database.upkeep().run(() => run_peer(options, local, author, key))
   }
 }
 
@@ -85,7 +91,12 @@ fn enter(entry: Entry, options: EntryOptions, local: net.Port) -> u8 {
 fn show_totals(options: TotalsOptions, local: net.Port) -> u8 {
   var query = Query { day: options.day?.day_number() }
   if options.observer is some(typed) { query.observer = observer_named(typed) }
-  client.show_totals(link.open("127.0.0.1", local), query)
+  source = match options.from {
+    some(other) => link.open(other.host, other.port)
+    none => link.open("127.0.0.1", local)
+  }
+
+  client.show_totals(source, query)
 }
 
 fn run() -> u8 {

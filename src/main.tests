@@ -1,19 +1,22 @@
 // These tests run the real main on a simulated network, disk and clock.
+import sha256
 import tasks
 import server/scenarios {
   checkpoint, power_loss, send_sigterm, set_disk_fault, start, udp_connect_to, write_bytes,
 }
 import ./samples { ospreys }
+import ./spans
 import ./state { Entry }
-import ./tally { Birds }
+import ./tally { Birds, Report, Tally }
 import ./totals { Page, Query, Total }
 import ./wire { Envelope, Reply, Request }
 
 with scenarios
 
 fn with_peer(scene: fn()) {
-  scenarios.run(main, settings: ["serve", "--observer", "ann", "--local", "8090"], () => {
+  scenarios.run(main, settings: samples.anns_settings, () => {
     udp_connect_to("local", 8090)
+    udp_connect_to("radio", 7400)
     scene()
   })
 }
@@ -128,6 +131,60 @@ test "a packet that isn't a request gets no reply" {
     for packet in [reply, copy request[..request.size - 1], request + [0], copy "hello".bytes] {
       expect write_bytes("local", packet, 1s).bytes().is_empty()
     }
+  })
+}
+
+// ## The radio side
+
+fn request_packet(request: Request) -> List<u8> {
+  wire.encode(Envelope { id: 1, message: :request(request) })
+}
+
+fn signed(packet: [u8], key: Str = samples.test_key) -> List<u8> {
+  concat([packet, sha256.hmac(key, packet).to_send()])
+}
+
+fn is_ignored(line: Str, packet: [u8]) -> Bool { write_bytes(line, packet, 1s).bytes().is_empty() }
+
+fn offer(seen: Birds, withdrawn: Birds) -> List<u8> {
+  request_packet(:offer([Report { key: (ospreys, "bo", 1), tally: Tally { seen, withdrawn } }]))
+}
+
+fn ridge_total() -> Int {
+  some(:totals(page)) = send("radio", 1, :totals(Query {})) else panic("anyone gets the totals")
+  page.totals.sum(total => total.birds)
+}
+
+test "a neighbor's old, higher count doesn't override its correction, even after a restart" {
+  with_peer(() => {
+    accepted = signed(wire.encode(Envelope { id: 1, message: :reply(:accepted) }))
+    expect write_bytes("radio", signed(offer(50, withdrawn: 45)), 1s).bytes() == accepted
+    power_loss()
+    start([])
+    expect write_bytes("radio", signed(offer(50, withdrawn: 0)), 1s).bytes() == accepted
+    expect ridge_total() == 5
+  })
+}
+
+test "gossip is ignored without the right signature, and entries are ignored on the radio" {
+  with_peer(() => {
+    var damaged = signed(offer(5, 0))
+    damaged[12] ^= 1
+    expect is_ignored("radio", damaged)
+    expect is_ignored("radio", offer(5, 0)) and is_ignored("local", offer(5, 0))
+    expect is_ignored("radio", signed(offer(5, 0), "another ridge's key"))
+    expect is_ignored("radio", request_packet(:compare(spans.Span {}, 1)))
+    expect is_ignored("radio", request_packet(sighting(1)))
+    expect is_ignored("radio", signed(request_packet(sighting(1))))
+    expect ridge_total() == 0
+  })
+}
+
+test "a request for totals is ignored unless it's as large as any reply" {
+  with_peer(() => {
+    packet = request_packet(:totals(Query {}))
+    expect packet.size == wire.max_packet_size and not is_ignored("radio", packet)
+    expect is_ignored("radio", packet[..packet.size - 1])
   })
 }
 

@@ -2,7 +2,8 @@
 // sends a reply again by itself.
 import net
 import tasks
-import server/rules
+import ./ridge_key { RidgeKey }
+import ./spans
 import ./state { database }
 import ./tally { Author }
 import ./totals
@@ -12,13 +13,18 @@ const max_requests_at_once = 64
 
 data Datagram { sender: net.Peer, packet: List<u8> }
 
+// A peer has two sockets. Only this device can reach the local one.
+pub type Side = local(Author) | radio(RidgeKey)
+
+type Caller = observer(Author) | neighbor | stranger
+
 // Returns when it's canceled, or if the socket fails.
-pub fn serve(socket: net.Socket, author: Author) {
+pub fn serve(socket: net.Socket, side: Side) {
   tasks.workers<Datagram>(
     max_tasks: max_requests_at_once,
     limits: tasks.request_limits,
     () => next_datagram(socket),
-    datagram => handle(socket, author, datagram),
+    datagram => handle(socket, side, datagram),
   )
 }
 
@@ -31,25 +37,47 @@ fn next_datagram(socket: net.Socket) -> tasks.Next<Datagram> {
   }
 }
 
-fn handle(socket: net.Socket, author: Author, datagram: Datagram) {
-  // Anything but a request is ignored. Two peers that answered each other's replies would never
-  // stop.
-  Envelope { id, message: :request(request) } =
-    (wire.decode(datagram.packet) else return) else return
-  reply = answer(author, id, request) catch e {
+fn handle(socket: net.Socket, side: Side, datagram: Datagram) {
+  packet = reply_packet(side, datagram.packet) else return
+  _ = Udp.reply(socket, datagram.sender, packet)  // If it's lost, the request will come again.
+}
+
+fn reply_packet(side: Side, packet: [u8]) -> List<u8>? {
+  match side {
+    :local(author) => reply_for(:observer(author), packet)
+    :radio(key) => {
+      gossip = key.verified(packet) else return reply_for(:stranger, packet)
+      key.signed(try reply_for(:neighbor, gossip))
+    }
+  }
+}
+
+fn reply_for(caller: Caller, packet: [u8]) -> List<u8>? {
+  // Only a request is answered. Two peers that answered each other's replies would never stop.
+  Envelope { id, message } = try wire.decode(packet)
+  :request(request) = message else return none
+  reply = answer(caller, id, request) catch e {
     Log.line("can't save a change: {e}")
     Reply.not_saved
   }
 
-  // If the reply is lost, the request will come again.
-  _ = Udp.reply(socket, datagram.sender, wire.encode(Envelope { id, message: :reply(reply) }))
+  wire.encode(Envelope { id, message: :reply(try reply) })
 }
 
-// A change is on disk before its reply is made.
-fn answer(author: Author, id: Int, request: Request) -> Reply {
-  match request {
-    :totals(query) => :totals(totals.page(database.state(), query))
-    :enter(entry) =>
-      :entered(database.change(rules.no_caller(), (state, _) => state.enter(author, id, entry)))
+// Returns none if the caller may not ask this. A change is on disk before its reply is made.
+fn answer(caller: Caller, id: Int, request: Request) -> Reply? {
+  // **Access.** Entries come only from this device, and reports only from a holder of the key.
+  claim if caller is not :observer(_) { state.save_entry never called }
+  claim if caller is not :neighbor { state.save_reports never called }
+
+  match (caller, request) {
+    (_, :totals(query)) => :totals(totals.page(database.state(), query))
+    (:observer(author), :enter(entry)) => :entered(state.save_entry(author, id, entry))
+    (:neighbor, :compare(span, theirs)) => :compared(spans.compare(database.state(), span, theirs))
+    (:neighbor, :offer(reports)) => {
+      state.save_reports(reports)
+      :accepted
+    }
+    (_, :enter(_) | :compare(_, _) | :offer(_)) => none
   }
 }

@@ -1,4 +1,5 @@
 // What a peer saves, and the only ways in which that changes.
+import server/rules
 import server/saved_state
 import server/store
 import ./tally { Author, Birds, Observer, Report, Subject, Tally, TallyKey }
@@ -174,4 +175,15 @@ pub fn State.merge(edit self, reports: [Report]) {
       @tallies.put(report.key, @tally(report.key).merged(report.tally))
     }
   }
+}
+
+// ## Saving
+// Each of these returns once its change is on disk, and only then can a read see it.
+
+pub fn save_entry(author: Author, id: EntryId, entry: Entry) -> Outcome {
+  database.change(rules.no_caller(), (state, _) => state.enter(author, id, entry))
+}
+
+pub fn save_reports(reports: [Report]) {
+  database.change(rules.no_caller(), (state, _) => state.merge(reports))
 }
