@@ -4,4 +4,4 @@ limits src/main.stet
   may listen on 127.0.0.1:($--local or 7401), $--listen
   may read $BACKUP_SENT
   may edit $--data, data
-  may connect to 127.0.0.1:($--local or 7401), $--from
+  may connect to 127.0.0.1:($--local or 7401), $--from, each $--neighbor

@@ -2,6 +2,7 @@
 import net
 import system
 import tasks
+import ./ridge_key { RidgeKey }
 import ./wire { Envelope, Reply, Request }
 
 // A request is sent once for each of these, which is how long to wait for its reply.
@@ -18,11 +19,12 @@ pub Failure is Shown {
   fn text(self) -> LogLine { "{system.unquoted_line(@message)}" }
 }
 
-pub type Link { socket: net.Socket }
+// With a key, requests are signed and replies have to be.
+pub type Link { socket: net.Socket, key: RidgeKey? }
 
-pub fn open(host: Host, port: net.Port) -> Link {
+pub fn open(host: Host, port: net.Port, key: RidgeKey? = none) -> Link {
   :ok(socket) = Udp.connect(host, port) else fail Failure.unreachable
-  Link { socket }
+  Link { socket, key }
 }
 
 pub fn new_id() -> Int { Random.below(Int.max_value()) }
@@ -31,7 +33,7 @@ pub fn Link.ask(self, request: Request) -> Reply { @ask_with_id(new_id(), reques
 
 // After a failure, the peer may or may not have acted on the request.
 pub fn Link.ask_with_id(self, id: Int, request: Request) -> Reply {
-  packet = wire.encode(Envelope { id, message: :request(request) })
+  packet = @encode(Envelope { id, message: :request(request) })
   for wait in waits {
     if tasks.is_canceled() { break }
 
@@ -50,11 +52,20 @@ fn Link.wait_for_reply(self, id: Int) -> Reply? {
     var packet = List<u8>()
     match Udp.receive(@socket, edit packet, wire.max_packet_size) {
       :ok(_, _) => {
-        envelope = wire.decode(packet) else continue
+        envelope = @decode(packet) else continue
         if envelope.id == id and envelope.message is :reply(reply) { return reply }
       }
       :refused => {}  // Nothing was listening, but the peer may be about to start.
       :closed | :timed_out | :canceled | :malformed => return none
     }
   }
+}
+
+fn Link.encode(self, envelope: Envelope) -> List<u8> {
+  packet = wire.encode(envelope)
+  if @key is some(key) { key.signed(packet) } else { packet }
+}
+
+fn Link.decode(self, packet: [u8]) -> Envelope? {
+  wire.decode(if @key is some(key) { try key.verified(packet) } else { packet })
 }

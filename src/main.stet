@@ -1,4 +1,4 @@
-// A peer that keeps an observer's tallies of migrating birds.
+// hawks: a peer that spreads tallies of migrating birds, and the commands that talk to it.
 import cli
 import error
 import io
@@ -10,6 +10,7 @@ import tasks
 import time
 import server/saved_state
 import ./client
+import ./gossip
 import ./link
 import ./peer
 import ./ridge_key { RidgeKey }
@@ -33,8 +34,9 @@ type Command =
 
 data ServeOptions {
   listen: net.Address,  // where neighbors, and anyone who wants the totals, reach this peer
-  observer: Text,       // whose device this is
-  data: cli.File?,      // the folder for the tallies (data by default)
+  observer: Text,  // whose device this is
+  neighbor: List<settings.Peer>,  // another peer's --listen address, once for each
+  data: cli.File?,  // the folder for the tallies (data by default)
 }
 
 data EntryOptions {
@@ -65,10 +67,11 @@ fn run_peer(options: ServeOptions, local_port: net.Port, author: Author, key: Ri
   Console.line("ready")
 
   // Whichever of these ends first stops the others.
-  (signal, _, _) = tasks.race(
+  (signal, _, _, _) = tasks.race(
     () => Signal.wait_for_term(),
     () => peer.serve(local, :local(author)),
     () => peer.serve(radio, :radio(key)),
+    () => gossip.run(options.neighbor, key),
   )
   if signal is :canceled { io.report(1, "hawks: a socket failed") } else { 0 }
 }
