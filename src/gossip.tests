@@ -1,5 +1,7 @@
 // These tests run the real main on several simulated devices.
-import server/scenarios { becomes_true, consistently, heal_network, host, partition, wait }
+import random
+import server/scenarios { becomes_true, heal_network, host, partition, wait }
+import ./bad_radio
 import ./main
 import ./samples
 
@@ -127,5 +129,60 @@ test "whatever fails while observers enter counts together, the peers settle on 
     for (name, command) in entries { enter(name, command) }
 
     all_settle_on(["2026-09-15 osprey 7"])
+  })
+}
+
+// Repeats a command until it's confirmed or refused, and returns whether it was confirmed.
+fn enter_over_bad_radio(name: Str, command: Str, id: Int) -> Bool {
+  for _ in 0..20 {
+    code = host(name).run_command("--local 7501 {command} --id {id}").exit_code
+    if code != 3 { return code == 0 }
+  }
+
+  panic("the entry never got through")
+}
+
+test "random entries and power failures settle, though packets are lost, repeated and reordered" {
+  set_time_limit(120s)
+  var rng = random.new(each(0..8))
+  scenarios.run(main.main, autostart: false, other_programs: _ => bad_radio.run(), () => {
+    for i, name in names {
+      next = if names.get(i + 1) is some(other) { " --neighbor {other}:7500" } else { "" }
+      host(name).start_service("", program: "radio")
+      host(name).start_service(
+        "RIDGE_KEY={samples.test_key} serve --observer {name} --listen 127.0.0.1:7400{next}"
+      )
+    }
+
+    // Each observer's count of each species, as they would keep it on paper.
+    var notebook = Map<(Text, Text), Int>()
+    for id in 0..80 {
+      name = names[rng.below(names.size)]
+      species = "{"very-".repeat(10)}rare-hawk-{rng.below(8)}"
+      birds = rng.below(10)
+      edit count = notebook.get_or_insert((name, species), 0)
+      if rng.below(3) == 0 {
+        expect enter_over_bad_radio(name, "correct 2026-09-15 {species} {birds}", id)
+          == (birds <= count)
+        count = min(count, birds)
+      } else {
+        expect enter_over_bad_radio(name, "add 2026-09-15 {species} {birds}", id)
+        count += birds
+      }
+
+      if rng.below(8) == 0 {
+        host(name).power_loss()
+        host(name).start()
+      }
+    }
+
+    var sums = Map<Text, Int>()
+    for (_, species), count in notebook {
+      if count > 0 { sums.get_or_insert(species, 0) += count }
+    }
+
+    expected = sums.map((species, sum) => "2026-09-15 {species} {sum}").sorted()
+    wait(3m)
+    expect all_show(expected)
   })
 }
