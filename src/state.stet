@@ -45,6 +45,11 @@ pub spec fn State.includes(self, other: State) -> Bool {
   }
 }
 
+// How much all of the counts together have risen.
+spec fn State.birds_gained_since(self, earlier: State) -> Int? {
+  @tallies.sum_change(earlier.tallies, tally => tally.count())
+}
+
 // ## An observer's entries
 
 pub type EntryId = Int
@@ -67,6 +72,19 @@ pub fn State.enter(edit self, author: Author, id: EntryId, entry: Entry) -> Outc
   // **Repeats.** An id is remembered, and an entry whose id is remembered changes nothing.
   claim @receipts.row(id) is not none
   claim if (old @receipts).row(id) is not none { identical(self, old self) }
+
+  // **Amounts.** A new sighting adds just its birds, and a new correction removes just the excess.
+  spec is_new = (old @receipts).row(id) is none
+  spec seen = (old self).tally((entry.subject, author.observer, author.run)).seen
+
+  claim if is_new and entry.kind is :sighting and seen + entry.birds <= 1_000_000_000 {
+    result is :counted(_) and @birds_gained_since(old self) == entry.birds
+  }
+
+  claim if is_new and entry.kind is :correction {
+    @birds_gained_since(old self)
+      == min(entry.birds - (old self).own_count(author.observer, entry.subject), 0)
+  }
 
   // **Ownership.** An entry changes only its own observer's count, for its own day and species.
   claim every key: TallyKey {
@@ -91,8 +109,7 @@ pub fn State.enter(edit self, author: Author, id: EntryId, entry: Entry) -> Outc
 }
 
 fn State.add_sighting(edit self, author: Author, subject: Subject, birds: Birds) -> Outcome {
-  claim @tallies.sum_change(old @tallies, tally => tally.count())
-    == if result is :counted(_) { birds } else { 0 }
+  claim @birds_gained_since(old self) == if result is :counted(_) { birds } else { 0 }
 
   key: TallyKey = (subject, author.observer, author.run)
   @tallies.put(key, @tally(key).plus(birds) else return :too_many)
@@ -104,7 +121,7 @@ fn State.correct(edit self, observer: Observer, subject: Subject, birds: Birds) 
   spec count_before = (old self).own_count(observer, subject)
 
   claim (result is :counted(_)) == (birds <= count_before)
-  claim @tallies.sum_change(old @tallies, tally => tally.count()) == min(birds - count_before, 0)
+  claim @birds_gained_since(old self) == min(birds - count_before, 0)
   claim every key: TallyKey {
     if key.0 != subject or key.1 != observer { @tallies.row(key) == (old @tallies).row(key) }
   }
@@ -118,7 +135,7 @@ fn State.correct(edit self, observer: Observer, subject: Subject, birds: Birds) 
   var excess = count - birds
   for done, (key, tally) in own {
     invariant 0 <= excess <= own[done..].sum(row => row.1.count())
-    invariant @tallies.sum_change(old @tallies, each => each.count()) == birds - count + excess
+    invariant @birds_gained_since(old self) == birds - count + excess
     invariant every i in done..own.size { @tallies.row(own[i].0) == own[i].1 }
     invariant every other: TallyKey {
       if other.0 != subject or other.1 != observer {
