@@ -2,7 +2,8 @@
 import sha256
 import tasks
 import server/scenarios {
-  checkpoint, power_loss, send_sigterm, set_disk_fault, start, udp_connect_to, write_bytes,
+  checkpoint, power_loss, send_sigterm, set_disk_fault, start, udp_connect_to, udp_listen_at,
+  write_bytes,
 }
 import ./samples { ospreys }
 import ./spans
@@ -177,6 +178,22 @@ test "gossip is ignored without the right signature, and entries are ignored on 
     expect is_ignored("radio", request_packet(sighting(1)))
     expect is_ignored("radio", signed(request_packet(sighting(1))))
     expect ridge_total() == 0
+  })
+}
+
+test "a neighbor's reply counts only if it's signed, and answers the request" {
+  scenarios.run(main, settings: samples.anns_settings + ["--neighbor", "127.0.0.1:9000"], () => {
+    udp_connect_to("radio", 7400)
+    udp_listen_at("neighbor", 9000)
+    request = write_bytes("neighbor", [], 5s).bytes()
+    id = (wire.decode(request[..request.size - 32]) else panic("the peer gossips")).id
+
+    is_signed = each(true, false)
+    reply_id = each(id, id + 1)
+    report = Report { key: (ospreys, "bo", 1), tally: Tally { seen: 5 } }
+    reply = wire.encode(Envelope { id: reply_id, message: :reply(:compared(:reports([report]))) })
+    _ = write_bytes("neighbor", if is_signed { signed(reply) } else { reply }, 1s)
+    expect ridge_total() == if is_signed and reply_id == id { 5 } else { 0 }
   })
 }
 
