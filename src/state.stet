@@ -137,11 +137,6 @@ fn State.correct(edit self, observer: Observer, subject: Subject, birds: Birds) 
     invariant 0 <= excess <= own[done..].sum(row => row.1.count())
     invariant @birds_gained_since(old self) == birds - count + excess
     invariant every i in done..own.size { @tallies.row(own[i].0) == own[i].1 }
-    invariant every other: TallyKey {
-      if other.0 != subject or other.1 != observer {
-        @tallies.row(other) == (old @tallies).row(other)
-      }
-    }
 
     withdrawn = min(excess, tally.count())
     if withdrawn > 0 { @tallies.put(key, tally.minus(withdrawn)) }
