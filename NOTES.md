@@ -12,3 +12,15 @@
 4. An entry that my device confirmed is never lost, even if its battery dies.
 5. What I enter after a restart always counts, and is never taken for old news.
 6. Only I can change my counts, and no count is ever below zero.
+
+## Other rules
+- Names that differ only in case, spacing or how an accent was typed are the same, and are shown in lower case. Any other spelling is another species. To mend one, correct its count to 0 and add it again.
+- A species' name takes 1 to 64 bytes, and an observer's 1 to 32. An entry is for at most a billion birds, and so are a device's sightings of one species and day between two restarts.
+- The observer gives the day, and any date is accepted, since no clock is trusted.
+- A total of zero isn't printed. With several days, each species also gets a line for all of them.
+- Long totals come in several packets. Each day's line is exact, but an entry that's made meanwhile may be missing.
+- Devices with the same observer's name share that observer's counts, so a replacement device can correct the old one's once it has heard of them. If two of them correct one tally before they've met, the larger withdrawal stands.
+- Any program or user on a device can make entries as its observer.
+- A command repeats its request for about 12 seconds before it gives up.
+- A peer whose disk is full still shows the totals that it has, but confirms no entries and takes in no news.
+- Nothing is ever deleted. For a new season from zero, give every device a new data folder and a new key.

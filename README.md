@@ -1,2 +1,50 @@
 # hawks
-A UDP peer that keeps an observer's tallies of migrating birds. SPEC.md says what it's to become.
+A UDP peer that spreads tallies of migrating birds among the observers along a ridge. Each device runs one. Peers gossip with whichever neighbors answer, and all reach the same totals, despite lost or repeated packets, corrections and restarts.
+
+## Running it
+Build it with `stet build`, which writes tmp/main, or ship it with `stet release`. Put the program on your PATH as `hawks`.
+
+Every device needs the same RIDGE_KEY, of at least 16 bytes. Make one with `openssl rand -hex 16`. This runs two peers on one machine:
+
+    export RIDGE_KEY=change-this-to-a-random-key
+    hawks serve --observer ann --listen 127.0.0.1:7400 --data data/ann &
+    hawks serve --observer bo --listen 127.0.0.1:7410 --data data/bo --local 7411 --neighbor 127.0.0.1:7400 &
+
+    hawks add 2026-09-15 "Broad-winged Hawk" 120
+    hawks correct 2026-09-15 "broad-winged hawk" 102
+    hawks --local 7411 add 2026-09-15 osprey 3
+    sleep 5
+    hawks totals --from 127.0.0.1:7410
+
+That ends by printing:
+
+    2026-09-15  broad-winged hawk  102
+    2026-09-15  osprey               3
+    total                          105
+
+On a real ridge, use `--listen 0.0.0.0:7400`, leave out `--local`, and give a `--neighbor` for each device that may be in range. It's enough for one of a pair to name the other.
+
+`add` and `correct` go to your own device's peer, on a port that other devices can't reach. `totals` needs no key, and takes `--day` and `--observer`. A command exits with 1 if the entry was refused, 2 if it was mistyped, and 3 if the peer didn't confirm it. In that case it prints an `--id` with which the entry is safe to repeat.
+
+## How it works
+- **Tallies** (src/tally.stet). A tally has two numbers, birds seen and birds withdrawn, and neither ever falls. Peers merge reports by taking the larger of each, so they need no clock. Each start of a peer has a random id and begins tallies of its own, so its entries can't look stale.
+- **Saving** (src/state.stet). An entry is on disk, with a receipt for its id, before it's confirmed or passed on.
+- **Gossip** (src/gossip.stet, src/spans.stet). Every one to three seconds, a peer sends each neighbor a fingerprint of all its tallies. Where they differ, the two narrow the span down until its tallies fit in a packet, and then swap them. Peers that agree exchange just two small packets.
+- **Packets** (src/wire.stet). Each request gets one reply, and is repeated until it does. A packet has at most 1,200 bytes: the mark `MCG1`, an id and a message in Stet's binary format, and for gossip an HMAC-SHA-256 of all that. Nothing is encrypted.
+
+On loopback, two new peers caught up with 50,000 tallies in 5 s, and with a million in 40 s, using at most about 100 MB each. An exchange reads every tally, which takes about 7 ms for 50,000.
+
+## What's proved
+These take the store's library at its word.
+- Merging a tally's reports gives the same result in any order, however often they're repeated. A report from before a correction never brings the old count back.
+- A merge takes in every report, and makes no number up.
+- No change to the saved data loses a sighting, a correction or a receipt.
+- An entry whose id was seen before changes nothing.
+- A new sighting adds just its birds, up to a tally's limit, and a new correction removes just the excess. Neither touches another observer, day or species.
+- A request is saved as an entry only if it's taken to be from this device, and as gossip only if it's taken to be from a neighbor. Telling which it is, by its socket and signature, is only tested.
+
+## What's only tested or checked
+- That gossip finds and delivers every difference, so that the peers converge. Simulated devices run the real program through partitions, power failures, wrong clocks, and a relay that loses, repeats and reorders packets. Two spans that differ could have the same 64-bit fingerprint, by a chance of about 1 in 10^19.
+- That confirmed entries outlast a crash, and that new ones count after a restart or a lost disk.
+- Adding up and printing the totals, the checking of signatures, and that every message fits in a packet.
+- That no count is below zero is part of a tally's type, and is checked whenever one is read from a packet or the disk.
