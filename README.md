@@ -32,7 +32,7 @@ On a real ridge, use `--listen 0.0.0.0:7400`, leave out `--local`, and give a `-
 - **Gossip** (src/gossip.stet, src/spans.stet). Every one to three seconds, a peer sends each neighbor a fingerprint of all its tallies. Where they differ, the two narrow the span down until its tallies fit in a packet, and then swap them. Peers that agree exchange just two small packets.
 - **Packets** (src/wire.stet). Each request gets one reply, and is repeated until it does. A packet has at most 1,200 bytes: the mark `MCG1`, an id and a message in Stet's binary format, and for gossip an HMAC-SHA-256 of all that. Nothing is encrypted.
 
-On loopback, two new peers caught up with 50,000 tallies in 5 s, and with a million in 40 s, using at most about 100 MB each. An exchange reads every tally, which takes about 7 ms for 50,000.
+On loopback, two new peers caught up with 50,000 tallies in 5 s, and with a million in 40 s, after which each peer held 50 to 100 MB. An exchange reads every tally, which takes about 7 ms for 50,000.
 
 ## What's proved
 These take the store's library at its word.
@@ -40,7 +40,7 @@ These take the store's library at its word.
 - A merge takes in every report, and makes no number up.
 - No change to the saved data loses a sighting, a correction or a receipt.
 - An entry whose id was seen before changes nothing.
-- A new sighting adds just its birds, up to a tally's limit, and a new correction removes just the excess. Neither touches another observer, day or species.
+- A new sighting adds just its birds, up to a tally's limit, and a new correction removes just the excess. Neither touches another observer, day or species. Adding up the count that a correction starts from is only tested.
 - A request is saved as an entry only if it's taken to be from this device, and as gossip only if it's taken to be from a neighbor. Telling which it is, by its socket and signature, is only tested.
 
 ## What's only tested or checked
