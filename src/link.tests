@@ -159,3 +159,95 @@ test "a fast link that loses packets is quick" {
     expect is_true_within(2m, both_show_backlog)
   })
 }
+
+// ## Any link
+
+type Percent = Int where 0 <= it <= 30
+type OneWaySeconds = Int where 0 <= it <= 30
+type Rate = Int where 1200 <= it <= 20_000
+type Room = Int where 2 <= it <= 16
+
+// The rate and the delay may both be at their worst.
+data AnyLink {
+  bits_per_second: Rate?,
+  max_packets: Room?,
+  one_way: OneWaySeconds,
+  percent_of_delay_that_varies: Percent,
+  percent_lost: Percent,
+  percent_repeated: Percent,
+}
+
+fn AnyLink.conditions(self) -> Conditions {
+  jitter = 1s * @one_way * @percent_of_delay_that_varies / 100
+  Conditions {
+    bits_per_second: @bits_per_second,
+    max_packets: @max_packets,
+    delay: 1s * @one_way - jitter,
+    jitter,
+    percent_lost: @percent_lost,
+    percent_repeated: @percent_repeated,
+  }
+}
+
+// Each observer enters several full packets of news, and then the peers have an hour to agree.
+fn swap_news(day: Int, conditions: Conditions) {
+  Air.set(conditions)
+  var expected = List<Text>()
+  for n in 10..50 {
+    line = "2026-09-{day} {"very-".repeat(10)}rare-hawk-{n} {n}"
+    enter(if n % 2 == 0 { "ann" } else { "bo" }, "add {line}")
+    expected.push(line)
+  }
+
+  expect is_true_within(1h, () => ["ann", "bo"].all(name => {
+    totals_at(name).filter(line => line.starts_with("2026-09-{day}")) == expected
+  }))
+
+  // A full packet takes 8 seconds at the lowest rate, so this is a queue of just a few.
+  expect Air.longest_queue() < 1m
+}
+
+test "on any link, even one that changes, the peers agree and never jam it" (
+  first: AnyLink,
+  second: AnyLink,
+  do_both_ask: Bool,
+) {
+  set_time_limit(120s)
+  with_radio(bo_names: if do_both_ask { [ann_by_radio] } else { [] }, () => {
+    swap_news(15, first.conditions())
+    swap_news(16, second.conditions())
+  })
+}
+
+test "the peers agree when a fast link turns into the worst that's allowed" {
+  worst = Conditions {
+    ..channel.slow,
+    max_packets: each<Int?>(none, 4),
+    delay: 20s,
+    jitter: 10s,
+    percent_lost: each(0, 30),
+    percent_repeated: 30,
+  }
+
+  with_radio(bo_names: [ann_by_radio], () => {
+    swap_news(15, Conditions {})
+    swap_news(16, worst)
+  })
+}
+
+test "whatever a link was like before a long silence, it's quick if it comes back fast" (
+  before: AnyLink,
+  seconds_up: u8,
+  more_seconds_down: u8,
+) {
+  set_time_limit(120s)
+  with_radio(() => {
+    enter_backlog()
+    Air.set(before.conditions())
+    wait(1s * seconds_up)
+    Air.set(channel.down)
+    wait(5m + 1s * more_seconds_down)
+    Air.set(Conditions {})
+    expect is_true_within(30s, both_show_backlog)
+  })
+}
