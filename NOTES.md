@@ -6,12 +6,13 @@
 - **How does a peer find its neighbors?** SPEC.md doesn't say, so each is given their addresses. There's no broadcast.
 
 ## Rules that must always hold
-1. Once entries stop and packets get through, every peer shows the same totals, and they're what the observers entered, even between devices that never met.
+1. Once entries stop and packets get through, even slowly, every peer shows the same totals, and they're what the observers entered, even between devices that never met.
 2. No bird is counted twice, however often a packet is repeated.
 3. An old, higher count never undoes my correction, whatever any clock says.
 4. An entry that my device confirmed is never lost, even if its battery dies.
 5. What I enter after a restart always counts, and is never taken for old news.
 6. Only I can change my counts, and no count is ever below zero.
+7. My device never jams a slow link with its own packets so that no news gets across.
 
 ## Other rules
 - Names that differ only in case, spacing or how an accent was typed are the same, and are shown in lower case. Any other spelling is another species. To mend one, correct its count to 0 and add it again.
@@ -22,5 +23,6 @@
 - Devices with the same observer's name share that observer's counts, so a replacement device can correct the old one's once it has heard of them. If two of them correct one tally before they've met, the larger withdrawal stands.
 - Any program or user on a device can make entries as its observer.
 - A command repeats its request for about 12 seconds before it gives up.
+- A neighbor has to be silent for 3 minutes, or lose one request 8 times, before the log says that it didn't answer. Only then is its name looked up again, in case its address has changed. The peer never stops trying.
 - A peer whose disk is full still shows the totals that it has, but confirms no entries and takes in no news.
 - Nothing is ever deleted. For a new season from zero, give every device a new data folder and a new key.

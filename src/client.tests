@@ -90,5 +90,14 @@ test "an entry that isn't confirmed can be repeated by its id, and counts once" 
   })
 }
 
+test "a command gives up after about 12 seconds" {
+  with_peer(() => {
+    kill()
+    began = scenarios.now()
+    expect hawks(each("totals", "add 2026-09-15 osprey 3")).exit_code == 3
+    expect 12_000 <= scenarios.now() - began < 13_000
+  })
+}
+
 expect plain_name("  Cooper's   HAWK ") == "cooper's hawk"
 expect plain_name("E\u{301}pervier") == plain_name("épervier")

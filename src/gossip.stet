@@ -3,6 +3,7 @@
 import settings
 import tasks
 import ./link { Failure, Link }
+import ./pace { Pace }
 import ./ridge_key { RidgeKey }
 import ./spans { Span }
 import ./state { database }
@@ -19,9 +20,9 @@ pub fn run(neighbors: [settings.Peer], key: RidgeKey) {
 }
 
 fn keep_in_step(neighbor: settings.Peer, key: RidgeKey) {
-  var last_status = ""
+  var last_status = "", pace = Pace.new()
   loop {
-    status = try_exchange(neighbor, key)
+    status = try_exchange(neighbor, key, edit pace)
     if tasks.is_canceled() { return }
     if status != last_status {
       Log.line("neighbor {neighbor.host}:{neighbor.port}: {status}")
@@ -35,34 +36,35 @@ fn keep_in_step(neighbor: settings.Peer, key: RidgeKey) {
 }
 
 // Returns how it went, for the log. The link is opened anew, in case the address has changed.
-fn try_exchange(neighbor: settings.Peer, key: RidgeKey) -> Text {
-  exchange(link.open(neighbor.host, neighbor.port, key)) catch e { return "{e}" }
+fn try_exchange(neighbor: settings.Peer, key: RidgeKey, edit pace: Pace) -> Text {
+  exchange(link.open(neighbor.host, neighbor.port, key), edit pace) catch e { return "{e}" }
   "in step"
 }
 
 // Only one request is in the air at a time, so a slow link isn't swamped. The last span is taken
 // first, so the latest days get through first.
-fn exchange(neighbor: Link) {
+fn exchange(neighbor: Link, edit pace: Pace) {
   var pending: List<Span> = [Span {}]
   while pending.pop() is some(span) {
     ours = spans.fingerprint(database.state(), span)
-    :compared(comparison) = neighbor.ask(:compare(span, ours)) else fail Failure.wrong_reply
+    :compared(comparison) =
+      neighbor.ask_patiently(:compare(span, ours), edit pace) else fail Failure.wrong_reply
     match comparison {
       :same => {}
       :parts(parts) => pending.append(spans.differing_parts(database.state(), span, parts))
       :reports(theirs) => {
         state.save_reports(theirs)
-        offer_the_rest(neighbor, span, theirs)
+        offer_the_rest(neighbor, edit pace, span, theirs)
       }
     }
   }
 }
 
 // Sends the neighbor each tally in the span that it doesn't have.
-fn offer_the_rest(neighbor: Link, take span: Span, theirs: [Report]) {
+fn offer_the_rest(neighbor: Link, edit pace: Pace, take span: Span, theirs: [Report]) {
   loop {
     news = spans.first_reports(database.state(), span, known: theirs)
     span.after = (news.last() else return).key
-    if neighbor.ask(:offer(news)) is not :accepted { fail Failure.wrong_reply }
+    if neighbor.ask_patiently(:offer(news), edit pace) is not :accepted { fail Failure.wrong_reply }
   }
 }

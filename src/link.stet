@@ -2,11 +2,21 @@
 import net
 import system
 import tasks
+import ./pace { Pace }
 import ./ridge_key { RidgeKey }
 import ./wire { Envelope, Reply, Request }
 
-// A request is sent once for each of these, which is how long to wait for its reply.
-const waits: [Duration] = [300ms, 600ms, 1.2s, 2s, 2s, 2s, 2s, 2s]
+// A command's request is sent once for each of these, which is how long to wait for its reply.
+const command_waits: [Duration] = [300ms, 600ms, 1.2s, 2s, 2s, 2s, 2s, 2s]
+
+// Gossip gives up on a request once it has been lost this often, or after this long with no reply
+// to it or to a probe. That leaves time for lost probes on top of a round trip of a minute.
+const max_copies = 8
+const patience = 3m
+
+// An offer of nothing is small, and so is its reply. It also waits its turn at the neighbor's disk,
+// so it doesn't overtake an offer that's being saved.
+const probe: Request = :offer([])
 
 pub table Failure | message: Str {
   unreachable     | "there's no route to the peer"
@@ -31,29 +41,71 @@ pub fn new_id() -> Int { Random.below(Int.max_value()) }
 
 pub fn Link.ask(self, request: Request) -> Reply { @ask_with_id(new_id(), request) }
 
-// After a failure, the peer may or may not have acted on the request.
+// For commands, since someone is waiting. After a failure, the peer may or may not have acted on
+// the request.
 pub fn Link.ask_with_id(self, id: Int, request: Request) -> Reply {
-  packet = @encode(Envelope { id, message: :request(request) })
-  for wait in waits {
+  for wait in command_waits {
     if tasks.is_canceled() { break }
 
-    _ = Udp.write(@socket, packet)  // One that can't be sent is as good as lost.
-    reply = tasks.limit_waits(wait, () => @wait_for_reply(id)) else continue
-    if reply is :not_saved { fail Failure.not_saved }
-    return reply
+    @send(id, request)
+    (_, reply) = tasks.limit_waits(wait, () => @wait_for_reply([id])) else continue
+    return unless_not_saved(reply)
   }
 
   fail Failure.no_answer
 }
 
-// Skips late replies to earlier requests.
-fn Link.wait_for_reply(self, id: Int) -> Reply? {
+// For gossip. A reply that's late may be lost, or may still be on its way, and copies of a large
+// request or its reply would jam a slow link. So a request is sent again only once it looks lost.
+pub fn Link.ask_patiently(self, request: Request, edit pace: Pace) -> Reply {
+  id = new_id()
+  for _ in 0..max_copies {
+    if @ask_once(id, request, edit pace) is some(reply) { return unless_not_saved(reply) }
+  }
+
+  fail Failure.no_answer
+}
+
+// Sends probes while the reply is late. They queue behind the request, so if one of them is
+// answered first, the request or its reply was probably lost, and this returns none.
+fn Link.ask_once(self, id: Int, request: Request, edit pace: Pace) -> Reply? {
+  var sent_at = Map.of_pairs([(id, Clock.monotonic())]), waited = 0s
+  @send(id, request)
+  loop {
+    wait = pace.wait()
+    if tasks.limit_waits(wait, () => @wait_for_reply(sent_at.keys())) is some((answered, reply)) {
+      pace.note_reply(Clock.monotonic() - (sent_at.get(answered) else panic("we sent that id")))
+      return if answered == id { reply } else { none }
+    }
+
+    pace.note_timeout()
+    waited += wait
+    if waited >= patience or tasks.is_canceled() { fail Failure.no_answer }
+
+    probe_id = new_id()
+    sent_at[probe_id] = Clock.monotonic()
+    @send(probe_id, probe)
+  }
+}
+
+fn unless_not_saved(take reply: Reply) -> Reply {
+  if reply is :not_saved { fail Failure.not_saved }
+  reply
+}
+
+// A packet that can't be sent is as good as lost.
+fn Link.send(self, id: Int, request: Request) {
+  _ = Udp.write(@socket, @encode(Envelope { id, message: :request(request) }))
+}
+
+// Returns the first reply that has one of these ids, and skips late replies to earlier requests.
+fn Link.wait_for_reply(self, ids: [Int]) -> (Int, Reply)? {
   loop {
     var packet = List<u8>()
     match Udp.receive(@socket, edit packet, wire.max_packet_size) {
       :ok(_, _) => {
-        envelope = @decode(packet) else continue
-        if envelope.id == id and envelope.message is :reply(reply) { return reply }
+        Envelope { id, message } = @decode(packet) else continue
+        if ids.has(id) and message is :reply(reply) { return (id, reply) }
       }
       :refused => {}  // Nothing was listening, but the peer may be about to start.
       :closed | :timed_out | :canceled | :malformed => return none

@@ -251,3 +251,25 @@ test "whatever a link was like before a long silence, it's quick if it comes bac
     expect is_true_within(30s, both_show_backlog)
   })
 }
+
+test "a neighbor's slow disk isn't taken for lost packets" {
+  with_radio(() => {
+    since = scenarios.checkpoint()
+    Air.set(Conditions {})
+    wait(10s)
+    host("bo").set_disk_fault(:slow(8s))
+    enter("ann", "add 2026-09-15 osprey 3")
+    wait(1m)
+    expect totals_at("bo") == ["2026-09-15 osprey 3", "total 3"]
+    expect not since.was_logged("didn't answer")
+  })
+}
+
+test "the log says when a neighbor has gone silent, and when it's back" {
+  with_radio(() => {
+    since = scenarios.checkpoint()
+    expect is_true_within(200s, () => since.was_logged("the peer didn't answer"))
+    Air.set(Conditions {})
+    expect is_true_within(10s, () => since.was_logged("in step"))
+  })
+}

@@ -181,12 +181,23 @@ test "gossip is ignored without the right signature, and entries are ignored on 
   })
 }
 
+// Returns the next packet that the peer sends to its neighbor.
+fn reply_to_peer(reply: [u8]) -> Envelope {
+  packet = write_bytes("neighbor", reply, 5s).bytes()
+  wire.decode(packet[..packet.size - 32]) else panic("the peer gossips")
+}
+
 test "a neighbor's reply counts only if it's signed, and answers the request" {
   scenarios.run(main, settings: samples.anns_settings + ["--neighbor", "127.0.0.1:9000"], () => {
     udp_connect_to("radio", 7400)
     udp_listen_at("neighbor", 9000)
-    request = write_bytes("neighbor", [], 5s).bytes()
-    id = (wire.decode(request[..request.size - 32]) else panic("the peer gossips")).id
+
+    // The first request came before anything listened, and is sent again once a probe is answered.
+    probe = reply_to_peer([])
+    expect probe.message == :request(:offer([]))
+    request = reply_to_peer(signed(wire.encode(Envelope { ..probe, message: :reply(:accepted) })))
+    expect request.message is :request(:compare(_, _))
+    id = request.id
 
     is_signed = each(true, false)
     reply_id = each(id, id + 1)
