@@ -9,6 +9,14 @@ with scenarios, Air = Channel.new()
 const ann_by_radio = "air:7500"
 const bo_by_radio = "air:7501"
 
+// Port 7502 leads to Cy, and each later one to Di. Most tests start neither of them.
+const devices: List<Host> = List.filled_by(32, n => match n {
+  0 => "ann"
+  1 => "bo"
+  2 => "cy"
+  else => "di"
+})
+
 const hawks: [Str] = [
   "Osprey",
   "Bald Eagle",
@@ -27,26 +35,21 @@ const hawks: [Str] = [
   "Northern Goshawk",
 ]
 
-fn start_peer(name: Str, neighbors: [Str]) {
+fn start_peer(name: Str, neighbors: [Text]) {
   flags = neighbors.map(other => " --neighbor {other}").join("")
   host(name).start_service(
     "RIDGE_KEY={samples.test_key} serve --observer {name} --listen 0.0.0.0:7400{flags}"
   )
 }
 
-fn with_radio(ann_names: [Str] = [bo_by_radio], bo_names: [Str] = [], scene: fn()) {
-  scenarios.run(
-    main.main,
-    autostart: false,
-    other_programs: _ => channel.run(["ann", "bo"]),
-    () => {
-      host("air").start_service("", program: "radio")
-      start_peer("ann", ann_names)
-      start_peer("bo", bo_names)
-      wait(1s)
-      scene()
-    },
-  )
+fn with_radio(ann_names: [Text] = [bo_by_radio], bo_names: [Text] = [], scene: fn()) {
+  scenarios.run(main.main, autostart: false, other_programs: _ => channel.run(devices), () => {
+    host("air").start_service("", program: "radio")
+    start_peer("ann", ann_names)
+    start_peer("bo", bo_names)
+    wait(1s)
+    scene()
+  })
 }
 
 fn enter(name: Str, command: Str) { expect host(name).run_command(command).exit_code == 0 }
@@ -271,5 +274,42 @@ test "the log says when a neighbor has gone silent, and when it's back" {
     expect is_true_within(200s, () => since.was_logged("the peer didn't answer"))
     Air.set(Conditions {})
     expect is_true_within(10s, () => since.was_logged("in step"))
+  })
+}
+
+// ## A crowded channel
+
+type Absent = Int where 0 <= it <= 30
+
+test "a peer doesn't jam the channel by calling neighbors that are out of range" (
+  absent: Absent,
+  has_run_a_while: Bool,
+) {
+  set_time_limit(120s)
+  with_radio(ann_names: List.filled_by(1 + absent, n => "air:{7501 + n}"), () => {
+    enter_backlog()
+    Air.set(Conditions { ..channel.slow, percent_lost: 100 })
+    if has_run_a_while { wait(10m) }
+
+    Air.set(channel.slow)
+    expect is_true_within(10m, both_show_backlog)
+    expect Air.longest_queue() < 2m
+  })
+}
+
+fn all_of_four_but(device: Int) -> List<Text> {
+  [0, 1, 2, 3].filter(n => n != device).map(n => "air:{7500 + n}")
+}
+
+test "four peers that all name each other agree over one slow channel" {
+  with_radio(ann_names: all_of_four_but(0), bo_names: all_of_four_but(1), () => {
+    enter_backlog()
+    start_peer("cy", all_of_four_but(2))
+    start_peer("di", all_of_four_but(3))
+    Air.set(Conditions { ..channel.slow, percent_lost: each(0, 20) })
+    expect is_true_within(
+      1h,
+      () => ["ann", "bo", "cy", "di"].all(name => totals_at(name).has("total 450")),
+    )
   })
 }
