@@ -4,6 +4,7 @@
 - **Who may gossip?** SPEC.md lets anyone ask for totals, but lets observers correct only their own counts. So the ridge's devices share one key, and gossip without it is ignored. Whoever has the key is trusted, and that includes the name that they give as their own.
 - **May a correction raise a count?** SPEC.md only speaks of downward ones, so a higher one is refused. Missed birds are entered as a sighting.
 - **How does a peer find its neighbors?** SPEC.md doesn't say, so each is given their addresses. There's no broadcast.
+- **How soon must a peer with many neighbors notice that one is back?** A fast link should catch up within 30 seconds, but a peer can't tell which silent neighbors share a slow channel, and calling them all that often could jam it. Rule 7 comes first. So each is called every 5 seconds, or 2.4 seconds times the number of neighbors if that's longer, and with more than ten it may take over 30 seconds. One whose link was slow may be called only every 20 seconds.
 
 ## Rules that must always hold
 1. Once entries stop and packets get through, even slowly, every peer shows the same totals, and they're what the observers entered, even between devices that never met.

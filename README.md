@@ -29,12 +29,14 @@ On a real ridge, use `--listen 0.0.0.0:7400`, leave out `--local`, and give a `-
 ## Slow links
 Gossip is known to work on a link as slow as 1,200 bits a second, shared by both directions, and with a delay as long as 30 seconds each way. That holds with both at once, and with packets lost, repeated and reordered. You needn't say how fast a link is, and a slow neighbor doesn't hold up one on another link.
 
+In simulation, two peers swap 75 tallies each in about 80 seconds at 1,200 bits a second, and in 15 minutes with 30 seconds of delay each way. A channel that many devices share is slower: four that all name each other can take half an hour, and more than that haven't been tried. Calls to neighbors that are out of range take up to a quarter of a slow channel for each device, so name only those that may be near.
+
 A command gives up after about 12 seconds, so `totals --from` may fail across a slow link, as it does at 2,400 bits a second. Its attempts also take up the channel for a minute or two. Ask your own device instead, which has the same totals once gossip has caught up.
 
 ## How it works
 - **Tallies** (src/tally.stet). A tally has two numbers, birds seen and birds withdrawn, and neither ever falls. Peers merge reports by taking the larger of each, so they need no clock. Each start of a peer has a random id and begins tallies of its own, so its entries can't look stale.
 - **Saving** (src/state.stet). An entry is on disk, with a receipt for its id, before it's confirmed or passed on.
-- **Gossip** (src/gossip.stet, src/spans.stet). Every one to three seconds, a peer sends each neighbor a fingerprint of all its tallies. Where they differ, the two narrow the span down until its tallies fit in a packet, and then swap them. Peers that agree exchange just two small packets.
+- **Gossip** (src/gossip.stet, src/spans.stet). One to three seconds after each exchange with a neighbor, a peer sends it a fingerprint of all its tallies. Where they differ, the two narrow the span down until its tallies fit in a packet, and then swap them. Peers that agree exchange just two small packets.
 - **Packets** (src/wire.stet). Each request gets one reply. A packet has at most 1,200 bytes: the mark `MCG1`, an id and a message in Stet's binary format, and for gossip an HMAC-SHA-256 of all that. Nothing is encrypted.
 - **Lost packets** (src/link.stet, src/pace.stet). A command just repeats its request. Gossip has one request in the air for each neighbor. If the reply takes longer than recent ones did, it sends small probes, and repeats the request only when a probe is answered first. So a slow link never fills up with copies.
 

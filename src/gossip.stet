@@ -16,11 +16,15 @@ const max_pause = 3s
 // Runs until it's canceled. Each neighbor has a task, so a silent one doesn't hold up the others.
 pub fn run(neighbors: [settings.Peer], key: RidgeKey) {
   if neighbors.is_empty() { _ = tasks.sleep(forever) }
-  _ = tasks.map(neighbors, max_tasks: tasks.unlimited, neighbor => keep_in_step(neighbor, key))
+  _ = tasks.map(
+    neighbors,
+    max_tasks: tasks.unlimited,
+    neighbor => keep_in_step(neighbor, key, neighbors.size),
+  )
 }
 
-fn keep_in_step(neighbor: settings.Peer, key: RidgeKey) {
-  var last_status = "", pace = Pace.new()
+fn keep_in_step(neighbor: settings.Peer, key: RidgeKey, neighbor_count: Size) {
+  var last_status = "", pace = Pace.new(neighbor_count)
   loop {
     status = try_exchange(neighbor, key, edit pace)
     if tasks.is_canceled() { return }

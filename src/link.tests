@@ -297,6 +297,15 @@ test "a peer doesn't jam the channel by calling neighbors that are out of range"
   })
 }
 
+test "a peer with ten neighbors is still quick when one comes back after a long silence" {
+  with_radio(ann_names: List.filled_by(10, n => "air:{7501 + n}"), () => {
+    enter_backlog()
+    wait(5m + 2s * each(0..15))
+    Air.set(Conditions {})
+    expect is_true_within(30s, both_show_backlog)
+  })
+}
+
 fn all_of_four_but(device: Int) -> List<Text> {
   [0, 1, 2, 3].filter(n => n != device).map(n => "air:{7500 + n}")
 }
