@@ -18,13 +18,12 @@ pub data Conditions {
 pub const down = Conditions { percent_lost: 100 }
 pub const slow = Conditions { bits_per_second: 1200 }
 
-pub shared port Air = Channel { set, book, longest_queue, bytes_carried }
+pub shared port Air = Channel { set, book, longest_queue }
 
 pub type Channel {
   conditions: Conditions = down,
   ends: List<MonotonicTime> = [],  // when each packet that it holds will have been sent
   longest: Duration = 0s,
-  bytes: Int = 0,
 }
 
 pub fn Channel.new() -> Channel { Channel {} }
@@ -33,8 +32,6 @@ pub fn Channel.set(edit self, conditions: Conditions) { @conditions = conditions
 
 // The longest that any packet has had to wait for its turn.
 pub fn Channel.longest_queue(self) -> Duration { @longest }
-
-pub fn Channel.bytes_carried(self) -> Int { @bytes }
 
 // Returns how long it will be until the packet has been sent, or none if there's no room for it.
 pub fn Channel.book(edit self, now: MonotonicTime, size: Int) -> (Duration, Conditions)? {
@@ -45,7 +42,6 @@ pub fn Channel.book(edit self, now: MonotonicTime, size: Int) -> (Duration, Cond
   air_time = @conditions.bits_per_second.map(rate => 8s * (size + header_size) / rate) else 0s
   @ends.push(start + air_time)
   @longest = max(@longest, start - now)
-  @bytes += size
   (start + air_time - now, @conditions)
 }
 
