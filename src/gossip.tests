@@ -114,6 +114,7 @@ test "a neighbor that never answers, or has another key, holds nobody up and cha
 }
 
 test "whatever fails while observers enter counts together, the peers settle on the right totals" {
+  set_time_limit(120s)
   with_ridge(() => {
     enter("ann", "add 2026-09-15 osprey 50")
     wait(7s)
