@@ -2,7 +2,7 @@
 import server/scenarios { host, wait }
 import ./channel { Air, Channel, Conditions }
 import ./main
-import ./samples
+import ./ridge { enter, hawks, is_true_within, start_peer, totals_at }
 
 with scenarios, Air = Channel.new()
 
@@ -17,31 +17,6 @@ const devices: List<Host> = List.filled_by(32, n => match n {
   else => "di"
 })
 
-const hawks: [Str] = [
-  "Osprey",
-  "Bald Eagle",
-  "Northern Harrier",
-  "Sharp-shinned Hawk",
-  "Cooper's Hawk",
-  "Red-shouldered Hawk",
-  "Broad-winged Hawk",
-  "Red-tailed Hawk",
-  "Golden Eagle",
-  "American Kestrel",
-  "Merlin",
-  "Peregrine Falcon",
-  "Turkey Vulture",
-  "Black Vulture",
-  "Northern Goshawk",
-]
-
-fn start_peer(name: Str, neighbors: [Text]) {
-  flags = neighbors.map(other => " --neighbor {other}").join("")
-  host(name).start_service(
-    "RIDGE_KEY={samples.test_key} serve --observer {name} --listen 0.0.0.0:7400{flags}"
-  )
-}
-
 fn with_radio(ann_names: [Text] = [bo_by_radio], bo_names: [Text] = [], scene: fn()) {
   scenarios.run(main.main, autostart: false, other_programs: _ => channel.run(devices), () => {
     host("air").start_service("", program: "radio")
@@ -50,27 +25,6 @@ fn with_radio(ann_names: [Text] = [bo_by_radio], bo_names: [Text] = [], scene: f
     wait(1s)
     scene()
   })
-}
-
-fn enter(name: Str, command: Str) { expect host(name).run_command(command).exit_code == 0 }
-
-// Returns lines such as "2026-09-15 osprey 3" and "total 3".
-fn totals_at(name: Str) -> List<Text> {
-  result = host(name).run_command("totals")
-  expect result.exit_code == 0
-  result.stdout.lines().map(line => line.words().list().join(" "))
-}
-
-// Looks twenty times, since `becomes_true` would spend a long wait on asking for totals.
-fn is_true_within(time: Duration, condition: fn() -> Bool) -> Bool {
-  deadline = scenarios.now() + time.ms()
-  while not condition() {
-    left = 1ms * (deadline - scenarios.now())
-    if left <= 0s { return false }
-    wait(min(left, time / 20))
-  }
-
-  true
 }
 
 fn enter_backlog() {

@@ -1,0 +1,49 @@
+// Steps for scenes in which several devices run the real main.
+import server/scenarios { host, wait }
+import ./samples
+
+pub const hawks: [Str] = [
+  "Osprey",
+  "Bald Eagle",
+  "Northern Harrier",
+  "Sharp-shinned Hawk",
+  "Cooper's Hawk",
+  "Red-shouldered Hawk",
+  "Broad-winged Hawk",
+  "Red-tailed Hawk",
+  "Golden Eagle",
+  "American Kestrel",
+  "Merlin",
+  "Peregrine Falcon",
+  "Turkey Vulture",
+  "Black Vulture",
+  "Northern Goshawk",
+]
+
+pub fn start_peer(name: Str, neighbors: [Text]) {
+  flags = neighbors.map(other => " --neighbor {other}").join("")
+  host(name).start_service(
+    "RIDGE_KEY={samples.test_key} serve --observer {name} --listen 0.0.0.0:7400{flags}"
+  )
+}
+
+pub fn enter(name: Str, command: Str) { expect host(name).run_command(command).exit_code == 0 }
+
+// Returns lines such as "2026-09-15 osprey 3" and "total 3".
+pub fn totals_at(name: Str) -> List<Text> {
+  result = host(name).run_command("totals")
+  expect result.exit_code == 0
+  result.stdout.lines().map(line => line.words().list().join(" "))
+}
+
+// Looks twenty times, since `becomes_true` would spend a long wait on asking for totals.
+pub fn is_true_within(time: Duration, condition: fn() -> Bool) -> Bool {
+  deadline = scenarios.now() + time.ms()
+  while not condition() {
+    left = 1ms * (deadline - scenarios.now())
+    if left <= 0s { return false }
+    wait(min(left, time / 20))
+  }
+
+  true
+}
