@@ -18,7 +18,7 @@ pub data Conditions {
 pub const down = Conditions { percent_lost: 100 }
 pub const slow = Conditions { bits_per_second: 1200 }
 
-pub shared port Air = Channel { set, book, longest_queue }
+pub shared port Air = Channel { set, hold, book, longest_queue, forget_longest_queue }
 
 pub type Channel {
   conditions: Conditions = down,
@@ -30,8 +30,17 @@ pub fn Channel.new() -> Channel { Channel {} }
 
 pub fn Channel.set(edit self, conditions: Conditions) { @conditions = conditions }
 
+// Other traffic joins the queue, and takes this long. Returns how long it will be until that ends.
+pub fn Channel.hold(edit self, now: MonotonicTime, time: Duration) -> Duration {
+  end = max(@ends.last() else now, now) + time
+  @ends.push(end)
+  end - now
+}
+
 // The longest that any packet has had to wait for its turn.
 pub fn Channel.longest_queue(self) -> Duration { @longest }
+
+pub fn Channel.forget_longest_queue(edit self) { @longest = 0s }
 
 // Returns how long it will be until the packet has been sent, or none if there's no room for it.
 pub fn Channel.book(edit self, now: MonotonicTime, size: Int) -> (Duration, Conditions)? {

@@ -1,0 +1,176 @@
+// These tests run the real main on up to eight devices, which share one radio channel.
+import time
+import server/scenarios { heal_network, host, partition, wait }
+import ./channel { Air, Channel, Conditions }
+import ./main
+import ./ridge { enter, hawks, is_true_within, start_peer, totals_at }
+import ./samples
+
+with scenarios, Air = Channel.new()
+
+const names: [Str] = ["ann", "bo", "cy", "di", "ed", "flo", "gus", "hal"]
+const devices: List<Host> = ["ann", "bo", "cy", "di", "ed", "flo", "gus", "hal"]
+
+fn with_channel(conditions: Conditions, scene: fn()) {
+  scenarios.run(main.main, autostart: false, other_programs: _ => channel.run(devices), () => {
+    for name in names { _ = host(name) }
+
+    host("air").start_service("", program: "radio")
+    Air.set(conditions)
+    scene()
+  })
+}
+
+// The device names all of the others, out of the first `count`.
+fn switch_on(device: Size, count: Size) {
+  others = List.filled_by(count, n => n).filter(n => n != device)
+  start_peer(names[device], others.map(n => "air:{7500 + n}"))
+}
+
+fn switch_all_on(count: Size, off: Size = 0) {
+  for device in 0..count - off { switch_on(device, count) }
+}
+
+// Returns the files of a peer whose observer added `birds` of each species on each of these days.
+fn saved_counts(observer: Str, first_day: Int, days: Int, birds: Int) -> Map<Text, List<u8>> {
+  machine = "{observer}-alone"
+  host(machine)
+    .start_service("RIDGE_KEY={samples.test_key} serve --observer {observer} --listen 0.0.0.0:7400")
+  for day in first_day..first_day + days {
+    for hawk in hawks {
+      enter(machine, "add {time.Date.from_day_number(day)} \"{hawk}\" {birds}")
+    }
+  }
+
+  host(machine).send_sigterm()
+  host(machine).edit_disk(disk => copy disk.files)
+}
+
+fn install(name: Str, files: Map<Text, List<u8>>) {
+  for path, contents in files { host(name).write_file(path, contents) }
+}
+
+// Every device gets another observer's 1350 birds, spread over the days before 2026-09-15.
+fn hand_out_season(days: Int = 30) {
+  files = saved_counts("zoe", samples.first_day - days, days, birds: 90 / days)
+  for name in names { install(name, files) }
+}
+
+// Unlike one long wait, this skips none of the peers' turns.
+fn pass(time: Duration) {
+  var left = time
+  while left > 0s {
+    wait(min(left, 10m))
+    left -= 10m
+  }
+}
+
+fn hold_channel(time: Duration) { pass(Air.hold(Clock.monotonic(), time)) }
+
+// Whether each of the first `count` devices has all of these lines in its totals.
+fn all_show(count: Size, lines: [Text]) -> Bool {
+  names[..count].all(name => {
+    totals = totals_at(name)
+    lines.all(line => totals.has(line))
+  })
+}
+
+fn osprey_reaches(count: Size, limit: Duration) -> Bool {
+  enter("ann", "add 2026-09-15 osprey 1")
+  is_true_within(limit, () => all_show(count, ["2026-09-15 osprey 1", "total 1351"]))
+}
+
+test "news crosses a slow channel that five or eight devices share" {
+  set_time_limit(120s)
+  (count, for_one, for_all) = each((5, 10m, 20m), (8, 20m, 45m))
+  with_channel(channel.slow, () => {
+    hand_out_season()
+    switch_all_on(count)
+    wait(5m)
+    expect osprey_reaches(count, for_one)
+
+    for name in names[..count] {
+      for hawk in hawks[..3] { enter(name, "add 2026-09-15 \"{hawk}\" 1") }
+    }
+
+    expect is_true_within(for_all, () => all_show(count, [
+      "2026-09-15 osprey {count + 1}",
+      "2026-09-15 bald eagle {count}",
+      "2026-09-15 northern harrier {count}",
+      "total {1351 + 3 * count}",
+    ]))
+  })
+}
+
+test "eight devices that agree leave the channel free, and recover when it has been held up" {
+  set_time_limit(120s)
+  with_channel(channel.slow, () => {
+    hand_out_season()
+    switch_all_on(8)
+    pass(15m)
+    Air.forget_longest_queue()
+    pass(45m)
+    expect Air.longest_queue() <= 1m
+
+    hold_channel(10m)
+    expect osprey_reaches(8, 30m)
+  })
+}
+
+test "six devices' counts of a day, and then a correction, cross one slow channel" {
+  set_time_limit(120s)
+  with_channel(channel.slow, () => {
+    for name in names[..6] {
+      install(name, saved_counts(name, samples.first_day, 1, birds: 3))
+    }
+
+    switch_all_on(6)
+    lines = hawks.map(hawk => "2026-09-15 {hawk.lower_ascii()} 18")
+    expect is_true_within(20m, () => all_show(6, lines + ["total 270"]))
+
+    enter("ann", "correct 2026-09-15 osprey 1")
+    expect is_true_within(15m, () => all_show(6, ["2026-09-15 osprey 16", "total 268"]))
+  })
+}
+
+test "news crosses a slow channel while five of eight are off, and reaches one that's switched on" {
+  set_time_limit(120s)
+  with_channel(channel.slow, () => {
+    hand_out_season()
+    switch_all_on(8, off: 5)
+    wait(5m)
+    expect osprey_reaches(3, 15m)
+
+    switch_on(3, 8)
+    expect is_true_within(15m, () => all_show(4, ["total 1351"]))
+  })
+}
+
+test "news crosses a slow channel that drops and loses packets, while two of eight are off" {
+  set_time_limit(120s)
+  with_channel(Conditions { ..channel.slow, max_packets: 16, percent_lost: 10 }, () => {
+    hand_out_season()
+    switch_all_on(8, off: 2)
+    wait(5m)
+    expect osprey_reaches(6, 15m)
+  })
+}
+
+test "eight devices on fast links are quick, also when one comes back after an hour" {
+  set_time_limit(120s)
+  with_channel(Conditions {}, () => {
+    hand_out_season(days: 2)  // These peers compare thousands of times, which is slow to simulate.
+    for name in names {
+      start_peer(name, names.filter(other => other != name).map(other => "{other}:7400"))
+    }
+
+    wait(5m)
+    expect osprey_reaches(8, 15s)
+
+    partition([host("hal")])
+    enter("hal", "add 2026-09-15 merlin 2")
+    wait(1h)
+    heal_network()
+    expect is_true_within(2m, () => all_show(8, ["total 1353"]))
+  })
+}
