@@ -3,7 +3,7 @@ import time
 import server/scenarios { heal_network, host, partition, wait }
 import ./channel { Air, Channel, Conditions }
 import ./main
-import ./ridge { enter, hawks, is_true_within, start_peer, totals_at }
+import ./ridge { enter, hawks, is_true_within, pass, start_peer, totals_at }
 import ./samples
 
 with scenarios, Air = Channel.new()
@@ -21,14 +21,24 @@ fn with_channel(conditions: Conditions, scene: fn()) {
   })
 }
 
-// The device names all of the others, out of the first `count`.
-fn switch_on(device: Size, count: Size) {
-  others = List.filled_by(count, n => n).filter(n => n != device)
+// Which of the others each device names.
+type Naming = all | both_sides | the_first
+
+fn Naming.links(self, device: Size, other: Size) -> Bool {
+  match self {
+    :all => other != device
+    :both_sides => (other - device).abs() == 1
+    :the_first => other == 0 and device != 0
+  }
+}
+
+fn switch_on(device: Size, count: Size, naming: Naming = :all) {
+  others = List.filled_by(count, n => n).filter(n => naming.links(device, n))
   start_peer(names[device], others.map(n => "air:{7500 + n}"))
 }
 
-fn switch_all_on(count: Size, off: Size = 0) {
-  for device in 0..count - off { switch_on(device, count) }
+fn switch_all_on(count: Size, off: Size = 0, naming: Naming = :all) {
+  for device in 0..count - off { switch_on(device, count, naming) }
 }
 
 // Returns the files of a peer whose observer added `birds` of each species on each of these days.
@@ -56,16 +66,10 @@ fn hand_out_season(days: Int = 30) {
   for name in names { install(name, files) }
 }
 
-// Unlike one long wait, this skips none of the peers' turns.
-fn pass(time: Duration) {
-  var left = time
-  while left > 0s {
-    wait(min(left, 10m))
-    left -= 10m
-  }
+// Returns when the other traffic ends. The channel goes by its own machine's clock.
+fn hold_channel(time: Duration) {
+  pass(host("air").run_function(() => Air.hold(Clock.monotonic(), time)))
 }
-
-fn hold_channel(time: Duration) { pass(Air.hold(Clock.monotonic(), time)) }
 
 // Whether each of the first `count` devices has all of these lines in its totals.
 fn all_show(count: Size, lines: [Text]) -> Bool {
@@ -172,5 +176,106 @@ test "eight devices on fast links are quick, also when one comes back after an h
     wait(1h)
     heal_network()
     expect is_true_within(2m, () => all_show(8, ["total 1353"]))
+  })
+}
+
+test "seven neighbors on links with a long delay don't have to wait for each other" {
+  with_channel(Conditions { delay: 30s }, () => {
+    for name in names[1..] { start_peer(name, []) }
+
+    switch_on(0, 8)
+    wait(1m * each(0..4))
+    enter("ann", "add 2026-09-15 osprey 3")
+    expect is_true_within(7m, () => all_show(8, ["total 3"]))
+  })
+}
+
+// ## Any crowd
+
+data Crowd {
+  count: Size,
+  off: Size = 0,
+  naming: Naming = :all,
+  conditions: Conditions = channel.slow,
+  held: Duration = 10m,  // by other traffic
+}
+
+// Each device starts with a packet of news, and then other traffic builds up a queue.
+fn expect_no_jam(crowd: Crowd) {
+  on = crowd.count - crowd.off
+  with_channel(crowd.conditions, () => {
+    for name in names[..on] {
+      install(name, saved_counts(name, samples.first_day, 1, birds: 1))
+    }
+
+    switch_all_on(crowd.count, crowd.off, crowd.naming)
+    wait(2m)
+    hold_channel(crowd.held)
+    enter("ann", "correct 2026-09-15 osprey 0")
+    lines = ["2026-09-15 osprey {on - 1}", "2026-09-15 merlin {on}", "total {15 * on - 1}"]
+    expect is_true_within(2h, () => {
+      // The devices never make the queue much longer than the other traffic did.
+      expect Air.longest_queue() < crowd.held + 5m
+      all_show(on, lines)
+    })
+
+    // The queue has to go, and stay away.
+    wait(5m)
+    Air.forget_longest_queue()
+    wait(5m)
+    expect Air.longest_queue() <= 1m
+  })
+}
+
+type Count = Int where 2 <= it <= 8
+type Rate = Int where 1200 <= it <= 9600
+type Room = Int where 16 <= it <= 64
+type Percent = Int where 0 <= it <= 20
+type Minutes = Int where 0 <= it <= 10
+
+test "any crowd on one channel gets out of a queue, agrees, and then leaves the channel free" (
+  count: Count,
+  most_on: Count,
+  naming: Naming,
+  bits_per_second: Rate,
+  max_packets: Room?,
+  percent_lost: Percent,
+  minutes_held: Minutes,
+) {
+  set_time_limit(120s)
+  expect_no_jam(Crowd {
+    count,
+    off: max(count - most_on, 0),
+    naming,
+    conditions: Conditions { bits_per_second, max_packets, percent_lost },
+    held: 1m * minutes_held,
+  })
+}
+
+test "a crowd gets out of a long queue on the slowest channel, whoever names whom" {
+  set_time_limit(120s)
+  (count, naming) = each((3, Naming.all), (4, :all), (8, :all), (8, :both_sides), (8, :the_first))
+  expect_no_jam(Crowd { count, naming })
+}
+
+test "eight devices get out of a queue that has built up for an hour" {
+  set_time_limit(120s)
+  with_channel(channel.slow, () => {
+    hand_out_season()
+    switch_all_on(8)
+    wait(5m)
+    hold_channel(1h)
+    expect osprey_reaches(8, 2h)
+  })
+}
+
+test "eight devices agree when their fast links turn into one slow channel" {
+  set_time_limit(120s)
+  with_channel(Conditions {}, () => {
+    hand_out_season()
+    switch_all_on(8)
+    wait(10s)
+    Air.set(channel.slow)
+    expect osprey_reaches(8, 1h)
   })
 }

@@ -2,7 +2,7 @@
 import server/scenarios { host, wait }
 import ./channel { Air, Channel, Conditions }
 import ./main
-import ./ridge { enter, hawks, is_true_within, start_peer, totals_at }
+import ./ridge { enter, hawks, is_true_within, pass, start_peer, totals_at }
 
 with scenarios, Air = Channel.new()
 
@@ -257,6 +257,36 @@ test "a peer with ten neighbors is still quick when one comes back after a long 
     wait(5m + 2s * each(0..15))
     Air.set(Conditions {})
     expect is_true_within(30s, both_show_backlog)
+  })
+}
+
+type Neighbors = Int where 1 <= it <= 7
+type Minutes = Int where 2 <= it <= 10
+
+// Only Bo comes back, so the calls to the others go unanswered.
+test "however many neighbors a peer had on a slow channel, it's soon in step with one that's back" (
+  count: Neighbors,
+  seconds_up: u8,
+  seconds_down: u8,
+  minutes_down: Minutes,
+) {
+  set_time_limit(120s)
+  with_radio(ann_names: List.filled_by(count, n => "air:{7501 + n}"), () => {
+    enter_backlog()
+    for name in ["cy", "di"] { start_peer(name, []) }
+
+    Air.set(channel.slow)
+    wait(1s * seconds_up)
+    for name in ["bo", "cy", "di"] { host(name).kill() }
+
+    pass(1m * minutes_down + 1s * seconds_down)
+    enter("ann", "add 2026-09-20 merlin 1")
+    Air.set(Conditions {})
+    host("bo").start()
+    expect is_true_within(
+      if count <= 2 { 30s } else { 2m },
+      () => ["ann", "bo"].all(name => totals_at(name).has("total 451")),
+    )
   })
 }
 

@@ -36,13 +36,22 @@ pub fn totals_at(name: Str) -> List<Text> {
   result.stdout.lines().map(line => line.words().list().join(" "))
 }
 
+// Unlike one long wait, this skips none of the peers' turns.
+pub fn pass(time: Duration) {
+  var left = time
+  while left > 0s {
+    wait(min(left, 10m))
+    left -= 10m
+  }
+}
+
 // Looks twenty times, since `becomes_true` would spend a long wait on asking for totals.
 pub fn is_true_within(time: Duration, condition: fn() -> Bool) -> Bool {
   deadline = scenarios.now() + time.ms()
   while not condition() {
     left = 1ms * (deadline - scenarios.now())
     if left <= 0s { return false }
-    wait(min(left, time / 20))
+    pass(min(left, time / 20))
   }
 
   true
