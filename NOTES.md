@@ -4,7 +4,6 @@
 - **Who may gossip?** SPEC.md lets anyone ask for totals, but lets observers correct only their own counts. So the ridge's devices share one key, and gossip without it is ignored. Whoever has the key is trusted, and that includes the name that they give as their own.
 - **May a correction raise a count?** SPEC.md only speaks of downward ones, so a higher one is refused. Missed birds are entered as a sighting.
 - **How does a peer find its neighbors?** SPEC.md doesn't say, so each is given their addresses. There's no broadcast.
-- **How soon must a peer with many neighbors notice that one is back?** A fast link should catch up within 30 seconds, but a peer can't tell which silent neighbors share a slow channel, and calling them all that often could jam it. Rule 7 comes first. So each is called every 5 seconds, or 2.4 seconds times the number of neighbors if that's longer, and with more than ten it may take over 30 seconds. One whose link was slow may be called only every 20 seconds.
 
 ## Rules that must always hold
 1. Once entries stop and packets get through, even slowly, every peer shows the same totals, and they're what the observers entered, even between devices that never met.
@@ -13,7 +12,8 @@
 4. An entry that my device confirmed is never lost, even if its battery dies.
 5. What I enter after a restart always counts, and is never taken for old news.
 6. Only I can change my counts, and no count is ever below zero.
-7. My device never jams a slow link with its own packets so that no news gets across.
+7. My device never jams a slow link with its own packets so that no news gets across. That outranks how soon it notices that a neighbor is back.
+8. Up to eight devices on one slow channel never jam it between them, whether or not some are off, and they get out of a long queue by themselves. So rule 1 holds there too.
 
 ## Other rules
 - Names that differ only in case, spacing or how an accent was typed are the same, and are shown in lower case. Any other spelling is another species. To mend one, correct its count to 0 and add it again.
@@ -24,6 +24,8 @@
 - Devices with the same observer's name share that observer's counts, so a replacement device can correct the old one's once it has heard of them. If two of them correct one tally before they've met, the larger withdrawal stands.
 - Any program or user on a device can make entries as its observer.
 - A command repeats its request for about 12 seconds before it gives up.
+- A neighbor whose last reply took over 0.8 seconds counts as slow, whether that was the link, a queue or its disk. A peer that names several compares with a slow one only as often as it calls a silent one, which README.md gives.
+- A peer swaps tallies with one slow neighbor at a time. Another goes ahead meanwhile only if it answers about as quickly as it ever has, so neighbors on separate slow links whose delay varies a lot may wait for each other.
 - A neighbor has to be silent for 3 minutes, or lose one request 8 times, before the log says that it didn't answer. Only then is its name looked up again, in case its address has changed. The peer never stops trying.
 - A peer whose disk is full still shows the totals that it has, but confirms no entries and takes in no news.
 - Nothing is ever deleted. For a new season from zero, give every device a new data folder and a new key.

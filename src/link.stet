@@ -66,6 +66,9 @@ pub fn Link.ask_patiently(self, request: Request, edit pace: Pace) -> Reply {
   fail Failure.no_answer
 }
 
+// Returns once the neighbor has answered a probe, from which `pace` learns what the link is like.
+pub fn Link.try_out(self, edit pace: Pace) { _ = @ask_once(new_id(), probe, edit pace) }
+
 // Sends probes while the reply is late. They queue behind the request, so if one of them is
 // answered first, the request or its reply was probably lost, and this returns none.
 fn Link.ask_once(self, id: Int, request: Request, edit pace: Pace) -> Reply? {
@@ -78,7 +81,7 @@ fn Link.ask_once(self, id: Int, request: Request, edit pace: Pace) -> Reply? {
       return if answered == id { reply } else { none }
     }
 
-    pace.note_timeout()
+    pace.note_timeout(wait)
     waited += wait
     if waited >= patience or tasks.is_canceled() { fail Failure.no_answer }
 

@@ -251,12 +251,12 @@ test "a peer doesn't jam the channel by calling neighbors that are out of range"
   })
 }
 
-test "a peer with ten neighbors is still quick when one comes back after a long silence" {
+test "a peer with ten neighbors catches up with one that comes back in 16 seconds for each" {
   with_radio(ann_names: List.filled_by(10, n => "air:{7501 + n}"), () => {
     enter_backlog()
-    wait(5m + 2s * each(0..15))
+    wait(5m + 11s * each(0..15))
     Air.set(Conditions {})
-    expect is_true_within(30s, both_show_backlog)
+    expect is_true_within(16s * 10 + 5s, both_show_backlog)
   })
 }
 

@@ -1,44 +1,91 @@
-// How long gossip waits for a neighbor's reply before it sends a probe. That's learned from the
-// link, so nobody has to say how fast it is.
+// How often gossip calls a neighbor. That's learned from the link, so nobody has to say how fast it
+// is, or who shares it.
 
 const min_wait = 200ms
 
-// These limit how long it takes to notice that a link is back.
-const max_wait_if_silent = 5s
+// This limits how long it takes to notice that a slow link is back, unless the gap is longer.
 const max_wait_if_slow = 20s
 
 // A small packet takes about this long at 1,200 bits a second.
 const small_packet_time = 600ms
 
+// No round trip at 1,200 bits a second is as short as this.
+const max_fast_trip = 800ms
+
+// The pause between exchanges is random, so that peers don't fall into step and talk at once.
+const min_pause = 1s
+const max_pause = 3s
+
 pub type Pace {
-  round_trip: Duration,   // the longest of late
-  silence: Duration,      // spent waiting since the last reply, even in earlier exchanges
-  silent_wait: Duration,  // the wait once the silence is long
+  neighbor_count: Size,
+  round_trip: Duration,  // the longest of late
+  last_trip: Duration? = none,
+  quickest_trip: Duration? = none,  // of those before the last
+  silence: Duration = 0s,           // spent waiting since the last reply, even in earlier exchanges
 }
 
-// All of a peer's neighbors may be on one slow channel. Then its first requests queue behind each
-// other, and its probes to those who are out of range mustn't take over a quarter of the time.
+// The neighbors may all have started together, and their first calls may be in one queue.
 pub fn Pace.new(neighbor_count: Size) -> Pace {
-  one_packet_each = small_packet_time * neighbor_count
-  Pace {
-    round_trip: one_packet_each,
-    silence: 0s,
-    silent_wait: max(max_wait_if_silent, one_packet_each * 4),
+  Pace { neighbor_count, round_trip: small_packet_time * neighbor_count * neighbor_count }
+}
+
+fn random_below(limit: Duration) -> Duration { 1ms * Random.below(limit.ms()) }
+
+// The time between calls to a neighbor that's silent, or that may share a slow channel. It's about
+// as long as it can be if one that comes back is to be noticed in time. A call and its reply take
+// 1.15 seconds on the air, so all of a peer's calls take under an eighth of the channel. A queue
+// then shrinks even while it's so long that eight peers all take each other for silent.
+fn Pace.gap(self) -> Duration {
+  match @neighbor_count {
+    1 => 10s
+    2 => 22s - random_below(2s)
+    else => (16s - random_below(1s)) * @neighbor_count
   }
 }
 
-// The wait grows only gently with the silence, since on a fast link that mostly means lost packets.
-pub fn Pace.wait(self) -> Duration {
-  if_slow = min(@round_trip * 5 / 4, max_wait_if_slow)
-  if_silent = min(@silence / 4, @silent_wait)
-  max(min_wait, max(if_slow, if_silent))
+pub fn Pace.is_silent(self) -> Bool { @last_trip is none or @silence > 0s }
+
+// Whether the link is slow, and other neighbors may be on it too.
+pub fn Pace.may_be_crowded(self) -> Bool {
+  @neighbor_count > 1 and @last_trip is some(trip) and trip > max_fast_trip
 }
 
-pub fn Pace.note_timeout(edit self) { @silence += @wait() }
+// Whether the last round trip met no queue. One that's much quicker than ever before doesn't count,
+// since that only shows that the earlier ones met a longer queue.
+pub fn Pace.is_clear(self) -> Bool {
+  last = @last_trip else return false
+  last <= max_fast_trip
+    or (@quickest_trip is some(quickest) and quickest * 5 / 6 <= last <= quickest * 6 / 5)
+}
 
-pub fn Pace.note_reply(edit self, round_trip: Duration) {
-  // On a slow link, a small packet's quick trip says little about the next large one. So the
-  // estimate rises at once, but falls in steps.
-  @round_trip = max(round_trip, @round_trip / 2)
+// How long to rest after an exchange. A silent neighbor has just been waited for.
+pub fn Pace.pause(self) -> Duration {
+  if @may_be_crowded() and not @is_silent() { return @gap() }
+  min_pause + random_below(max_pause - min_pause)
+}
+
+// How long to wait for a reply before sending a probe. On a fast link a silence mostly means lost
+// packets, so the wait grows gently with it, but less so the more neighbors there are to probe.
+pub fn Pace.wait(self) -> Duration {
+  gap = @gap()
+  least = if @may_be_crowded() { gap / 2 } else { min_wait }
+  if_slow = min(@round_trip * 5 / 4, max(max_wait_if_slow, gap))
+  if_silent = min(@silence * @neighbor_count.clamp(2, 8) / 8, gap)
+  max(least, max(if_slow, if_silent))
+}
+
+pub fn Pace.note_timeout(edit self, waited: Duration) { @silence += waited }
+
+pub fn Pace.note_reply(edit self, trip: Duration) {
+  if @last_trip is some(last) {
+    // On a slow link, a small packet's quick trip says little about the next large one. So the
+    // estimate rises at once, but falls in steps.
+    @round_trip = max(trip, @round_trip / 2)
+    @quickest_trip = min(last, @quickest_trip else last)
+  } else {
+    @round_trip = trip
+  }
+
+  @last_trip = trip
   @silence = 0s
 }
