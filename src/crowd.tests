@@ -269,6 +269,27 @@ test "eight devices get out of a queue that has built up for an hour" {
   })
 }
 
+test "eight devices' backlogs cross one slow channel, even with the longest delay and losses" {
+  set_time_limit(120s)
+  bad = Conditions {
+    ..channel.slow,
+    delay: 20s,
+    jitter: 10s,
+    percent_lost: 20,
+    percent_repeated: 20,
+  }
+
+  (conditions, days, limit) = each((channel.slow, 5, 4h), (bad, 1, 2h))
+  with_channel(conditions, () => {
+    for name in names {
+      install(name, saved_counts(name, samples.first_day, days, birds: 1))
+    }
+
+    switch_all_on(8)
+    expect is_true_within(limit, () => all_show(8, ["total {8 * 15 * days}"]))
+  })
+}
+
 test "eight devices agree when their fast links turn into one slow channel" {
   set_time_limit(120s)
   with_channel(Conditions {}, () => {
