@@ -27,18 +27,42 @@ On a real ridge, use `--listen 0.0.0.0:7400`, leave out `--local`, and give a `-
 `add` and `correct` go to your own device's peer, on a port that other devices can't reach. `totals` needs no key, and takes `--day` and `--observer`. A command exits with 1 if the entry was refused, 2 if it was mistyped, and 3 if the peer didn't confirm it. In that case it prints an `--id` with which the entry is safe to repeat.
 
 ## Slow links
-Gossip is known to work on a link as slow as 1,200 bits a second, shared by both directions, and with a delay as long as 30 seconds each way. That holds with both at once, and with packets lost, repeated and reordered. You needn't say how fast a link is, and a slow neighbor doesn't hold up one on another link.
+Gossip is known to work on a link as slow as 1,200 bits a second, shared by both directions, and with a delay as long as 30 seconds each way. That holds with both at once, and with packets lost, repeated and reordered. You needn't say how fast a link is, and a slow neighbor doesn't hold up a fast one.
 
-In simulation, two peers swap 75 tallies each in about 80 seconds at 1,200 bits a second, and in 15 minutes with 30 seconds of delay each way. A channel that many devices share is slower: four that all name each other can take half an hour, and more than that haven't been tried. Calls to neighbors that are out of range take up to a quarter of a slow channel for each device, so name only those that may be near.
+In simulation, two peers swap 75 tallies each in about 80 seconds at 1,200 bits a second, and in 15 minutes with 30 seconds of delay each way.
 
 A command gives up after about 12 seconds, so `totals --from` may fail across a slow link, as it does at 2,400 bits a second. Its attempts also take up the channel for a minute or two. Ask your own device instead, which has the same totals once gossip has caught up.
+
+## Many devices on one channel
+Up to eight devices that all name each other are known to work on one channel of 1,200 bits a second, whether or not some are switched off. You needn't say who shares it. More than eight haven't been tried, and may jam it.
+
+This is how long news took to reach all of them, in simulation. For the first two rows they already shared a season of 450 tallies.
+
+| News | 3 devices | 5 devices | 8 devices |
+|-|-|-|-|
+| One entry | 1 minute | about 2 minutes | 3 to 7 minutes |
+| Three entries on each device | 1 to 2 minutes | 3 minutes | 8 to 14 minutes |
+| A day's 15 tallies on each device | | | about 30 minutes |
+| Five days' tallies on each device | | | 2 to 3 hours |
+| The season, for one new device | | | 30 minutes |
+
+Eight devices' calls take up about three fifths of such a channel even when there's no news. If other traffic holds it up, they work off the queue by themselves. News then gets across about 20 minutes after a hold-up of 10 minutes, and 90 minutes after one of an hour. Devices that name only one or two others call them more often, so a chain of eight can take twice as long to recover.
+
+The more neighbors a peer names, the less often it calls each one that's silent or slow. So name only those that may be near.
+
+| Neighbors that a peer names | It catches up with one that comes back on a fast link within |
+|-|-|
+| 1 or 2 | 30 seconds |
+| 3 to 7 | 2 minutes |
+| 8 or more | 16 seconds for each that it names, and 5 more |
 
 ## How it works
 - **Tallies** (src/tally.stet). A tally has two numbers, birds seen and birds withdrawn, and neither ever falls. Peers merge reports by taking the larger of each, so they need no clock. Each start of a peer has a random id and begins tallies of its own, so its entries can't look stale.
 - **Saving** (src/state.stet). An entry is on disk, with a receipt for its id, before it's confirmed or passed on.
-- **Gossip** (src/gossip.stet, src/spans.stet). One to three seconds after each exchange with a neighbor, a peer sends it a fingerprint of all its tallies. Where they differ, the two narrow the span down until its tallies fit in a packet, and then swap them. Peers that agree exchange just two small packets.
+- **Gossip** (src/gossip.stet, src/spans.stet). After a pause, which is one to three seconds on a fast link, a peer sends each neighbor a fingerprint of all its tallies. Where they differ, the two narrow the span down until its tallies fit in a packet, and then swap them. Peers that agree exchange just two small packets.
 - **Packets** (src/wire.stet). Each request gets one reply. A packet has at most 1,200 bytes: the mark `MCG1`, an id and a message in Stet's binary format, and for gossip an HMAC-SHA-256 of all that. Nothing is encrypted.
 - **Lost packets** (src/link.stet, src/pace.stet). A command just repeats its request. Gossip has one request in the air for each neighbor. If the reply takes longer than recent ones did, it sends small probes, and repeats the request only when a probe is answered first. So a slow link never fills up with copies.
+- **A shared channel** (src/gossip.stet, src/pace.stet). A peer can't tell which of its slow or silent neighbors share a channel, so it spaces its calls as if they all did. It has an exchange with one slow neighbor at a time, and sends the others only a probe. One whose probe meets no queue goes ahead anyway.
 
 On loopback, two new peers caught up with 50,000 tallies in 5 s, and with a million in 40 s, after which each peer held 50 to 100 MB. An exchange reads every tally, which takes about 7 ms for 50,000.
 
@@ -53,7 +77,7 @@ These take the store's library at its word.
 
 ## What's only tested or checked
 - That gossip finds and delivers every difference, so that the peers converge. Simulated devices run the real program through partitions, power failures, wrong clocks, and a relay that loses, repeats and reorders packets. Two spans that differ could have the same 64-bit fingerprint, by a chance of about 1 in 10^19.
-- That gossip works on slow links without jamming them, and stays quick on fast ones. The tests draw a simulated channel's rate, queue, delay and losses. It hasn't been tried on a real radio.
+- That gossip works on slow links without jamming them, and stays quick on fast ones. The tests draw a simulated channel's rate, queue, delay and losses, how many devices share it, and how long other traffic holds it up. It hasn't been tried on a real radio.
 - That confirmed entries outlast a crash, and that new ones count after a restart or a lost disk.
 - Adding up and printing the totals, the checking of signatures, and that every message fits in a packet.
 - That no count is below zero is part of a tally's type, and is checked whenever one is read from a packet or the disk.
