@@ -1,10 +1,12 @@
 // These tests run the real main on up to eight devices, which share one radio channel.
+import random
 import time
 import server/scenarios { heal_network, host, partition, wait }
 import ./channel { Air, Channel, Conditions }
 import ./main
-import ./ridge { enter, hawks, is_true_within, pass, start_peer, totals_at }
+import ./ridge { enter, hawks, is_true_within, observer_at, pass, start_peer, totals_at }
 import ./samples
+import ./tally
 
 with scenarios, Air = Channel.new()
 
@@ -32,13 +34,26 @@ fn Naming.links(self, device: Size, other: Size) -> Bool {
   }
 }
 
-fn switch_on(device: Size, count: Size, naming: Naming = :all) {
-  others = List.filled_by(count, n => n).filter(n => naming.links(device, n))
-  start_peer(names[device], others.map(n => "air:{7500 + n}"))
+const ordinary_name = 9
+const longest_name = tally.max_observer_size
+
+// The defaults are the easiest: observers such as "ann", whose devices start at once and list their
+// neighbors in one order. They then all call Ann first, and she passes everything on.
+data Lineup { name_size: Size = 0, shuffle_seed: Int? = none, between_starts: Duration = 0s }
+
+fn switch_on(device: Size, count: Size, naming: Naming = :all, lineup: Lineup = Lineup {}) {
+  var others = List.filled_by(count, n => n).filter(n => naming.links(device, n))
+  if lineup.shuffle_seed is some(seed) {
+    var rng = random.new(seed * names.size + device)
+    rng.shuffle(edit others)
+  }
+
+  if lineup.between_starts > 0s { wait(lineup.between_starts) }
+  start_peer(names[device], others.map(n => "air:{7500 + n}"), lineup.name_size)
 }
 
-fn switch_all_on(count: Size, off: Size = 0, naming: Naming = :all) {
-  for device in 0..count - off { switch_on(device, count, naming) }
+fn switch_all_on(count: Size, off: Size = 0, naming: Naming = :all, lineup: Lineup = Lineup {}) {
+  for device in 0..count - off { switch_on(device, count, naming, lineup) }
 }
 
 // Returns the files of a peer whose observer added `birds` of each species on each of these days.
@@ -61,9 +76,17 @@ fn install(name: Str, files: Map<Text, List<u8>>) {
 }
 
 // Every device gets another observer's 1350 birds, spread over the days before 2026-09-15.
-fn hand_out_season(days: Int = 30) {
-  files = saved_counts("zoe", samples.first_day - days, days, birds: 90 / days)
-  for name in names { install(name, files) }
+fn hand_out_season(days: Int = 30, name_size: Size = 0, to: [Str] = names) {
+  zoe = observer_at("zoe", name_size)
+  files = saved_counts(zoe, samples.first_day - days, days, birds: 90 / days)
+  for name in to { install(name, files) }
+}
+
+// Each of the first `count` devices gets its own observer's counts, from 2026-09-15 on.
+fn count_apart(count: Size, days: Int, birds: Int, name_size: Size = 0) {
+  for name in names[..count] {
+    install(name, saved_counts(observer_at(name, name_size), samples.first_day, days, birds))
+  }
 }
 
 // Returns when the other traffic ends. The channel goes by its own machine's clock.
@@ -84,12 +107,17 @@ fn osprey_reaches(count: Size, limit: Duration) -> Bool {
   is_true_within(limit, () => all_show(count, ["2026-09-15 osprey 1", "total 1351"]))
 }
 
+fn easy_or_hard() -> Lineup {
+  each(Lineup {}, Lineup { name_size: longest_name, shuffle_seed: 0 })
+}
+
 test "news crosses a slow channel that five or eight devices share" {
   set_time_limit(120s)
   (count, for_one, for_all) = each((5, 10m, 20m), (8, 20m, 45m))
+  lineup = easy_or_hard()
   with_channel(channel.slow, () => {
-    hand_out_season()
-    switch_all_on(count)
+    hand_out_season(name_size: lineup.name_size)
+    switch_all_on(count, lineup: lineup)
     wait(5m)
     expect osprey_reaches(count, for_one)
 
@@ -108,9 +136,10 @@ test "news crosses a slow channel that five or eight devices share" {
 
 test "eight devices that agree leave the channel free, and recover when it has been held up" {
   set_time_limit(120s)
+  lineup = easy_or_hard()
   with_channel(channel.slow, () => {
-    hand_out_season()
-    switch_all_on(8)
+    hand_out_season(name_size: lineup.name_size)
+    switch_all_on(8, lineup: lineup)
     pass(15m)
     Air.forget_longest_queue()
     pass(45m)
@@ -121,40 +150,50 @@ test "eight devices that agree leave the channel free, and recover when it has b
   })
 }
 
-test "six devices' counts of a day, and then a correction, cross one slow channel" {
-  set_time_limit(120s)
+fn expect_six_to_agree(limit: Duration, lineup: Lineup) {
   with_channel(channel.slow, () => {
-    for name in names[..6] {
-      install(name, saved_counts(name, samples.first_day, 1, birds: 3))
-    }
-
-    switch_all_on(6)
+    count_apart(6, days: 1, birds: 3, name_size: lineup.name_size)
+    switch_all_on(6, lineup: lineup)
     lines = hawks.map(hawk => "2026-09-15 {hawk.lower_ascii()} 18")
-    expect is_true_within(20m, () => all_show(6, lines + ["total 270"]))
+    expect is_true_within(limit, () => all_show(6, lines + ["total 270"]))
 
     enter("ann", "correct 2026-09-15 osprey 1")
     expect is_true_within(15m, () => all_show(6, ["2026-09-15 osprey 16", "total 268"]))
   })
 }
 
+test "six devices' counts of a day, and then a correction, cross one slow channel" {
+  set_time_limit(120s)
+  expect_six_to_agree(20m, Lineup {})
+}
+
+test "six devices' counts of a day cross with longer names too, whoever calls whom first" {
+  set_time_limit(120s)
+  (name_size, limit) = each((ordinary_name, 20m), (longest_name, 30m))
+  lineup = Lineup { name_size, shuffle_seed: each(0..6), between_starts: each(0s, 10s) }
+  expect_six_to_agree(limit, lineup)
+}
+
 test "news crosses a slow channel while five of eight are off, and reaches one that's switched on" {
   set_time_limit(120s)
+  lineup = easy_or_hard()
   with_channel(channel.slow, () => {
-    hand_out_season()
-    switch_all_on(8, off: 5)
+    hand_out_season(name_size: lineup.name_size)
+    switch_all_on(8, off: 5, lineup: lineup)
     wait(5m)
     expect osprey_reaches(3, 15m)
 
-    switch_on(3, 8)
+    switch_on(3, 8, lineup: lineup)
     expect is_true_within(15m, () => all_show(4, ["total 1351"]))
   })
 }
 
 test "news crosses a slow channel that drops and loses packets, while two of eight are off" {
   set_time_limit(120s)
+  lineup = easy_or_hard()
   with_channel(Conditions { ..channel.slow, max_packets: 16, percent_lost: 10 }, () => {
-    hand_out_season()
-    switch_all_on(8, off: 2)
+    hand_out_season(name_size: lineup.name_size)
+    switch_all_on(8, off: 2, lineup: lineup)
     wait(5m)
     expect osprey_reaches(6, 15m)
   })
@@ -196,6 +235,7 @@ data Crowd {
   count: Size,
   off: Size = 0,
   naming: Naming = :all,
+  lineup: Lineup = Lineup {},
   conditions: Conditions = channel.slow,
   held: Duration = 10m,  // by other traffic
 }
@@ -204,16 +244,16 @@ data Crowd {
 fn expect_no_jam(crowd: Crowd) {
   on = crowd.count - crowd.off
   with_channel(crowd.conditions, () => {
-    for name in names[..on] {
-      install(name, saved_counts(name, samples.first_day, 1, birds: 1))
-    }
-
-    switch_all_on(crowd.count, crowd.off, crowd.naming)
+    count_apart(on, days: 1, birds: 1, name_size: crowd.lineup.name_size)
+    switch_all_on(crowd.count, crowd.off, crowd.naming, crowd.lineup)
     wait(2m)
     hold_channel(crowd.held)
     enter("ann", "correct 2026-09-15 osprey 0")
     lines = ["2026-09-15 osprey {on - 1}", "2026-09-15 merlin {on}", "total {15 * on - 1}"]
-    expect is_true_within(2h, () => {
+
+    // The longest names make a tally over half as large again, so they get up to an hour more.
+    limit = 2h + 2m * max(crowd.lineup.name_size - 3, 0)
+    expect is_true_within(limit, () => {
       // The devices never make the queue much longer than the other traffic did.
       expect Air.longest_queue() < crowd.held + 5m
       all_show(on, lines)
@@ -231,12 +271,15 @@ type Count = Int where 2 <= it <= 8
 type Rate = Int where 1200 <= it <= 9600
 type Room = Int where 16 <= it <= 64
 type Percent = Int where 0 <= it <= 20
+type NameSize = Int where 3 <= it <= longest_name
 type Minutes = Int where 0 <= it <= 10
 
 test "any crowd on one channel gets out of a queue, agrees, and then leaves the channel free" (
   count: Count,
   most_on: Count,
   naming: Naming,
+  name_size: NameSize,
+  shuffle_seed: u8?,
   bits_per_second: Rate,
   max_packets: Room?,
   percent_lost: Percent,
@@ -247,6 +290,7 @@ test "any crowd on one channel gets out of a queue, agrees, and then leaves the 
     count,
     off: max(count - most_on, 0),
     naming,
+    lineup: Lineup { name_size, shuffle_seed: shuffle_seed.map(seed => Int(seed)) },
     conditions: Conditions { bits_per_second, max_packets, percent_lost },
     held: 1m * minutes_held,
   })
@@ -255,14 +299,15 @@ test "any crowd on one channel gets out of a queue, agrees, and then leaves the 
 test "a crowd gets out of a long queue on the slowest channel, whoever names whom" {
   set_time_limit(120s)
   (count, naming) = each((3, Naming.all), (4, :all), (8, :all), (8, :both_sides), (8, :the_first))
-  expect_no_jam(Crowd { count, naming })
+  expect_no_jam(Crowd { count, naming, lineup: easy_or_hard() })
 }
 
 test "eight devices get out of a queue that has built up for an hour" {
   set_time_limit(120s)
+  lineup = easy_or_hard()
   with_channel(channel.slow, () => {
-    hand_out_season()
-    switch_all_on(8)
+    hand_out_season(name_size: lineup.name_size)
+    switch_all_on(8, lineup: lineup)
     wait(5m)
     hold_channel(1h)
     expect osprey_reaches(8, 2h)
@@ -281,10 +326,7 @@ test "eight devices' backlogs cross one slow channel, even with the longest dela
 
   (conditions, days, limit) = each((channel.slow, 5, 4h), (bad, 1, 2h))
   with_channel(conditions, () => {
-    for name in names {
-      install(name, saved_counts(name, samples.first_day, days, birds: 1))
-    }
-
+    count_apart(8, days, birds: 1)
     switch_all_on(8)
     expect is_true_within(limit, () => all_show(8, ["total {8 * 15 * days}"]))
   })

@@ -53,13 +53,14 @@ fn try_exchange(neighbor: settings.Peer, key: RidgeKey, edit pace: Pace) -> Text
 // Returns false if the exchange has to be put off, because the channel is busy.
 fn exchange_if_room(neighbor: Link, edit pace: Pace) -> Bool {
   // A silent neighbor may be behind a long queue, which a large reply would only add to.
-  if pace.is_silent() { neighbor.try_out(edit pace) }
+  was_silent = pace.is_silent()
+  if was_silent { neighbor.try_out(edit pace) }
 
   if pace.may_be_crowded() {
     if exchange_in_turn(neighbor, edit pace) { return true }
 
     // The neighbor whose turn it is may be on another link.
-    neighbor.try_out(edit pace)
+    if not was_silent { neighbor.try_out(edit pace) }
     if not pace.is_clear() { return false }
   }
 

@@ -16,17 +16,23 @@ const max_fast_trip = 800ms
 const min_pause = 1s
 const max_pause = 3s
 
+const max_percent_slack = 20
+
+type Slack = Int where 0 <= it <= max_percent_slack
+
 pub type Pace {
   neighbor_count: Size,
   round_trip: Duration,  // the longest of late
   last_trip: Duration? = none,
   quickest_trip: Duration? = none,  // of those before the last
+  percent_slack: Slack = 0,         // how far from that a trip may be, and still count as clear
   silence: Duration = 0s,           // spent waiting since the last reply, even in earlier exchanges
 }
 
-// The neighbors may all have started together, and their first calls may be in one queue.
+// The neighbors may all have started together, and their first calls and replies may be in one
+// queue.
 pub fn Pace.new(neighbor_count: Size) -> Pace {
-  Pace { neighbor_count, round_trip: small_packet_time * neighbor_count * neighbor_count }
+  Pace { neighbor_count, round_trip: small_packet_time * 2 * neighbor_count * neighbor_count }
 }
 
 fn random_below(limit: Duration) -> Duration { 1ms * Random.below(limit.ms()) }
@@ -54,8 +60,11 @@ pub fn Pace.may_be_crowded(self) -> Bool {
 // since that only shows that the earlier ones met a longer queue.
 pub fn Pace.is_clear(self) -> Bool {
   last = @last_trip else return false
-  last <= max_fast_trip
-    or (@quickest_trip is some(quickest) and quickest * 5 / 6 <= last <= quickest * 6 / 5)
+  if last <= max_fast_trip { return true }
+
+  quickest = @quickest_trip else return false
+  percent = 100 + @percent_slack
+  quickest * 100 / percent <= last <= quickest * percent / 100
 }
 
 // How long to rest after an exchange. A silent neighbor has just been waited for.
@@ -68,7 +77,7 @@ pub fn Pace.pause(self) -> Duration {
 // packets, so the wait grows gently with it, but less so the more neighbors there are to probe.
 pub fn Pace.wait(self) -> Duration {
   gap = @gap()
-  least = if @may_be_crowded() { gap / 2 } else { min_wait }
+  least = if @may_be_crowded() { gap } else { min_wait }
   if_slow = min(@round_trip * 5 / 4, max(max_wait_if_slow, gap))
   if_silent = min(@silence * @neighbor_count.clamp(2, 8) / 8, gap)
   max(least, max(if_slow, if_silent))
@@ -81,6 +90,14 @@ pub fn Pace.note_reply(edit self, trip: Duration) {
     // On a slow link, a small packet's quick trip says little about the next large one. So the
     // estimate rises at once, but falls in steps.
     @round_trip = max(trip, @round_trip / 2)
+
+    // The first few trips may all have met a queue, and be much alike by chance.
+    @percent_slack = if @quickest_trip is none {
+      2
+    } else {
+      min(@percent_slack + 4, max_percent_slack)
+    }
+
     @quickest_trip = min(last, @quickest_trip else last)
   } else {
     @round_trip = trip

@@ -20,10 +20,14 @@ pub const hawks: [Str] = [
   "Northern Goshawk",
 ]
 
-pub fn start_peer(name: Str, neighbors: [Text]) {
+// An observer has their device's name, filled out to at least this size.
+pub fn observer_at(device: Str, name_size: Size) -> Text { device.pad_end(name_size, 'x') }
+
+pub fn start_peer(name: Str, neighbors: [Text], name_size: Size = 0) {
+  observer = observer_at(name, name_size)
   flags = neighbors.map(other => " --neighbor {other}").join("")
   host(name).start_service(
-    "RIDGE_KEY={samples.test_key} serve --observer {name} --listen 0.0.0.0:7400{flags}"
+    "RIDGE_KEY={samples.test_key} serve --observer {observer} --listen 0.0.0.0:7400{flags}"
   )
 }
 

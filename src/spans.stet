@@ -65,8 +65,9 @@ pub fn compare(state: State, span: Span, theirs: Fingerprint) -> Comparison {
   reports = first_reports(state, span, known: [])
   if reports.size == count { return :reports(reports) }
 
-  // There's no use in a part that's smaller than a packet.
-  :parts(split(state, span, max(count.ceil_div(max_parts), reports.size)))
+  // There's no use in a part that's much smaller than a packet. But the other tallies may have
+  // longer names than these, and a part that just fails to fit has to be split again.
+  :parts(split(state, span, max(count.ceil_div(max_parts), reports.size * 7 / 8)))
 }
 
 fn split(state: State, span: Span, part_size: Int) -> List<Part> {
