@@ -45,6 +45,15 @@ pub spec fn State.includes(self, other: State) -> Bool {
   }
 }
 
+// The sum of every tally of one day and species, for one observer or else for all of them.
+pub spec fn State.birds(self, subject: Subject, observer: Observer?) -> Int {
+  @tallies.entries().sum(row => if is_about(row.0, subject, observer) { row.1.count() } else { 0 })
+}
+
+pub spec fn is_about(key: TallyKey, subject: Subject, observer: Observer?) -> Bool {
+  key.0 == subject and (observer is none or observer == key.1)
+}
+
 // How much all of the counts together have risen.
 spec fn State.birds_gained_since(self, earlier: State) -> Int? {
   @tallies.sum_change(earlier.tallies, tally => tally.count())
@@ -69,27 +78,56 @@ data Receipt { entry: Entry, outcome: Outcome }
 // Applies an entry the first time that its id is seen, and gives every repeat the same answer. That
 // includes a refusal, or a late copy of a refused correction could wipe out newer sightings.
 pub fn State.enter(edit self, author: Author, id: EntryId, entry: Entry) -> Outcome {
-  // **Repeats.** An id is remembered, and an entry whose id is remembered changes nothing.
+  spec is_new = (old @receipts).row(id) is none
+  spec this_runs = (entry.subject, author.observer, author.run)
+  spec count_before = (old self).birds(entry.subject, author.observer)
+
+  // **Repeats.** An id is remembered with its answer. A repeat gets that, and changes nothing.
   claim @receipts.row(id) is not none
-  claim if (old @receipts).row(id) is not none { identical(self, old self) }
+  claim if is_new { @receipts.row(id) == Receipt { entry, outcome: result } }
+  claim if (old @receipts).row(id) is some(first) {
+    identical(self, old self)
+      and result == if first.entry == entry { first.outcome } else { Outcome.id_in_use }
+  }
 
   // **Amounts.** A new sighting adds just its birds, and a new correction removes just the excess.
-  spec is_new = (old @receipts).row(id) is none
-  spec seen = (old self).tally((entry.subject, author.observer, author.run)).seen
-
-  claim if is_new and entry.kind is :sighting and seen + entry.birds <= 1_000_000_000 {
-    result is :counted(_) and @birds_gained_since(old self) == entry.birds
+  claim if is_new and entry.kind is :sighting {
+    if (old self).tally(this_runs).seen + entry.birds <= 1_000_000_000 {
+      result is :counted(count)
+        and count == count_before + entry.birds
+        and @birds_gained_since(old self) == entry.birds
+    } else {
+      result is :too_many and identical(@tallies, old @tallies)
+    }
   }
 
   claim if is_new and entry.kind is :correction {
-    @birds_gained_since(old self)
-      == min(entry.birds - (old self).own_count(author.observer, entry.subject), 0)
+    if entry.birds <= count_before {
+      result == :counted(entry.birds)
+        and @birds_gained_since(old self) == entry.birds - count_before
+    } else {
+      result is :count_is_lower(count)
+        and count == count_before
+        and identical(@tallies, old @tallies)
+    }
   }
+
+  // **Answers.** The count that an observer is told is the one that all of their tallies now make.
+  claim if is_new and result is :counted(count) { count == @birds(entry.subject, author.observer) }
 
   // **Ownership.** An entry changes only its own observer's count, for its own day and species.
   claim every key: TallyKey {
     if key.0 != entry.subject or key.1 != author.observer {
       @tallies.row(key) == (old @tallies).row(key)
+    }
+  }
+
+  // **Runs.** A sighting goes in this run's tally, and a correction adds no sighting to any.
+  claim every key: TallyKey {
+    if entry.kind is :correction {
+      @tally(key).seen == (old self).tally(key).seen
+    } else {
+      key == this_runs or @tallies.row(key) == (old @tallies).row(key)
     }
   }
 
@@ -118,9 +156,15 @@ fn State.add_sighting(edit self, author: Author, subject: Subject, birds: Birds)
 
 // The observer's birds may be spread over the tallies of several runs.
 fn State.correct(edit self, observer: Observer, subject: Subject, birds: Birds) -> Outcome {
-  spec count_before = (old self).own_count(observer, subject)
+  spec count_before = (old self).birds(subject, observer)
 
-  claim (result is :counted(_)) == (birds <= count_before)
+  claim if birds <= count_before {
+    result == :counted(birds) and @birds(subject, observer) == birds
+  } else {
+    result is :count_is_lower(count) and count == count_before and identical(self, old self)
+  }
+
+  claim every key: TallyKey { @tally(key).seen == (old self).tally(key).seen }
   claim @birds_gained_since(old self) == min(birds - count_before, 0)
   claim every key: TallyKey {
     if key.0 != subject or key.1 != observer { @tallies.row(key) == (old @tallies).row(key) }
@@ -136,6 +180,7 @@ fn State.correct(edit self, observer: Observer, subject: Subject, birds: Birds) 
   for done, (key, tally) in own {
     invariant 0 <= excess <= own[done..].sum(row => row.1.count())
     invariant @birds_gained_since(old self) == birds - count + excess
+    invariant @birds(subject, observer) == birds + excess
     invariant every i in done..own.size { @tallies.row(own[i].0) == own[i].1 }
 
     withdrawn = min(excess, tally.count())
@@ -147,12 +192,26 @@ fn State.correct(edit self, observer: Observer, subject: Subject, birds: Birds) 
 }
 
 fn State.own_tallies(self, observer: Observer, subject: Subject) -> List<(TallyKey, Tally)> {
-  claim every row in result { row.0.0 == subject and row.0.1 == observer }
+  claim result == @tallies.entries().filter(row => is_about(row.0, subject, observer))
 
-  @tallies.all().under((subject, observer)).to_list()
+  own = @tallies.all().under((subject, observer)).to_list()
+  spec wanted = @tallies.entries().filter(row => is_about(row.0, subject, observer))
+
+  // Both lists are in the order of their keys, and have the same rows.
+  prove every row in own {
+    is_about(row.0, subject, observer) and @tallies.row(row.0) == row.1
+  }
+
+  prove every row in own { @tallies.entries().has(row) }
+  prove every row in own { wanted.has(row) }
+  prove every row in wanted { own.has(row) }
+  proof same_members_sorted(own, wanted, (a, b) => a.0 < b.0)
+  own
 }
 
 fn State.own_count(self, observer: Observer, subject: Subject) -> Int {
+  claim result == @birds(subject, observer)
+
   @own_tallies(observer, subject).sum(row => row.1.count())
 }
 
