@@ -28,7 +28,11 @@ pub data Subject is Ordered { day: time.DayNumber, species: Species }
 pub Subject is Bytes
 
 // No species sorts before this one.
-pub fn first_subject_on(day: time.DayNumber) -> Subject { Subject { day, species: "\0" } }
+pub fn first_subject_on(day: time.DayNumber) -> Subject {
+  claim every subject: Subject { (result <= subject) == (day <= subject.day) }
+
+  Subject { day, species: "\0" }
+}
 
 // The order of the parts keeps the tallies that add up to one total next to each other.
 pub type TallyKey = (Subject, Observer, Run)
