@@ -32,6 +32,7 @@ fn search(ours: State, theirs: State) -> (List<Report>, List<Span>) {
       }
       :parts(parts) => {
         expect 2 <= parts.size <= max_parts
+        expect differing_parts(theirs, span, parts).is_empty()
         pending.append(differing_parts(ours, span, parts))
       }
     }

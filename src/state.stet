@@ -221,6 +221,11 @@ pub fn State.knows(self, report: Report) -> Bool {
   @tallies.get(report.key) is some(tally) and tally.includes(report.tally)
 }
 
+// Whether one of the reports is this state's tally for the key, if it has one.
+pub spec fn State.is_reported(self, key: TallyKey, reports: [Report]) -> Bool {
+  @tallies.row(key) is not some(tally) or reports.has(Report { key, tally })
+}
+
 pub fn State.merge(edit self, reports: [Report]) {
   // **Merging.** Every report is taken in, and nothing that was known is lost.
   claim every report in reports { @knows(report) }
