@@ -69,9 +69,29 @@ fn rows_in(state: State, span: Span) -> store.Iter<TallyKey, Tally> {
 
 fn hash(report: Report) -> Fingerprint { xxh.xxh64(bytes.encode(report)) }
 
+spec fn hash_of(key: TallyKey, tally: Tally) -> Int {
+  proof report_size(Report { key, tally })
+
+  xxh.xxh64(bytes.written(Report { key, tally }))
+}
+
 pub fn fingerprint(state: State, span: Span) -> Fingerprint {
+  // It takes in the key and both numbers of every tally in the span, and nothing else.
+  claim result
+    == state.tallies.entries()
+      .sum(row => if span.has(row.0) { hash_of(row.0, row.1) } else { 0 })
+      .floor_mod(1 << 64)
+
   var sum: Fingerprint = 0
-  for row in rows_in(state, span) { sum +%= hash(Report { key: row.key(), tally: row.value() }) }
+  spec var left = rows_in(state, span).plan.rows
+  for row in rows_in(state, span) {
+    invariant every key: TallyKey { left.has(key) == _rest.rows_left().has(key) }
+    invariant sum == hashes_read(state, span, left).floor_mod(1 << 64)
+
+    proof read_one_more(state, span, left, row.key())
+    spec left = left.without(row.key())
+    sum +%= hash(Report { key: row.key(), tally: row.value() })
+  }
 
   sum
 }
@@ -149,6 +169,12 @@ pub fn compare(state: State, span: Span, theirs: Fingerprint) -> Comparison {
   proof pigeonhole(reports, report => report.key, rows_in(state, span).plan.rows.keys())
   if reports.size == count { return :reports(reports) }
 
+  // One tally would have fitted.
+  spec keys = rows_in(state, span).plan.rows.keys()
+  prove reports.size < count <= keys.size
+  prove span.has(keys[0]) and state.tallies.row(keys[0]) is not none
+  prove reports.size > 0
+
   // There's no use in a part that's much smaller than a packet. But the other tallies may have
   // longer names than these, and a part that just fails to fit has to be split again.
   :parts(split(state, span, max(count.ceil_div(max_parts), reports.size * 7 / 8)))
@@ -208,6 +234,21 @@ pub fn differing_parts(state: State, span: Span, parts: [Part]) -> List<Span> {
   spans
 }
 
+// ## For the proofs
+
+// The sum of the hashes that a walk has passed, if these rows are left.
+spec fn hashes_read(state: State, span: Span, left: SpecMap<TallyKey, Tally>) -> Int {
+  state.tallies.entries()
+    .sum(row => if span.has(row.0) and not left.has(row.0) { hash_of(row.0, row.1) } else { 0 })
+}
+
+proof fn read_one_more(state: State, span: Span, left: SpecMap<TallyKey, Tally>, key: TallyKey) {
+  require left.has(key), span.has(key), state.tallies.row(key) is not none
+  claim hashes_read(state, span, left.without(key))
+    == hashes_read(state, span, left) + hash_of(key, state.tally(key))
+}
+
+// So a packet always has room for a first report.
 proof fn report_size(report: Report) { claim bytes.written(report).size <= 160 }
 
 // Each part begins where the last one ended, so there's no gap, whatever their bounds are.
