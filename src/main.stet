@@ -17,6 +17,10 @@ import ./ridge_key { RidgeKey }
 import ./state { database, Entry, EntryId, EntryKind }
 import ./tally { Author, Birds, Observer, Species, Subject }
 import ./totals { Query }
+import ./wire
+
+// No message has more reports, parts or totals than a packet is meant to hold.
+claim before wire.encode(envelope) { envelope.message.is_short() }
 
 // Counts migrating birds, and shares the counts along a ridge.
 data Options {

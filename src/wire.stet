@@ -35,7 +35,23 @@ Envelope is Bytes
 // to be padded to a full packet, which makes a peer useless for flooding someone else.
 fn Envelope.is_padded(self) -> Bool { @message is :request(:totals(_)) }
 
+// Whether its list, if it has one, is within the limit for its kind.
+pub spec fn Message.is_short(self) -> Bool {
+  match self {
+    :request(:offer(reports)) | :reply(:compared(:reports(reports))) =>
+      spans.fit_in_a_packet(reports)
+    :reply(:compared(:parts(parts))) => parts.size <= spans.max_parts
+    :reply(:totals(page)) => page.totals.size <= totals.page_size
+    else => true
+  }
+}
+
 pub fn encode(envelope: Envelope) -> List<u8> {
+  // This leaves room for a signature. The prover doesn't follow how a list of records is written.
+  tested claim if envelope.message.is_short() and not envelope.is_padded() {
+    result.size <= 1200 - 32
+  }
+
   var packet = concat([mark, bytes.encode(envelope)])
   if envelope.is_padded() { packet.grow_to(max_packet_size, 0) }
   packet
@@ -47,4 +63,16 @@ pub fn decode(packet: [u8]) -> Envelope? {
   envelope = try bytes.try_decode_at<Envelope>(packet, edit end)
   expected_size = if envelope.is_padded() { max_packet_size } else { end }
   if packet.size == expected_size { envelope } else { none }
+}
+
+// What arrives is what was sent.
+pub proof fn reads_back(envelope: Envelope) {
+  claim decode(encode(envelope)) == envelope
+
+  // A request for totals is no longer than its padding.
+  if envelope.message is :request(:totals(query)) {
+    asked = Envelope { id: envelope.id, message: :request(:totals(query)) }
+    prove bytes.written(asked).size <= 1000
+    prove identical(asked, envelope)
+  }
 }

@@ -53,3 +53,16 @@ test "the largest message of each kind fits in a packet" {
   expect encode(Envelope { id: Int.min_value(), message: :reply(:totals(page)) }).size
     <= max_packet_size
 }
+
+type NameSize = Int where 1 <= it <= tally.max_species_size
+
+// Reports of one size seldom use up the last bytes of the limit, so these are of mixed sizes.
+test "a full packet of any reports fits" (name_sizes: [NameSize; 8]) {
+  var state = State.new()
+  state.merge(List.filled_by(50, n => large_report(n, name_sizes[n % 8])))
+  reports = spans.first_reports(state, spans.Span {}, known: [])
+  expect 0 < reports.size < 50
+
+  message = each<Message>(:request(:offer(reports)), :reply(:compared(:reports(reports))))
+  expect encode(Envelope { id: Int.min_value(), message }).size + signature_size <= 1200
+}
