@@ -8,7 +8,7 @@ import ./pace { Pace }
 import ./ridge_key { RidgeKey }
 import ./spans { Span }
 import ./state { database }
-import ./tally { Report }
+import ./tally { Report, TallyKey }
 
 // On a slow channel, a peer has an exchange with one neighbor at a time. That keeps the queue
 // short, and saves fetching the same news from all of them at once.
@@ -77,11 +77,46 @@ fn exchange_in_turn(neighbor: Link, edit pace: Pace) -> Bool {
   true
 }
 
+// Whether the key was in a span that the neighbor said was the same, or was in none of a span's
+// differing parts, or was in a span whose tallies were swapped.
+spec fn is_dealt_with(key: TallyKey) -> Bool {
+  (any Link.ask_patiently(_, request, _) returned reply {
+    request is :compare(span, _) and span.has(key) and reply is :compared(:same)
+  })
+    or (any spans.differing_parts(_, span, _) returned differing {
+      span.has(key) and every part in differing { not part.has(key) }
+    })
+    or (any offer_the_rest(_, _, span, _) returned _ { span.has(key) })
+}
+
+spec fn was_just_told(span: Span, comparison: spans.Comparison) -> Bool {
+  last spans.fingerprint(_, summed) returned ours
+    and summed == span
+    and last Link.ask_patiently(_, request, _) returned reply
+    and request == :compare(span, ours)
+    and reply == :compared(comparison)
+}
+
 // Only one request is in the air at a time, so a slow link isn't swamped. The last span is taken
 // first, so the latest days get through first.
 fn exchange(neighbor: Link, edit pace: Pace) {
+  // **Searching.** An exchange that ends well has dealt with every key.
+  claim if succeeds {
+    every key: TallyKey { is_dealt_with(key) }
+  }
+
+  // It goes by what the neighbor has just said of that span, and saves the tallies that it's sent.
+  claim before spans.differing_parts(_, span, parts) { was_just_told(span, :parts(parts)) }
+  claim before offer_the_rest(_, _, span, theirs) {
+    was_just_told(span, :reports(theirs)) and state.save_reports(theirs) returned _
+  }
+
   var pending: List<Span> = [Span {}]
   while pending.pop() is some(span) {
+    invariant every key: TallyKey {
+      is_dealt_with(key) or any each in pending { each.has(key) }
+    }
+
     ours = spans.fingerprint(database.state(), span)
     :compared(comparison) =
       neighbor.ask_patiently(:compare(span, ours), edit pace) else fail Failure.wrong_reply
@@ -96,9 +131,38 @@ fn exchange(neighbor: Link, edit pace: Pace) {
   }
 }
 
+spec fn is_in_a_batch(key: TallyKey) -> Bool {
+  any spans.first_reports(_, span, _) returned news {
+    span.has(key) and (news.last() is not some(last) or key <= last.key)
+  }
+}
+
+spec fn was_accepted(news: [Report]) -> Bool {
+  any Link.ask_patiently(_, request, _) returned reply {
+    request is :offer(offered) and offered == news and reply is :accepted
+  }
+}
+
 // Sends the neighbor each tally in the span that it doesn't have.
 fn offer_the_rest(neighbor: Link, edit pace: Pace, take span: Span, theirs: [Report]) {
+  // **Offering.** Each key of the span is within some batch, and each batch is accepted.
+  claim if succeeds {
+    every key: TallyKey {
+      if (old span).has(key) { is_in_a_batch(key) }
+    }
+  }
+
+  claim if succeeds {
+    after spans.first_reports(_, _, known) returned news {
+      known == theirs and (news.is_empty() or was_accepted(news))
+    }
+  }
+
   loop {
+    invariant every key: TallyKey {
+      if (old span).has(key) { span.has(key) or is_in_a_batch(key) }
+    }
+
     news = spans.first_reports(database.state(), span, known: theirs)
     span.after = (news.last() else return).key
     if neighbor.ask_patiently(:offer(news), edit pace) is not :accepted { fail Failure.wrong_reply }

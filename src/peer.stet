@@ -70,6 +70,20 @@ fn answer(caller: Caller, id: Int, request: Request) -> Reply? {
   claim if caller is not :observer(_) { state.save_entry never called }
   claim if caller is not :neighbor { state.save_reports never called }
 
+  // **Confirming.** What's confirmed has been saved, just as it was asked, and under its own id.
+  claim if succeeds and result is some(:entered(outcome)) {
+    caller is :observer(author)
+      and request is :enter(entry)
+      and last state.save_entry(author, id, entry) returned saved
+      and saved == outcome
+  }
+
+  claim if succeeds and result is some(:accepted) {
+    request is :offer(reports) and state.save_reports(reports) returned _
+  }
+
+  claim state.save_entry.calls.size <= 1
+
   match (caller, request) {
     (_, :totals(query)) => :totals(totals.page(database.state(), query))
     (:observer(author), :enter(entry)) => :entered(state.save_entry(author, id, entry))
