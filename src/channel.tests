@@ -18,12 +18,13 @@ pub data Conditions {
 pub const down = Conditions { percent_lost: 100 }
 pub const slow = Conditions { bits_per_second: 1200 }
 
-pub shared port Air = Channel { set, hold, book, longest_queue, forget_longest_queue }
+pub shared port Air = Channel { set, hold, book, longest_queue, forget_longest_queue, time_used }
 
 pub type Channel {
   conditions: Conditions = down,
   ends: List<MonotonicTime> = [],  // when each packet that it holds will have been sent
   longest: Duration = 0s,
+  used: Duration = 0s,
 }
 
 pub fn Channel.new() -> Channel { Channel {} }
@@ -42,6 +43,9 @@ pub fn Channel.longest_queue(self) -> Duration { @longest }
 
 pub fn Channel.forget_longest_queue(edit self) { @longest = 0s }
 
+// How long all of the devices' packets have taken on the air.
+pub fn Channel.time_used(self) -> Duration { @used }
+
 // Returns how long it will be until the packet has been sent, or none if there's no room for it.
 pub fn Channel.book(edit self, now: MonotonicTime, size: Int) -> (Duration, Conditions)? {
   @ends.retain(end => end > now)
@@ -50,6 +54,7 @@ pub fn Channel.book(edit self, now: MonotonicTime, size: Int) -> (Duration, Cond
   start = @ends.last() else now
   air_time = @conditions.bits_per_second.map(rate => 8s * (size + header_size) / rate) else 0s
   @ends.push(start + air_time)
+  @used += air_time
   @longest = max(@longest, start - now)
   (start + air_time - now, @conditions)
 }

@@ -229,6 +229,20 @@ test "seven neighbors on links with a long delay don't have to wait for each oth
   })
 }
 
+test "a peer with no news takes at most an eighth of the channel, whether or not it's answered" {
+  count = each(3..=8)
+  answering = each(0, 1, count - 1)
+  with_channel(channel.slow, () => {
+    for name in names[1..1 + answering] { start_peer(name, []) }
+
+    switch_on(0, count)
+    wait(5m)
+    before = Air.time_used()
+    pass(2h)
+    expect Air.time_used() - before <= 15m
+  })
+}
+
 // ## Any crowd
 
 data Crowd {

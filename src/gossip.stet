@@ -16,6 +16,8 @@ shared port Turn = semaphore.Semaphore
 
 // Runs until it's canceled. Each neighbor has a task, so a silent one doesn't hold up the others.
 pub fn run(neighbors: [settings.Peer], key: RidgeKey) {
+  claim before Pace.new(count) { count == neighbors.size }
+
   if neighbors.is_empty() { _ = tasks.sleep(forever) }
   with Turn = semaphore.Semaphore.new(1) {
     _ = tasks.map(
@@ -27,6 +29,11 @@ pub fn run(neighbors: [settings.Peer], key: RidgeKey) {
 }
 
 fn keep_in_step(neighbor: settings.Peer, key: RidgeKey, neighbor_count: Size) {
+  // **Pauses.** It rests between any two tries, for as long as `pace` says.
+  claim before try_exchange(_, _, _) { try_exchange.calls.size == rest.calls.size }
+  claim before rest(time) { last Pace.pause returned chosen and chosen == time }
+  claim never uses Link.send except [Link.ask_once]
+
   var last_status = "", pace = Pace.new(neighbor_count)
   loop {
     status = try_exchange(neighbor, key, edit pace)
@@ -36,9 +43,12 @@ fn keep_in_step(neighbor: settings.Peer, key: RidgeKey, neighbor_count: Size) {
       last_status = text
     }
 
-    if tasks.sleep(pace.pause()) is not :woke { return }
+    if not rest(pace.pause()) { return }
   }
 }
+
+// Returns false if it's canceled.
+fn rest(time: Duration) -> Bool { tasks.sleep(time) is :woke }
 
 // Returns how it went, for the log, or none if it was put off. The link is opened anew, in case the
 // address has changed.

@@ -48,7 +48,7 @@ pub fn Link.ask_with_id(self, id: Int, request: Request) -> Reply {
     if tasks.is_canceled() { break }
 
     @send(id, request)
-    (_, reply) = tasks.limit_waits(wait, () => @wait_for_reply([id])) else continue
+    (_, reply) = @reply_within(wait, [id]) else continue
     return unless_not_saved(reply)
   }
 
@@ -58,6 +58,12 @@ pub fn Link.ask_with_id(self, id: Int, request: Request) -> Reply {
 // For gossip. A reply that's late may be lost, or may still be on its way, and copies of a large
 // request or its reply would jam a slow link. So a request is sent again only once it looks lost.
 pub fn Link.ask_patiently(self, request: Request, edit pace: Pace) -> Reply {
+  claim before Link.ask_once(_, _, _, _) {
+    Link.ask_once never called or last Link.ask_once returned none
+  }
+
+  claim never uses Link.send except [Link.ask_once]
+
   id = new_id()
   for _ in 0..max_copies {
     if @ask_once(id, request, edit pace) is some(reply) { return unless_not_saved(reply) }
@@ -72,11 +78,28 @@ pub fn Link.try_out(self, edit pace: Pace) { _ = @ask_once(new_id(), probe, edit
 // Sends probes while the reply is late. They queue behind the request, so if one of them is
 // answered first, the request or its reply was probably lost, and this returns none.
 fn Link.ask_once(self, id: Int, request: Request, edit pace: Pace) -> Reply? {
+  // **No copies.** The request is sent once. All else is a probe, after a wait that `pace` chose.
+  claim before Link.send(_, _, sent) { Link.send never called or sent == :offer([]) }
+  claim before Link.send(_, _, _) {
+    Link.send.calls.size == Link.reply_within.calls.size
+      and Link.send.calls.size == Pace.note_timeout.calls.size
+  }
+
+  claim before Link.reply_within(_, time, _) { last Pace.wait returned chosen and chosen == time }
+  claim before Pace.note_timeout(_, time) {
+    last Pace.wait returned chosen and chosen == time and last Link.reply_within returned none
+  }
+
+  // A request counts as lost only if a probe was answered first.
+  claim if succeeds and result is none {
+    last Link.reply_within returned some((answered, _)) and answered != id
+  }
+
   var sent_at = Map.of_pairs([(id, Clock.monotonic())]), waited = 0s
   @send(id, request)
   loop {
     wait = pace.wait()
-    if tasks.limit_waits(wait, () => @wait_for_reply(sent_at.keys())) is some((answered, reply)) {
+    if @reply_within(wait, sent_at.keys()) is some((answered, reply)) {
       pace.note_reply(Clock.monotonic() - (sent_at.get(answered) else panic("we sent that id")))
       return if answered == id { reply } else { none }
     }
@@ -101,8 +124,14 @@ fn Link.send(self, id: Int, request: Request) {
   _ = Udp.write(@socket, @encode(Envelope { id, message: :request(request) }))
 }
 
+fn Link.reply_within(self, time: Duration, ids: [Int]) -> (Int, Reply)? {
+  tasks.limit_waits(time, () => @wait_for_reply(ids))
+}
+
 // Returns the first reply that has one of these ids, and skips late replies to earlier requests.
 fn Link.wait_for_reply(self, ids: [Int]) -> (Int, Reply)? {
+  claim if result is some((id, _)) { ids.has(id) }
+
   loop {
     var packet = List<u8>()
     match Udp.receive(@socket, edit packet, wire.max_packet_size) {

@@ -9,6 +9,9 @@ const max_wait_if_slow = 20s
 // A small packet takes about this long at 1,200 bits a second.
 const small_packet_time = 600ms
 
+// A call and its reply take at most this long on the air at that rate, if there's no news.
+const call_time = 1250ms
+
 // No round trip at 1,200 bits a second is as short as this.
 const max_fast_trip = 800ms
 
@@ -37,11 +40,22 @@ pub fn Pace.new(neighbor_count: Size) -> Pace {
 
 fn random_below(limit: Duration) -> Duration { 1ms * Random.below(limit.ms()) }
 
-// The time between calls to a neighbor that's silent, or that may share a slow channel. It's about
-// as long as it can be if one that comes back is to be noticed in time. A call and its reply take
-// 1.15 seconds on the air, so all of a peer's calls take under an eighth of the channel. A queue
-// then shrinks even while it's so long that eight peers all take each other for silent.
+// Whether a call to each neighbor this often takes at most an eighth of the channel. A queue then
+// shrinks even while it's so long that eight peers all take each other for silent.
+spec fn Pace.is_fair(self, time: Duration) -> Bool {
+  // The longest Duration is too short for a count that no command line could hold.
+  8 * min(@neighbor_count, 1_000_000_000) * call_time.micros() <= time.micros()
+}
+
+// Whether a call this often finds a neighbor that's back, within the time that README.md gives.
+spec fn Pace.is_prompt(self, time: Duration) -> Bool {
+  time.micros() <= 1_000_000 * if @neighbor_count <= 2 { 22 } else { 16 * @neighbor_count }
+}
+
+// The time between calls to a neighbor that's silent, or that may share a slow channel.
 fn Pace.gap(self) -> Duration {
+  claim @is_fair(result) and @is_prompt(result)
+
   match @neighbor_count {
     1 => 10s
     2 => 22s - random_below(2s)
@@ -53,6 +67,9 @@ pub fn Pace.is_silent(self) -> Bool { @last_trip is none or @silence > 0s }
 
 // Whether the link is slow, and other neighbors may be on it too.
 pub fn Pace.may_be_crowded(self) -> Bool {
+  // Even a probe and its reply take over a second at 1,200 bits a second.
+  claim if @neighbor_count >= 2 and @last_trip is some(trip) and trip >= 1s { result }
+
   @neighbor_count > 1 and @last_trip is some(trip) and trip > max_fast_trip
 }
 
@@ -69,6 +86,9 @@ pub fn Pace.is_clear(self) -> Bool {
 
 // How long to rest after an exchange. A silent neighbor has just been waited for.
 pub fn Pace.pause(self) -> Duration {
+  claim if @may_be_crowded() and not @is_silent() { @is_fair(result) } else { 1s <= result <= 3s }
+  claim @is_prompt(result)
+
   if @may_be_crowded() and not @is_silent() { return @gap() }
   min_pause + random_below(max_pause - min_pause)
 }
@@ -76,6 +96,12 @@ pub fn Pace.pause(self) -> Duration {
 // How long to wait for a reply before sending a probe. On a fast link a silence mostly means lost
 // packets, so the wait grows gently with it, but less so the more neighbors there are to probe.
 pub fn Pace.wait(self) -> Duration {
+  claim if @may_be_crowded() or @silence.seconds() >= 10 * max(@neighbor_count, 8) {
+    @is_fair(result)
+  }
+
+  claim result >= 200ms and @is_prompt(result)
+
   gap = @gap()
   least = if @may_be_crowded() { gap } else { min_wait }
   if_slow = min(@round_trip * 5 / 4, max(max_wait_if_slow, gap))
@@ -83,9 +109,15 @@ pub fn Pace.wait(self) -> Duration {
   max(least, max(if_slow, if_silent))
 }
 
-pub fn Pace.note_timeout(edit self, waited: Duration) { @silence += waited }
+pub fn Pace.note_timeout(edit self, waited: Duration) {
+  claim @silence == old @silence + waited
+
+  @silence += waited
+}
 
 pub fn Pace.note_reply(edit self, trip: Duration) {
+  claim @last_trip == trip and not @is_silent() and @neighbor_count == old @neighbor_count
+
   if @last_trip is some(last) {
     // On a slow link, a small packet's quick trip says little about the next large one. So the
     // estimate rises at once, but falls in steps.
