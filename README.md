@@ -36,15 +36,17 @@ A command gives up after about 12 seconds, so `totals --from` may fail across a 
 ## Many devices on one channel
 Up to eight devices that all name each other are known to work on one channel of 1,200 bits a second, whether or not some are switched off. You needn't say who shares it. More than eight haven't been tried, and may jam it.
 
-This is how long news took to reach all of them, in simulation. For the first two rows they already shared a season of 450 tallies.
+In simulation, news reached all of them within these times. For the first two rows they already shared a season of 450 tallies. The observers' names had 9 bytes. Each tally carries its observer's name, so allow up to twice as long for the longest, of 32.
 
 | News | 3 devices | 5 devices | 8 devices |
 |-|-|-|-|
-| One entry | 1 minute | about 2 minutes | 3 to 7 minutes |
-| Three entries on each device | 1 to 2 minutes | 3 minutes | 8 to 14 minutes |
-| A day's 15 tallies on each device | | | about 30 minutes |
-| Five days' tallies on each device | | | 2 to 3 hours |
-| The season, for one new device | | | 30 minutes |
+| One entry | 2 minutes | 3 minutes | 7 minutes |
+| Three entries on each device | 2 minutes | 6 minutes | 14 minutes |
+| A day's 15 tallies on each device | 3 minutes | 12 minutes | 45 minutes |
+| Five days' tallies on each device | | | 3 hours |
+| The season, for one new device | | | 20 minutes |
+
+Six devices swap a day's tallies within 20 minutes, or 30 with the longest names.
 
 Eight devices' calls take up about three fifths of such a channel even when there's no news. If other traffic holds it up, they work off the queue by themselves. News then gets across about 20 minutes after a hold-up of 10 minutes, and 90 minutes after one of an hour. Devices that name only one or two others call them more often, so a chain of eight can take twice as long to recover.
 

@@ -356,3 +356,56 @@ test "eight devices agree when their fast links turn into one slow channel" {
     expect osprey_reaches(8, 1h)
   })
 }
+
+// ## The times in README.md
+
+type News = one_entry | three_entries_each | days_each(Int) | season_for_one
+
+// Starts the devices with this news, and returns the total that they should all reach.
+fn News.begin(self, count: Size, lineup: Lineup) -> Int {
+  match self {
+    :one_entry | :three_entries_each => {
+      hand_out_season(name_size: lineup.name_size)
+      switch_all_on(count, lineup: lineup)
+      wait(5m)
+      (observers, entries) = if self is :one_entry { (1, 1) } else { (count, 3) }
+      for name in names[..observers] {
+        for hawk in hawks[..entries] { enter(name, "add 2026-09-15 \"{hawk}\" 1") }
+      }
+
+      1350 + observers * entries
+    }
+    :days_each(days) => {
+      count_apart(count, days, birds: 1, name_size: lineup.name_size)
+      switch_all_on(count, lineup: lineup)
+      15 * days * count
+    }
+    :season_for_one => {
+      hand_out_season(name_size: lineup.name_size, to: names[..count - 1])
+      switch_all_on(count, lineup: lineup)
+      1350
+    }
+  }
+}
+
+test "news takes no longer than README.md says, with ordinary names and with the longest" {
+  set_time_limit(120s)
+  (news, count, time) = each(
+    (News.one_entry, 3, 2m),
+    (News.one_entry, 5, 3m),
+    (News.one_entry, 8, 7m),
+    (News.three_entries_each, 3, 2m),
+    (News.three_entries_each, 5, 6m),
+    (News.three_entries_each, 8, 14m),
+    (News.days_each(1), 3, 3m),
+    (News.days_each(1), 5, 12m),
+    (News.days_each(1), 8, 45m),
+    (News.days_each(5), 8, 3h),
+    (News.season_for_one, 8, 20m),
+  )
+  (name_size, limit) = each((ordinary_name, time), (longest_name, time * 2))
+  with_channel(channel.slow, () => {
+    total = news.begin(count, Lineup { name_size, shuffle_seed: 1 })
+    expect is_true_within(limit, () => all_show(count, ["total {total}"]))
+  })
+}
