@@ -87,6 +87,32 @@ test "entries after a power failure count, as do those before it" {
   })
 }
 
+// With its disk intact, a device would count correctly even if all of its runs had one id.
+test "entries count on a device that has lost its disk, or gone back to a backup" {
+  has_backup = each(true, false)
+  with_ridge(() => {
+    enter("ann", "add 2026-09-15 osprey 2")
+    host("ann").send_sigterm()
+    backup = host("ann").edit_disk(disk => copy disk.files)
+    host("ann").start()
+    enter("ann", "add 2026-09-15 osprey 48")
+    all_settle_on(["2026-09-15 osprey 50"])
+
+    partition([host("ann")])
+    host("ann").send_sigterm()
+    host("ann").edit_disk(disk => {
+      disk.files = if has_backup { copy backup } else { Map() }
+    })
+
+    host("ann").start()
+    enter("ann", "add 2026-09-15 osprey 1")
+    expect totals_at("ann") == ["2026-09-15 osprey {if has_backup { 3 } else { 1 }}"]
+
+    heal_network()
+    all_settle_on(["2026-09-15 osprey 51"])
+  })
+}
+
 test "a backlog of many packets crosses in both directions" {
   with_ridge(() => {
     partition([host("ann")])
