@@ -4,6 +4,7 @@
 - **Who may gossip?** SPEC.md lets anyone ask for totals, but lets observers correct only their own counts. So the ridge's devices share one key, and gossip without it is ignored. Whoever has the key is trusted, and that includes the name that they give as their own.
 - **May a correction raise a count?** SPEC.md only speaks of downward ones, so a higher one is refused. Missed birds are entered as a sighting.
 - **How does a peer find its neighbors?** SPEC.md doesn't say, so each is given their addresses. There's no broadcast.
+- **Must six devices swap a day's counts in 20 minutes, whatever their observers' names?** The ticket that set that limit gave no names. It's taken to be for ordinary ones, and the longest get 30 minutes. To do much better, packets would have to stop repeating a name in every tally, and older peers couldn't read those.
 
 ## Rules that must always hold
 1. Once entries stop and packets get through, even slowly, every peer shows the same totals, and they're what the observers entered, even between devices that never met.
@@ -25,7 +26,7 @@
 - Any program or user on a device can make entries as its observer.
 - A command repeats its request for about 12 seconds before it gives up.
 - A neighbor whose last reply took over 0.8 seconds counts as slow, whether that was the link, a queue or its disk. A peer that names several compares with a slow one only as often as it calls a silent one, which README.md gives.
-- A peer swaps tallies with one slow neighbor at a time. Another goes ahead meanwhile only if it answers about as quickly as it ever has, so neighbors on separate slow links whose delay varies a lot may wait for each other.
+- A peer swaps tallies with one slow neighbor at a time. Another goes ahead meanwhile only if it answers about as quickly as it ever has, so neighbors on separate slow links whose delay varies a lot may wait for each other. For a neighbor's first six replies after a start, a smaller difference is enough to make it wait.
 - A neighbor has to be silent for 3 minutes, or lose one request 8 times, before the log says that it didn't answer. Only then is its name looked up again, in case its address has changed. The peer never stops trying.
 - A peer whose disk is full still shows the totals that it has, but confirms no entries and takes in no news.
 - Nothing is ever deleted. For a new season from zero, give every device a new data folder and a new key.

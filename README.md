@@ -29,7 +29,7 @@ On a real ridge, use `--listen 0.0.0.0:7400`, leave out `--local`, and give a `-
 ## Slow links
 Gossip is known to work on a link as slow as 1,200 bits a second, shared by both directions, and with a delay as long as 30 seconds each way. That holds with both at once, and with packets lost, repeated and reordered. You needn't say how fast a link is, and a slow neighbor doesn't hold up a fast one.
 
-In simulation, two peers swap 75 tallies each in about 80 seconds at 1,200 bits a second, and in 15 minutes with 30 seconds of delay each way.
+In simulation, two peers swap 75 tallies each in about 65 seconds at 1,200 bits a second, and in 10 minutes with 30 seconds of delay each way.
 
 A command gives up after about 12 seconds, so `totals --from` may fail across a slow link, as it does at 2,400 bits a second. Its attempts also take up the channel for a minute or two. Ask your own device instead, which has the same totals once gossip has caught up.
 
@@ -46,7 +46,7 @@ In simulation, news reached all of them within these times. For the first two ro
 | Five days' tallies on each device | | | 3 hours |
 | The season, for one new device | | | 20 minutes |
 
-Six devices swap a day's tallies within 20 minutes, or 30 with the longest names.
+The times vary with who happens to call whom. Six devices usually swap a day's tallies in 12 minutes, and of 350 runs with names of 9 or 12 bytes, just one took over 20 (it took 21). With the longest names they usually take 17 minutes, and took up to 25.
 
 Eight devices' calls take up about three fifths of such a channel even when there's no news. If other traffic holds it up, they work off the queue by themselves. News then gets across about 20 minutes after a hold-up of 10 minutes, and 90 minutes after one of an hour. Devices that name only one or two others call them more often, so a chain of eight can take twice as long to recover.
 
@@ -70,16 +70,39 @@ On loopback, two new peers caught up with 50,000 tallies in 5 s, and with a mill
 
 ## What's proved
 These take the store's library at its word.
+
+**Tallies** (src/tally.stet, src/state.stet)
 - Merging a tally's reports gives the same result in any order, however often they're repeated. A report from before a correction never brings the old count back.
 - A merge takes in every report, and makes no number up.
 - No change to the saved data loses a sighting, a correction or a receipt.
-- An entry whose id was seen before changes nothing.
-- A new sighting adds just its birds, up to a tally's limit, and a new correction removes just the excess. Neither touches another observer, day or species. Adding up the count that a correction starts from is only tested.
+
+**Entries** (src/state.stet, src/peer.stet)
+- An entry whose id was seen before changes nothing. It gets the first answer again, or is refused if the id was another entry's.
+- A new sighting adds just its birds, up to a tally's limit, and only to the tally of its author's run. That each start of a peer is a new run is only tested.
+- A new correction lowers the sum of all of its observer's tallies to just what was asked, or is refused if that would raise it. Neither kind of entry touches another observer, day or species, and a refused one changes no tally.
+- The count in the answer to a new entry is that sum.
+- A peer confirms an entry or a neighbor's reports only after the store has saved them.
 - A request is saved as an entry only if it's taken to be from this device, and as gossip only if it's taken to be from a neighbor. Telling which it is, by its socket and signature, is only tested.
 
+**Totals** (src/totals.stet)
+- Each total on a page is the sum of all of its tallies. A page has the days and species that were asked for, once each and in order, and says if more follow. Fetching the pages, adding up several days and printing are only tested.
+
+**Gossip** (src/spans.stet, src/gossip.stet)
+- A span's fingerprint is the sum of the hashes of all of its tallies.
+- A peer says that a span is the same only if the fingerprints match. Otherwise it sends all of its tallies in the span, or two to eight parts that cover it. That those are smaller, and have the right fingerprints, is only tested.
+- An exchange that ends without a failure has dealt with every key. The neighbor said that its span was the same, or it was in no part whose fingerprints differed, or the neighbor's tallies there were saved and the rest were offered and accepted.
+
+**Packets** (src/wire.stet, src/main.stet)
+- A message reads back as it was written.
+- No message has more than 1,100 bytes of reports, 8 parts or 12 totals. That it then fits in 1,200 bytes with its signature is only tested.
+
+**Pace** (src/pace.stet, src/link.stet, src/gossip.stet)
+- Gossip sends a request again only after a probe was answered first. While a reply is late it sends only probes, one after each wait, and it pauses between any two tries at an exchange.
+- If a peer names several neighbors, its waits and pauses for a slow one are so long that one call to each, in that time, takes at most an eighth of a channel of 1,200 bits a second. So are any peer's waits for a neighbor that's been silent for 80 seconds, or for 10 for each that it names if that's more. The pause after giving up on a silent one is short, since a wait has just ended.
+- No wait or pause is longer than 22 seconds with one or two neighbors, or 16 seconds for each with more.
+
 ## What's only tested or checked
-- That gossip finds and delivers every difference, so that the peers converge. Simulated devices run the real program through partitions, power failures, wrong clocks, and a relay that loses, repeats and reorders packets. Two spans that differ could have the same 64-bit fingerprint, by a chance of about 1 in 10^19.
-- That gossip works on slow links without jamming them, and stays quick on fast ones. The tests draw a simulated channel's rate, queue, delay and losses, how many devices share it, and how long other traffic holds it up. It hasn't been tried on a real radio.
+- That those steps together make the peers converge: that exchanges end, and that news gets from each peer to every other. Simulated devices run the real program through partitions, power failures, wrong clocks, and a relay that loses, repeats and reorders packets. Two spans that differ could have the same 64-bit fingerprint, by a chance of about 1 in 10^19.
+- That gossip works on slow links without jamming them, and stays quick on fast ones. The proofs are about the waits that are chosen, and not the time that passes or the traffic that news makes, and one try can make more than one call. So tests measure a call's time on the air, an idle peer's share of the channel, and the times in the tables above. They also draw a simulated channel's rate, queue, delay and losses, how many devices share it, the size of their observers' names, the order of their neighbors, and how long other traffic holds it up. It hasn't been tried on a real radio.
 - That confirmed entries outlast a crash, and that new ones count after a restart or a lost disk.
-- Adding up and printing the totals, the checking of signatures, and that every message fits in a packet.
 - That no count is below zero is part of a tally's type, and is checked whenever one is read from a packet or the disk.
