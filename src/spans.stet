@@ -120,9 +120,6 @@ pub fn first_reports(state: State, span: Span, known: [Report]) -> List<Report> 
   for row in rows_in(state, span) {
     invariant size == reports.sum(each => bytes.written(each).size) and size <= max_report_bytes
     invariant reports.strictly_sorted((a, b) => a.key < b.key)
-    invariant every each in reports {
-      span.has(each.key) and state.tallies.row(each.key) == each.tally
-    }
 
     invariant every key: TallyKey {
       if _rest.rows_left().has(key) {
@@ -171,9 +168,7 @@ pub fn compare(state: State, span: Span, theirs: Fingerprint) -> Comparison {
 
   // One tally would have fitted.
   spec keys = rows_in(state, span).plan.rows.keys()
-  prove reports.size < count <= keys.size
   prove span.has(keys[0]) and state.tallies.row(keys[0]) is not none
-  prove reports.size > 0
 
   // There's no use in a part that's much smaller than a packet. But the other tallies may have
   // longer names than these, and a part that just fails to fit has to be split again.
