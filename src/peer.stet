@@ -84,6 +84,16 @@ fn answer(caller: Caller, id: Int, request: Request) -> Reply? {
 
   claim state.save_entry.calls.size <= 1
 
+  // **Questions.** Each gets the answer that was worked out for it.
+  claim if succeeds and request is :totals(query) {
+    last totals.page(query: query) returned page and result == some(:totals(page))
+  }
+
+  claim if succeeds and caller is :neighbor and request is :compare(span, theirs) {
+    last spans.compare(span: span, theirs: theirs) returned found
+      and result == some(:compared(found))
+  }
+
   match (caller, request) {
     (_, :totals(query)) => :totals(totals.page(database.state(), query))
     (:observer(author), :enter(entry)) => :entered(state.save_entry(author, id, entry))
