@@ -99,5 +99,14 @@ test "a command gives up after about 12 seconds" {
   })
 }
 
+test "a name is the same whichever kind of space is in it" {
+  space = each("\u{a0}", "\u{2009}", "\u{202f}", "\u{3000}", " \u{a0}")
+  with_peer(() => {
+    expect hawks("add 2026-09-15 \"bald{space}eagle\" 50").exit_code == 0
+    expect hawks("correct 2026-09-15 \"bald eagle\" 5").exit_code == 0
+    expect hawks("totals").stdout == "2026-09-15  bald eagle  5\ntotal                   5\n"
+  })
+}
+
 expect plain_name("  Cooper's   HAWK ") == "cooper's hawk"
 expect plain_name("E\u{301}pervier") == plain_name("épervier")
