@@ -8,7 +8,7 @@ import ./tally { Species }
 import ./totals { Query, Total }
 
 // Names that differ only in case or spacing have to land in the same total.
-pub fn plain_name(typed: Str) -> Text { unicode.name_key(typed).words().list().join(" ") }
+pub fn plain_name(typed: Str) -> Text { unicode.words(unicode.name_key(typed)).join(" ") }
 
 pub fn enter(peer: Link, id: EntryId, entry: Entry) -> u8 {
   outcome = send_entry(peer, id, entry) catch e {
