@@ -222,6 +222,22 @@ test "a neighbor's slow disk isn't taken for lost packets" {
   })
 }
 
+test "a peer whose disk is full still passes on its entries, whichever of the two asks" {
+  (full, other) = each(("ann", "bo"), ("bo", "ann"))
+  with_radio(() => {
+    enter_backlog()
+    host(full).set_disk_fault(:full)
+    since = scenarios.checkpoint()
+    Air.set(Conditions {})
+    wait(1m)
+    expect totals_at(other).has("total 450") and totals_at(full).has("total 225")
+    expect not since.was_logged("in step")
+
+    host(full).set_disk_fault(:ok)
+    expect is_true_within(10s, both_show_backlog)
+  })
+}
+
 test "the log says when a neighbor has gone silent, and when it's back" {
   with_radio(() => {
     since = scenarios.checkpoint()
