@@ -159,6 +159,44 @@ test "whatever fails while observers enter counts together, the peers settle on 
   })
 }
 
+type Holder = ann | bo | both
+type Asker = ann | bo | both
+
+// Each holder has a third of a packet of tallies, so spans differ in every way.
+test "all that a peer has saved reaches a neighbor that can save it, whoever has what and asks" (
+  holders: [Holder; 12],
+  asker: Asker,
+  is_anns_disk_full: Bool,
+) {
+  set_time_limit(120s)
+  scenarios.run(main.main, autostart: false, () => {
+    start_peer("ann", if asker is :bo { [] } else { ["bo"] })
+    start_peer("bo", if asker is :ann { [] } else { ["ann"] })
+    var expected = enter_share("ann", holders, :both)
+    wait(10s)
+
+    partition([host("ann")])
+    expected += enter_share("ann", holders, :ann) + enter_share("bo", holders, :bo)
+    if is_anns_disk_full { host("ann").set_disk_fault(:full) }
+    heal_network()
+    wait(1m)
+    expect totals_at("bo") == expected.sorted()
+  })
+}
+
+// Enters the tallies that this holder has, and returns their lines.
+fn enter_share(name: Str, holders: [Holder], holder: Holder) -> List<Text> {
+  var lines = List<Text>()
+  for n in 0..4 * holders.size {
+    if holders[n / 4] != holder { continue }
+    line = "2026-09-15 {"very-".repeat(10)}rare-hawk-{10 + n} 1"
+    enter(name, "add {line}")
+    lines.push(line)
+  }
+
+  lines
+}
+
 // Repeats a command until it's confirmed or refused, and returns whether it was confirmed.
 fn enter_over_bad_radio(name: Str, command: Str, id: Int) -> Bool {
   for _ in 0..20 {
