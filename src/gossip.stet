@@ -30,13 +30,13 @@ pub fn run(neighbors: [settings.Peer], key: RidgeKey) {
 
 fn keep_in_step(neighbor: settings.Peer, key: RidgeKey, neighbor_count: Size) {
   // **Pauses.** It rests between any two tries, for as long as `pace` says.
-  claim before try_exchange(_, _, _) { try_exchange.calls.size == rest.calls.size }
+  claim before try_exchange(_, _, _, _) { try_exchange.calls.size == rest.calls.size }
   claim before rest(time) { last Pace.pause returned chosen and chosen == time }
   claim never uses Link.send except [Link.ask_once]
 
-  var last_status = "", pace = Pace.new(neighbor_count)
+  var last_status = "", pace = Pace.new(neighbor_count), unreached: Span? = none
   loop {
-    status = try_exchange(neighbor, key, edit pace)
+    status = try_exchange(neighbor, key, edit pace, edit unreached)
     if tasks.is_canceled() { return }
     if status is some(text) and text != last_status {
       Log.line("neighbor {neighbor.host}:{neighbor.port}: {text}")
@@ -52,8 +52,16 @@ fn rest(time: Duration) -> Bool { tasks.sleep(time) is :woke }
 
 // Returns how it went, for the log, or none if it was put off. The link is opened anew, in case the
 // address has changed.
-fn try_exchange(neighbor: settings.Peer, key: RidgeKey, edit pace: Pace) -> Text? {
-  is_done = exchange_if_room(link.open(neighbor.host, neighbor.port, key), edit pace) catch e {
+fn try_exchange(
+  neighbor: settings.Peer,
+  key: RidgeKey,
+  edit pace: Pace,
+  edit unreached: Span?,
+) -> Text? {
+  is_done = {
+    connected = link.open(neighbor.host, neighbor.port, key)
+    exchange_if_room(connected, edit pace, edit unreached)
+  } catch e {
     return "{e}"
   }
 
@@ -61,26 +69,30 @@ fn try_exchange(neighbor: settings.Peer, key: RidgeKey, edit pace: Pace) -> Text
 }
 
 // Returns false if the exchange has to be put off, because the channel is busy.
-fn exchange_if_room(neighbor: Link, edit pace: Pace) -> Bool {
+fn exchange_if_room(neighbor: Link, edit pace: Pace, edit unreached: Span?) -> Bool {
   // A silent neighbor may be behind a long queue, which a large reply would only add to.
   was_silent = pace.is_silent()
   if was_silent { neighbor.try_out(edit pace) }
 
   if pace.may_be_crowded() {
-    if exchange_in_turn(neighbor, edit pace) { return true }
+    if exchange_in_turn(neighbor, edit pace, edit unreached) { return true }
 
     // The neighbor whose turn it is may be on another link.
     if not was_silent { neighbor.try_out(edit pace) }
     if not pace.is_clear() { return false }
   }
 
-  exchange(neighbor, edit pace)
+  exchange(neighbor, edit pace, edit unreached)
   true
 }
 
 // Returns false if it's another neighbor's turn.
-fn exchange_in_turn(neighbor: Link, edit pace: Pace) -> Bool {
-  semaphore.with_permit(Turn, 0s, () => exchange(neighbor, edit pace)) catch tasks.CancelReason(_) {
+fn exchange_in_turn(neighbor: Link, edit pace: Pace, edit unreached: Span?) -> Bool {
+  semaphore.with_permit(
+    Turn,
+    0s,
+    () => exchange(neighbor, edit pace, edit unreached),
+  ) catch tasks.CancelReason(_) {
     return false
   }
 
@@ -96,7 +108,7 @@ spec fn is_dealt_with(key: TallyKey) -> Bool {
     or (any spans.differing_parts(_, span, _) returned differing {
       span.has(key) and every part in differing { not part.has(key) }
     })
-    or (any offer_the_rest(_, _, span, _) returned _ { span.has(key) })
+    or (any swap_reports(_, _, span, _) returned _ { span.has(key) })
 }
 
 spec fn was_just_told(span: Span, comparison: spans.Comparison) -> Bool {
@@ -109,19 +121,21 @@ spec fn was_just_told(span: Span, comparison: spans.Comparison) -> Bool {
 
 // Only one request is in the air at a time, so a slow link isn't swamped. The last span is taken
 // first, so the latest days get through first.
-fn exchange(neighbor: Link, edit pace: Pace) {
+//
+// A full disk ends every exchange at the first span that it can't save. So the next one begins with
+// the keys that were `unreached`, or that device's own tallies there would never get out.
+fn exchange(neighbor: Link, edit pace: Pace, edit unreached: Span?) {
   // **Searching.** An exchange that ends well has dealt with every key.
   claim if succeeds {
     every key: TallyKey { is_dealt_with(key) }
   }
 
-  // It goes by what the neighbor has just said of that span, and saves the tallies that it's sent.
+  // It goes by what the neighbor has just said of that span.
   claim before spans.differing_parts(_, span, parts) { was_just_told(span, :parts(parts)) }
-  claim before offer_the_rest(_, _, span, theirs) {
-    was_just_told(span, :reports(theirs)) and state.save_reports(theirs) returned _
-  }
+  claim before swap_reports(_, _, span, theirs) { was_just_told(span, :reports(theirs)) }
 
   var pending: List<Span> = [Span {}]
+  if unreached is some(first) { pending.push(first) }
   while pending.pop() is some(span) {
     invariant every key: TallyKey {
       is_dealt_with(key) or any each in pending { each.has(key) }
@@ -133,12 +147,30 @@ fn exchange(neighbor: Link, edit pace: Pace) {
     match comparison {
       :same => {}
       :parts(parts) => pending.append(spans.differing_parts(database.state(), span, parts))
-      :reports(theirs) => {
-        state.save_reports(theirs)
-        offer_the_rest(neighbor, edit pace, span, theirs)
+      :reports(theirs) => swap_reports(neighbor, edit pace, span, theirs) catch e {
+        if e is not Failure(:no_answer) { unreached = span.after.map(key => Span { through: key }) }
+        fail e
       }
     }
   }
+
+  unreached = none
+}
+
+fn swap_reports(neighbor: Link, edit pace: Pace, span: Span, theirs: [Report]) {
+  claim if succeeds {
+    state.save_reports(theirs) returned _ and offer_the_rest(_, _, span, theirs) returned _
+  }
+
+  // This peer offers its news even if it can't save the neighbor's.
+  claim offer_the_rest(_, _, span, theirs) called
+
+  state.save_reports(theirs) catch e {
+    offer_the_rest(neighbor, edit pace, span, theirs)
+    fail e
+  }
+
+  offer_the_rest(neighbor, edit pace, span, theirs)
 }
 
 spec fn is_in_a_batch(key: TallyKey) -> Bool {
