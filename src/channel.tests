@@ -11,6 +11,7 @@ pub data Conditions {
   max_packets: Int? = none,  // One that's sent while the channel holds this many is dropped.
   delay: Duration = 0s,
   jitter: Duration = 0s,  // Up to this much more delay, which reorders packets.
+  express_size: Int = 0,  // A packet of up to this size skips the delay, and overtakes larger ones.
   percent_lost: Int = 0,  // after taking their time on the air
   percent_repeated: Int = 0,
 }
@@ -65,9 +66,10 @@ fn transmit(packet: [u8], deliver: concurrent fn()) {
   (until_sent, conditions) = Air.book(Clock.monotonic(), packet.size) else return
   if happens(conditions.percent_lost) { return }
 
+  delay = if packet.size <= conditions.express_size { 0s } else { conditions.delay }
   tasks.each_index(if happens(conditions.percent_repeated) { 2 } else { 1 }, _ => {
     jitter = 1ms * Random.below(conditions.jitter.ms() + 1)
-    if tasks.sleep(until_sent + conditions.delay + jitter) is :woke { deliver() }
+    if tasks.sleep(until_sent + delay + jitter) is :woke { deliver() }
   })
 }
 

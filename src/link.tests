@@ -84,6 +84,15 @@ test "news crosses a link with a long delay" {
   })
 }
 
+test "a backlog crosses a link on which small packets overtake large ones" {
+  (delay, limit) = each((3s, 2m), (30s, 15m))
+  with_radio(() => {
+    enter_backlog()
+    Air.set(Conditions { delay, express_size: 200 })
+    expect is_true_within(limit, both_show_backlog)
+  })
+}
+
 test "a slow neighbor doesn't hold up a fast one" {
   with_radio(ann_names: [bo_by_radio, "cy:7400"], () => {
     enter_backlog()
