@@ -66,10 +66,10 @@ fn transmit(packet: [u8], deliver: concurrent fn()) {
   (until_sent, conditions) = Air.book(Clock.monotonic(), packet.size) else return
   if happens(conditions.percent_lost) { return }
 
-  delay = if packet.size <= conditions.express_size { 0s } else { conditions.delay }
   tasks.each_index(if happens(conditions.percent_repeated) { 2 } else { 1 }, _ => {
     jitter = 1ms * Random.below(conditions.jitter.ms() + 1)
-    if tasks.sleep(until_sent + delay + jitter) is :woke { deliver() }
+    delay = if packet.size <= conditions.express_size { 0s } else { conditions.delay + jitter }
+    if tasks.sleep(until_sent + delay) is :woke { deliver() }
   })
 }
 

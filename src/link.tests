@@ -185,6 +185,20 @@ test "on any link, even one that changes, the peers agree and never jam it" (
   })
 }
 
+// From just over a probe's size to just under a full packet's.
+type PacketSize = Int where 64 <= it <= 1000
+
+test "on any link, the peers agree whichever sizes of packet overtake the rest" (
+  link: AnyLink,
+  express_size: PacketSize,
+  do_both_ask: Bool,
+) {
+  set_time_limit(120s)
+  with_radio(bo_names: if do_both_ask { [ann_by_radio] } else { [] }, () => {
+    swap_news(15, Conditions { ..link.conditions(), express_size })
+  })
+}
+
 test "the peers agree when a fast link turns into the worst that's allowed" {
   worst = Conditions {
     ..channel.slow,
