@@ -9,9 +9,12 @@ import ./wire { Envelope, Reply, Request }
 // A command's request is sent once for each of these, which is how long to wait for its reply.
 const command_waits: [Duration] = [300ms, 600ms, 1.2s, 2s, 2s, 2s, 2s, 2s]
 
-// Gossip gives up on a request once it has been lost this often, or after this long with no reply
-// to it or to a probe. That leaves time for lost probes on top of a round trip of a minute.
-const max_copies = 8
+// Gossip's request is sent once for each of these, which is how long to go on waiting for its reply
+// once it looks lost. It may only have been overtaken, so they add up to a round trip of a minute.
+const grace_times: [Duration] = [0s, 0s, 0s, 0s, 0s, 1s, 2s, 4s, 8s, 15s, 15s, 15s]
+
+// Gossip also gives up after this long with no reply to a request or to a probe. That leaves time
+// for lost probes on top of a round trip of a minute.
 const patience = 3m
 
 // An offer of nothing is small, and so is its reply. It also waits its turn at the neighbor's disk,
@@ -65,8 +68,9 @@ pub fn Link.ask_patiently(self, request: Request, edit pace: Pace) -> Reply {
   claim never uses Link.send except [Link.ask_once]
 
   id = new_id()
-  for _ in 0..max_copies {
+  for grace in grace_times {
     if @ask_once(id, request, edit pace) is some(reply) { return unless_not_saved(reply) }
+    if @reply_within(grace, [id]) is some((_, reply)) { return unless_not_saved(reply) }
   }
 
   fail Failure.no_answer
