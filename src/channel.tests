@@ -14,6 +14,7 @@ pub data Conditions {
   express_size: Int = 0,  // A packet of up to this size skips the delay, and overtakes larger ones.
   percent_lost: Int = 0,  // after taking their time on the air
   percent_repeated: Int = 0,
+  copies: Size = 2,  // of a packet that's repeated
 }
 
 pub const down = Conditions { percent_lost: 100 }
@@ -66,7 +67,7 @@ fn transmit(packet: [u8], deliver: concurrent fn()) {
   (until_sent, conditions) = Air.book(Clock.monotonic(), packet.size) else return
   if happens(conditions.percent_lost) { return }
 
-  tasks.each_index(if happens(conditions.percent_repeated) { 2 } else { 1 }, _ => {
+  tasks.each_index(if happens(conditions.percent_repeated) { conditions.copies } else { 1 }, _ => {
     jitter = 1ms * Random.below(conditions.jitter.ms() + 1)
     delay = if packet.size <= conditions.express_size { 0s } else { conditions.delay + jitter }
     if tasks.sleep(until_sent + delay) is :woke { deliver() }

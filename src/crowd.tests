@@ -316,6 +316,19 @@ test "a crowd gets out of a long queue on the slowest channel, whoever names who
   expect_no_jam(Crowd { count, naming, lineup: easy_or_hard() })
 }
 
+test "eight devices get out of a long queue on a channel that repeats packets" {
+  set_time_limit(120s)
+  (naming, percent_repeated, copies) =
+    each((Naming.both_sides, 30, 2), (:both_sides, 100, 2), (:all, 100, 3))
+  with_channel(Conditions { ..channel.slow, percent_repeated, copies }, () => {
+    hand_out_season()
+    switch_all_on(8, naming: naming)
+    wait(5m)
+    hold_channel(10m)
+    expect osprey_reaches(8, 2h)
+  })
+}
+
 test "eight devices get out of a queue that has built up for an hour" {
   set_time_limit(120s)
   lineup = easy_or_hard()
