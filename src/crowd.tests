@@ -310,6 +310,28 @@ test "any crowd on one channel gets out of a queue, agrees, and then leaves the 
   })
 }
 
+type Copies = Int where 1 <= it <= 5
+
+// Behind a long queue, every neighbor seems silent. If the calls and all of their replies took more
+// than each peer's share, the queue would never shrink.
+test "calls that were held up take a peer's share of the channel, however often they're repeated" (
+  count: Count,
+  copies: Copies,
+) {
+  set_time_limit(120s)
+  with_channel(Conditions { ..channel.slow, percent_repeated: 100, copies }, () => {
+    for name in names[1..count] { start_peer(name, []) }
+
+    switch_on(0, count)
+    wait(1m)
+    before = Air.time_used()
+    hold_channel(30m)
+    host("ann").kill()
+    wait(10m)
+    expect Air.time_used() - before <= 30m / 8
+  })
+}
+
 test "a crowd gets out of a long queue on the slowest channel, whoever names whom" {
   set_time_limit(120s)
   (count, naming) = each((3, Naming.all), (4, :all), (8, :all), (8, :both_sides), (8, :the_first))
