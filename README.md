@@ -62,7 +62,7 @@ The more neighbors a peer names, the less often it calls each one that's silent 
 - **Tallies** (src/tally.stet). A tally has two numbers, birds seen and birds withdrawn, and neither ever falls. Peers merge reports by taking the larger of each, so they need no clock. Each start of a peer has a random id and begins tallies of its own, so its entries can't look stale.
 - **Saving** (src/state.stet). An entry is on disk, with a receipt for its id, before it's confirmed or passed on.
 - **Gossip** (src/gossip.stet, src/spans.stet). After a pause, which is one to three seconds on a fast link, a peer sends each neighbor a fingerprint of all its tallies. Where they differ, the two narrow the span down until its tallies fit in a packet, and then swap them. Peers that agree exchange just two small packets.
-- **Packets** (src/wire.stet). Each request gets one reply. A packet has at most 1,200 bytes: the mark `MCG1`, an id and a message in Stet's binary format, and for gossip an HMAC-SHA-256 of all that. Nothing is encrypted.
+- **Packets** (src/wire.stet). Each request gets one reply, but a copy of a probe gets none. A packet has at most 1,200 bytes: the mark `MCG1`, an id and a message in Stet's binary format, and for gossip an HMAC-SHA-256 of all that. Nothing is encrypted.
 - **Lost packets** (src/link.stet, src/pace.stet). A command just repeats its request. Gossip has one request in the air for each neighbor. If the reply takes longer than recent ones did, it sends small probes, and repeats the request only when a probe is answered first. So a slow link never fills up with copies. A probe may just have overtaken the request, so the last copies are spread over a minute, and a reply to any copy counts.
 - **A shared channel** (src/gossip.stet, src/pace.stet). A peer can't tell which of its slow or silent neighbors share a channel, so it spaces its calls as if they all did. It has an exchange with one slow neighbor at a time, and sends the others only a probe. One whose probe meets no queue goes ahead anyway.
 

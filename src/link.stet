@@ -4,7 +4,7 @@ import system
 import tasks
 import ./pace { Pace }
 import ./ridge_key { RidgeKey }
-import ./wire { Envelope, Reply, Request }
+import ./wire { Envelope, probe, Reply, Request }
 
 // A command's request is sent once for each of these, which is how long to wait for its reply.
 const command_waits: [Duration] = [300ms, 600ms, 1.2s, 2s, 2s, 2s, 2s, 2s]
@@ -16,10 +16,6 @@ const grace_times: [Duration] = [0s, 0s, 0s, 0s, 0s, 1s, 2s, 4s, 8s, 15s, 15s, 1
 // Gossip also gives up after this long with no reply to a request or to a probe. That leaves time
 // for lost probes on top of a round trip of a minute.
 const patience = 3m
-
-// An offer of nothing is small, and so is its reply. It also waits its turn at the neighbor's disk,
-// so it doesn't overtake an offer that's being saved.
-const probe: Request = :offer([])
 
 pub table Failure | message: Str {
   unreachable     | "there's no route to the peer"

@@ -181,6 +181,15 @@ test "gossip is ignored without the right signature, and entries are ignored on 
   })
 }
 
+test "a probe is answered once, but any other request as often as it comes" {
+  with_peer(() => {
+    request = each(wire.probe, :compare(spans.Span {}, 1))
+    packet = signed(request_packet(request))
+    expect not is_ignored("radio", packet)
+    expect is_ignored("radio", packet) == (request == wire.probe)
+  })
+}
+
 // Returns the next packet that the peer sends to its neighbor.
 fn reply_to_peer(reply: [u8]) -> Envelope {
   packet = write_bytes("neighbor", reply, 5s).bytes()

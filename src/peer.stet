@@ -18,14 +18,32 @@ pub type Side = local(Author) | radio(RidgeKey)
 
 type Caller = observer(Author) | neighbor | stranger
 
+// Probes keep coming however long a channel's queue is. If the channel repeats packets, a reply to
+// every copy would fill the queue faster than it drains, so each probe is answered only once.
+shared port Probes = RecentIds { add }
+
+const max_recent_ids = 256
+
+type RecentIds { ids: List<Int> = [] }
+
+// Returns false if the id was already there.
+fn RecentIds.add(edit self, id: Int) -> Bool {
+  if @ids.has(id) { return false }
+  if @ids.size == max_recent_ids { _ = @ids.remove(0) }
+  @ids.push(id)
+  true
+}
+
 // Returns when it's canceled, or if the socket fails.
 pub fn serve(socket: net.Socket, side: Side) {
-  tasks.workers<Datagram>(
-    max_tasks: max_requests_at_once,
-    limits: tasks.request_limits,
-    () => next_datagram(socket),
-    datagram => handle(socket, side, datagram),
-  )
+  with Probes = RecentIds {} {
+    tasks.workers<Datagram>(
+      max_tasks: max_requests_at_once,
+      limits: tasks.request_limits,
+      () => next_datagram(socket),
+      datagram => handle(socket, side, datagram),
+    )
+  }
 }
 
 fn next_datagram(socket: net.Socket) -> tasks.Next<Datagram> {
@@ -56,6 +74,8 @@ fn reply_for(caller: Caller, packet: [u8]) -> List<u8>? {
   // Only a request is answered. Two peers that answered each other's replies would never stop.
   Envelope { id, message } = try wire.decode(packet)
   :request(request) = message else return none
+  if caller is :neighbor and request == wire.probe and not Probes.add(id) { return none }
+
   reply = answer(caller, id, request) catch e {
     Log.line("can't save a change: {e}")
     Reply.not_saved

@@ -16,6 +16,11 @@ pub type Request =
   | compare(spans.Span, spans.Fingerprint)
   | offer(List<Report>)
 
+// An offer of nothing is small, and so is its reply. It also waits its turn at the neighbor's disk,
+// so it doesn't overtake an offer that's being saved. Each probe is sent once, with an id of its
+// own.
+pub const probe: Request = :offer([])
+
 pub type Reply =
   | entered(Outcome)
   | totals(totals.Page)
