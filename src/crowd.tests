@@ -392,6 +392,41 @@ test "eight devices agree when their fast links turn into one slow channel" {
   })
 }
 
+// ## Short contacts
+
+// The channel is up for `contact` and then down for `apart`, at most this many times over.
+fn is_true_within_contacts(
+  contacts: Int,
+  conditions: Conditions,
+  contact: Duration,
+  apart: Duration,
+  condition: fn() -> Bool,
+) -> Bool {
+  for _ in 0..contacts {
+    Air.set(channel.down)
+    pass(apart)
+    Air.set(conditions)
+    wait(contact)
+    if condition() { return true }
+  }
+
+  false
+}
+
+test "news crosses a slow channel that's only ever up for a short while" {
+  set_time_limit(120s)
+  (count, delay, contact) = each((2, 30s, 3m), (4, 0s, 30s))
+  with_channel(channel.down, () => {
+    hand_out_season()
+    switch_all_on(count, lineup: Lineup { name_size: ordinary_name, shuffle_seed: 1 })
+    enter("ann", "add 2026-09-15 osprey 1")
+    conditions = Conditions { ..channel.slow, delay }
+    expect is_true_within_contacts(40, conditions, contact, apart: 5m, () => {
+      all_show(count, ["total 1351"])
+    })
+  })
+}
+
 // ## The times in README.md
 
 type News = one_entry | three_entries_each | days_each(Int) | season_for_one
