@@ -427,6 +427,39 @@ test "news crosses a slow channel that's only ever up for a short while" {
   })
 }
 
+type OneWaySeconds = Int where 0 <= it <= 30
+type DaysAgo = Int where 0 <= it <= 30
+
+data Sighting { is_anns: Bool, days_ago: DaysAgo }
+
+// A contact has time for a probe, one comparison and one offer, but not for a whole search.
+test "short contacts add up, on any link, whoever asks and wherever the news is" (
+  sightings: [Sighting; 3],
+  do_both_ask: Bool,
+  bits_per_second: Rate?,
+  one_way: OneWaySeconds,
+  minutes_apart: Minutes,
+) {
+  set_time_limit(120s)
+  with_channel(channel.down, () => {
+    hand_out_season()
+    switch_all_on(2, naming: if do_both_ask { :all } else { :the_first })
+    for Sighting { is_anns, days_ago } in sightings {
+      day = time.Date.from_day_number(samples.first_day - days_ago)
+      enter(if is_anns { "ann" } else { "bo" }, "add {day} osprey 1")
+    }
+
+    delay = 1s * one_way
+    expect is_true_within_contacts(
+      4 * sightings.size,
+      Conditions { bits_per_second, delay },
+      contact: 45s + delay * 5,
+      apart: 1m * minutes_apart,
+      () => all_show(2, ["total 1353"]),
+    )
+  })
+}
+
 // ## The times in README.md
 
 type News = one_entry | three_entries_each | days_each(Int) | season_for_one
