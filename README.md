@@ -31,6 +31,8 @@ Gossip is known to work on a link as slow as 1,200 bits a second, shared by both
 
 In simulation, two peers swap 75 tallies each in about 65 seconds at 1,200 bits a second, and in 10 minutes with 30 seconds of delay each way.
 
+A link needn't stay up for a whole exchange, since the next one carries on where it stopped. For two peers, contacts of 45 seconds and two and a half round trips are enough, and a piece of news crosses in about four of them. A crowd on a slow channel needs many more.
+
 A command gives up after about 12 seconds, so `totals --from` may fail across a slow link, as it does at 2,400 bits a second. Its attempts also take up the channel for a minute or two. Ask your own device instead, which has the same totals once gossip has caught up.
 
 ## Many devices on one channel

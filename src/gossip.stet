@@ -122,8 +122,8 @@ spec fn was_just_told(span: Span, comparison: spans.Comparison) -> Bool {
 // Only one request is in the air at a time, so a slow link isn't swamped. The last span is taken
 // first, so the latest days get through first.
 //
-// A full disk ends every exchange at the first span that it can't save. So the next one begins with
-// the keys that were `unreached`, or that device's own tallies there would never get out.
+// A link that's only ever up briefly ends every exchange early, and so does a full disk. So the
+// next one begins with the keys that were `unreached`, or the news there would never get across.
 fn exchange(neighbor: Link, edit pace: Pace, edit unreached: Span?) {
   // **Searching.** An exchange that ends well has dealt with every key.
   claim if succeeds {
@@ -141,6 +141,7 @@ fn exchange(neighbor: Link, edit pace: Pace, edit unreached: Span?) {
       is_dealt_with(key) or any each in pending { each.has(key) }
     }
 
+    unreached = if span == Span {} { none } else { span }
     ours = spans.fingerprint(database.state(), span)
     :compared(comparison) =
       neighbor.ask_patiently(:compare(span, ours), edit pace) else fail Failure.wrong_reply
@@ -148,6 +149,7 @@ fn exchange(neighbor: Link, edit pace: Pace, edit unreached: Span?) {
       :same => {}
       :parts(parts) => pending.append(spans.differing_parts(database.state(), span, parts))
       :reports(theirs) => swap_reports(neighbor, edit pace, span, theirs) catch e {
+        // A span that can't be saved would only fail again, so go on with the keys before it.
         if e is not Failure(:no_answer) { unreached = span.after.map(key => Span { through: key }) }
         fail e
       }
