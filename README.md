@@ -84,6 +84,7 @@ These take the store's library at its word.
 - A new correction lowers the sum of all of its observer's tallies to just what was asked, or is refused if that would raise it. Neither kind of entry touches another observer, day or species, and a refused one changes no tally.
 - The count in the answer to a new entry is that sum.
 - A peer confirms an entry or a neighbor's reports only after the store has saved them.
+- A reply has its request's id, and is the answer to that request, or else says that the save failed. What a command prints of it is only tested.
 - A request is saved as an entry only if it's taken to be from this device, and as gossip only if it's taken to be from a neighbor. Telling which it is, by its socket and signature, is only tested.
 
 **Totals** (src/totals.stet)

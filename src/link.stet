@@ -13,6 +13,9 @@ const command_waits: [Duration] = [300ms, 600ms, 1.2s, 2s, 2s, 2s, 2s, 2s]
 // once it looks lost. It may only have been overtaken, so they add up to a round trip of a minute.
 const grace_times: [Duration] = [0s, 0s, 0s, 0s, 0s, 1s, 2s, 4s, 8s, 15s, 15s, 15s]
 
+// None is longer than a wait that `pace` might choose.
+claim every grace in grace_times { grace <= 22s }
+
 // Gossip also gives up after this long with no reply to a request or to a probe. That leaves time
 // for lost probes on top of a round trip of a minute.
 const patience = 3m

@@ -71,6 +71,17 @@ fn reply_packet(side: Side, packet: [u8]) -> List<u8>? {
 }
 
 fn reply_for(caller: Caller, packet: [u8]) -> List<u8>? {
+  // **Replies.** Each has its request's id, and is that request's answer unless a save failed.
+  claim before answer(asker, id, request) {
+    asker == caller and wire.decode(packet) == Envelope { id, message: :request(request) }
+  }
+
+  claim before wire.encode(sent) { wire.decode(packet) is some(asked) and sent.id == asked.id }
+  claim before wire.encode(sent) {
+    (last answer returned some(reply) and sent.message == :reply(reply))
+      or (answer failed and sent.message == :reply(:not_saved))
+  }
+
   // Only a request is answered. Two peers that answered each other's replies would never stop.
   Envelope { id, message } = try wire.decode(packet)
   :request(request) = message else return none

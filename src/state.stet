@@ -257,9 +257,13 @@ pub fn State.merge(edit self, reports: [Report]) {
 // Each of these returns once its change is on disk, and only then can a read see it.
 
 pub fn save_entry(author: Author, id: EntryId, entry: Entry) -> Outcome {
+  claim if succeeds { State.enter(_, author, id, entry) returned result }
+
   database.change(rules.no_caller(), (state, _) => state.enter(author, id, entry))
 }
 
 pub fn save_reports(reports: [Report]) {
+  claim if succeeds { State.merge(_, reports) returned _ }
+
   database.change(rules.no_caller(), (state, _) => state.merge(reports))
 }
