@@ -5,6 +5,9 @@
 - **May a correction raise a count?** SPEC.md only speaks of downward ones, so a higher one is refused. Missed birds are entered as a sighting.
 - **How does a peer find its neighbors?** SPEC.md doesn't say, so each is given their addresses. There's no broadcast.
 - **Must six devices swap a day's counts in 20 minutes, whatever their observers' names?** The ticket that set that limit gave no names. It's taken to be for ordinary ones, and the longest get 30 minutes. To do much better, packets would have to stop repeating a name in every tally, and older peers couldn't read those.
+- **Should a correction cover sightings that its device hasn't heard of?** SPEC.md has a device keep its tallies, and doesn't speak of backups or replacements. A correction withdraws only birds that the device knows of. So if Ann's count is 50, and she restores a backup that has 20 and corrects it to 5 before meeting anyone, it ends up as 35 until she corrects it again. Making it 5 would take a new kind of tally, and could wipe out what she enters on another device meanwhile.
+- **Must a peer stand up to a stranger who replays gossip?** SPEC.md doesn't speak of attacks. A replay changes no count, but it's answered, with up to a full packet, at whatever address it seems to come from. A replayed comparison also makes the peer read its tallies. Refusing one without a clock would take a handshake, which older peers couldn't make.
+- **Does a link that only works one way count?** It's taken not to. Every request needs its reply, so such a link carries no news in either direction.
 
 ## Rules that must always hold
 1. Once entries stop and packets get through, even slowly, every peer shows the same totals, and they're what the observers entered, even between devices that never met.

@@ -36,7 +36,7 @@ A link needn't stay up for a whole exchange, since the next one carries on where
 A command gives up after about 12 seconds, so `totals --from` may fail across a slow link, as it does at 2,400 bits a second. Its attempts also take up the channel for a minute or two. Ask your own device instead, which has the same totals once gossip has caught up.
 
 ## Many devices on one channel
-Up to eight devices that all name each other are known to work on one channel of 1,200 bits a second, whether or not some are switched off. You needn't say who shares it. More than eight haven't been tried, and may jam it.
+Up to eight devices that all name each other are known to work on one channel of 1,200 bits a second, whether or not some are switched off. You needn't say who shares it. More than eight aren't tested. In one simulated run each, ten and twelve got out of a long queue, but sixteen didn't.
 
 In simulation, news reached all of them within these times. For the first two rows they already shared a season of 450 tallies. The observers' names had 9 bytes. Each tally carries its observer's name, so allow up to twice as long for the longest, of 32.
 
@@ -106,6 +106,6 @@ These take the store's library at its word.
 
 ## What's only tested or checked
 - That those steps together make the peers converge: that exchanges end, and that news gets from each peer to every other. Simulated devices run the real program through partitions, power failures, wrong clocks, and a relay that loses, repeats and reorders packets. Two spans that differ could have the same 64-bit fingerprint, by a chance of about 1 in 10^19.
-- That gossip works on slow links without jamming them, and stays quick on fast ones. The proofs are about the waits that are chosen, and not the time that passes or the traffic that news makes, and one try can make more than one call. So tests measure a call's time on the air, an idle peer's share of the channel, and the times in the tables above. They also draw a simulated channel's rate, queue, delay and losses, how many devices share it, the size of their observers' names, the order of their neighbors, and how long other traffic holds it up. It hasn't been tried on a real radio.
+- That gossip works on slow links without jamming them, and stays quick on fast ones. The proofs are about the waits that are chosen, and not the time that passes or the traffic that news makes, and one try can make more than one call. So tests measure a call's time on the air, an idle peer's share of the channel, and the times in the tables above. They also draw a simulated channel's rate, queue, delay, losses and repeats, the time between short contacts, how many devices share it, the size of their observers' names, the order of their neighbors, and how long other traffic holds it up. It hasn't been tried on a real radio.
 - That confirmed entries outlast a crash, and that new ones count after a restart or a lost disk.
 - That no count is below zero is part of a tally's type, and is checked whenever one is read from a packet or the disk.

@@ -37,7 +37,7 @@ pub data Envelope { id: Int, message: Message }
 Envelope is Bytes
 
 // Anyone can ask for totals, and can forge the address that the reply goes to. So that request has
-// to be padded to a full packet, which makes a peer useless for flooding someone else.
+// to be padded to a full packet, which makes it useless for flooding someone else.
 fn Envelope.is_padded(self) -> Bool { @message is :request(:totals(_)) }
 
 // Whether its list, if it has one, is within the limit for its kind.
