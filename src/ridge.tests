@@ -34,8 +34,8 @@ pub fn start_peer(name: Str, neighbors: [Text], name_size: Size = 0) {
 pub fn enter(name: Str, command: Str) { expect host(name).run_command(command).exit_code == 0 }
 
 // Returns lines such as "2026-09-15 osprey 3" and "total 3".
-pub fn totals_at(name: Str) -> List<Text> {
-  result = host(name).run_command("totals")
+pub fn totals_at(name: Str, options: Str = "") -> List<Text> {
+  result = host(name).run_command("totals {options}")
   expect result.exit_code == 0
   result.stdout.lines().map(line => line.words().list().join(" "))
 }
