@@ -5,6 +5,23 @@ import ./tally { Subject }
 pub const first_day = time.Date { year: 2026, month: 9, day: 15 }.day_number()
 pub const ospreys = Subject { day: first_day, species: "osprey" }
 
+// What comes before a name, between its words and after it.
+const spellings: [(Str, Str, Str)] = [
+  ("", " ", ""),
+  ("", "\u{a0}", ""),
+  ("", " \u{2009}", ""),
+  ("\u{3000}", "\u{3000}", " "),
+  (" ", "\t", ""),
+]
+
+pub type Spelling = Int where 0 <= it < spellings.size
+
+// Returns a way in which some build might have saved the name. The first is how it's shown.
+pub fn spell(name: Str, spelling: Spelling) -> Text {
+  (before, between, after) = spellings[spelling]
+  "{before}{name.replace(" ", between)}{after}"
+}
+
 pub const test_key = "sixteen-or-more-bytes"
 
 // Starts Ann's peer. A scene waits for port 8090, so that's the local one.

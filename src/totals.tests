@@ -1,23 +1,34 @@
-import ./samples { first_day }
+import ./samples { first_day, spell, Spelling }
 import ./state { Entry }
 import ./tally { Author }
 
 type Few = Int where 0 <= it < 3
-data Sighting { day: Few, species: Int where 0 <= it < 20, is_ann: Bool, run: Few, birds: u8 }
+
+data Sighting {
+  day: Few,
+  species: Int where 0 <= it < 20,
+  is_ann: Bool,
+  run: Few,
+  birds: u8,
+  species_spelling: Spelling = 0,
+  observer_spelling: Spelling = 0,
+}
 
 fn Sighting.subject(self) -> Subject {
   Subject { day: first_day + @day, species: "hawk {@species}" }
 }
 
 fn Sighting.observer(self) -> Observer {
-  if @is_ann { "ann" } else { "anna" }
+  if @is_ann { "ann lee" } else { "ann leeds" }
 }
 
 fn state_with(sightings: [Sighting]) -> State {
   var state = State.new()
   for id, each in sightings {
-    entry = Entry { kind: :sighting, subject: each.subject(), birds: each.birds }
-    _ = state.enter(Author { observer: each.observer(), run: each.run }, id, entry)
+    species = spell(each.subject().species, each.species_spelling)
+    author = Author { observer: spell(each.observer(), each.observer_spelling), run: each.run }
+    subject = Subject { ..each.subject(), species }
+    _ = state.enter(author, id, Entry { kind: :sighting, subject, birds: each.birds })
   }
 
   state
@@ -48,16 +59,20 @@ fn check(sightings: [Sighting], query: Query) {
 }
 
 test "the pages add up the sightings" (sightings: List<Sighting>, day: Few?, is_ann_only: Bool) {
-  observer: Observer? = if is_ann_only { "ann" } else { none }
+  observer: Observer? = if is_ann_only { "ann lee" } else { none }
   check(sightings, Query { day: day.map(n => first_day + n), observer })
 }
 
 test "no total is split, repeated or skipped at the end of a page" {
+  // A species' runs are all spelled as they're shown, or some are, or none.
+  first_spelling = each(0..3)
+  spelling_step = each(0, 1)
   var sightings = List<Sighting>()
   for species in 0..each(page_size - 1, page_size, page_size + 1) {
     for day in 0..3 {
       for run in 0..3 {
-        sightings.push(Sighting { day, species, is_ann: run == 0, run, birds: 1 })
+        species_spelling = first_spelling + spelling_step * ((species + run) / 2 % 3)
+        sightings.push(Sighting { day, species, is_ann: run == 0, run, birds: 1, species_spelling })
       }
     }
   }

@@ -3,9 +3,10 @@ import server/saved_state
 import server/scenarios { CommandResult, host, wait }
 import ./main
 import ./ridge { enter, start_peer, totals_at }
-import ./samples
-import ./state { database, Entry }
-import ./tally { Author, Subject }
+import ./samples { spell, Spelling }
+import ./state { database, Entry, EntryKind, Outcome, State }
+import ./tally { Author, Report, Subject }
+import ./totals { Query }
 
 with scenarios
 
@@ -104,4 +105,75 @@ test "names are the same whichever peer passed them on" {
       expect totals_at(device, "--observer bo") == only("bald eagle", 2)
     }
   })
+}
+
+// ## Any spellings, from any device
+
+const observers: [Str] = ["mei sato", "mei satomi"]
+const species_names: [Str] = ["bald eagle", "bald ibis"]
+
+type OneOfTwo = Int where 0 <= it < 2
+
+data Step {
+  kind: EntryKind,
+  observer: OneOfTwo,
+  species: OneOfTwo,
+  observer_spelling: Spelling,
+  species_spelling: Spelling,
+  device: OneOfTwo,
+  run: OneOfTwo,
+  birds: Int where 0 <= it < 9,
+}
+
+fn Step.enter_on(self, edit state: State, id: Int) -> Outcome {
+  observer = spell(observers[@observer], @observer_spelling)
+  species = spell(species_names[@species], @species_spelling)
+  subject = Subject { day: samples.first_day, species }
+  entry = Entry { kind: @kind, subject, birds: @birds }
+  state.enter(Author { observer, run: 2 * @device + @run }, id, entry)
+}
+
+fn reports_of(state: State) -> List<Report> {
+  state.tallies.all().to_list().map(((key, tally)) => Report { key, tally })
+}
+
+test "counts follow their observers' entries, however names were spelled and wherever they were saved" (
+  steps: List<Step>,
+) {
+  // The two devices only hear of each other through an older peer, which goes by keys alone.
+  var devices = [State.new(), State.new()], old_peer = State.new()
+  var notebook = [[0, 0], [0, 0]]
+  for id, step in steps {
+    edit device = devices[step.device]
+    device.merge(reports_of(old_peer))
+
+    edit count = notebook[step.observer][step.species]
+    outcome = step.enter_on(edit device, id)
+    if step.kind is :correction and step.birds > count {
+      expect outcome == :count_is_lower(count)
+    } else {
+      count = if step.kind is :sighting { count + step.birds } else { step.birds }
+      expect outcome == :counted(count)
+    }
+
+    repeat = Step { ..step, observer_spelling: 0, species_spelling: 0 }
+    expect repeat.enter_on(edit device, id) == outcome
+    expect Step { ..step, species: 1 - step.species }.enter_on(edit device, id) == :id_in_use
+
+    for at, name in observers {
+      page = totals.page(device, Query { observer: spell(name, step.observer_spelling) })
+      expect page.totals.all(total => species_names.has(total.subject.species))
+      for kind, species in species_names {
+        expect page.totals.sum(total => if total.subject.species == species {
+          total.birds
+        } else {
+          0
+        }) == notebook[at][kind]
+      }
+    }
+
+    old_peer.merge(reports_of(device))
+    expect reports_of(old_peer).sum(report => report.tally.count())
+      == notebook.sum(counts => counts.sum())
+  }
 }
