@@ -20,7 +20,8 @@
 8. Up to eight devices on one slow channel never jam it between them, whether or not some are off, and they get out of a long queue by themselves. So rule 1 holds there too.
 
 ## Other rules
-- Names that differ only in case, spacing or how an accent was typed are the same, and are shown in lower case. Any other spelling is another species. To mend one, correct its count to 0 and add it again. A name that an older build saved with a space that isn't ASCII stays as it was, and only that build can correct its counts.
+- Names that differ only in case, spacing or how an accent was typed are the same, and are shown in lower case. Any other spelling is another species. To mend one, correct its count to 0 and add it again.
+- That holds whichever build saved a name, and whichever peer passed it on. The exception is what an older peer answers, since it goes by its own rules for `add`, `correct` and `--observer`.
 - A species' name takes 1 to 64 bytes, and an observer's 1 to 32. An entry is for at most a billion birds, and so are a device's sightings of one species and day between two restarts.
 - The observer gives the day, and any date is accepted, since no clock is trusted.
 - A total of zero isn't printed. With several days, each species also gets a line for all of them.

@@ -3,12 +3,10 @@ import io
 import time
 import unicode
 import ./link { Failure, Link }
+import ./names { plain_subject }
 import ./state { Entry, EntryId }
 import ./tally { Species }
 import ./totals { Query, Total }
-
-// Names that differ only in case or spacing have to land in the same total.
-pub fn plain_name(typed: Str) -> Text { unicode.words(unicode.name_key(typed)).join(" ") }
 
 pub fn enter(peer: Link, id: EntryId, entry: Entry) -> u8 {
   outcome = send_entry(peer, id, entry) catch e {
@@ -37,7 +35,7 @@ fn send_entry(peer: Link, id: EntryId, entry: Entry) -> state.Outcome {
 
 pub fn show_totals(peer: Link, query: Query) -> u8 {
   all = fetch_totals(peer, query) catch e { return io.report(3, "hawks: {e}") }
-  Console.print(table_of(all.filter(total => total.birds > 0)).trim_end())
+  Console.print(table_of(merge_spellings(all).filter(total => total.birds > 0)).trim_end())
   0
 }
 
@@ -52,6 +50,16 @@ fn fetch_totals(peer: Link, take query: Query) -> List<Total> {
     if query.after is some(previous) and last.subject <= previous { fail Failure.wrong_reply }
     query.after = last.subject
   }
+}
+
+// An older peer sends a total for each spelling of a species.
+fn merge_spellings(take all: List<Total>) -> List<Total> {
+  for edit total in all { total.subject = plain_subject(total.subject) }
+
+  all.sort_with((a, b) => a.subject < b.subject)
+  all
+    .chunks_by(total => total.subject)
+    .map(same => Total { subject: same[0].subject, birds: same.sum(total => total.birds) })
 }
 
 // Has a line for each day and species, and then for each species if there are several days.

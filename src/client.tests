@@ -2,6 +2,7 @@
 import server/scenarios { CommandResult, host, kill, run_command, set_disk_fault, start }
 import ./main
 import ./samples
+import ./tally
 
 with scenarios
 
@@ -108,5 +109,11 @@ test "a name is the same whichever kind of space is in it" {
   })
 }
 
-expect plain_name("  Cooper's   HAWK ") == "cooper's hawk"
-expect plain_name("E\u{301}pervier") == plain_name("épervier")
+fn total(species: Str, birds: Int) -> Total {
+  Total { subject: tally.Subject { day: samples.first_day, species }, birds }
+}
+
+test "an older peer's totals for one species make one line" {
+  sent = [total("bald eagle", 3), total("bald ibis", 1), total("bald\u{a0}eagle", 40)]
+  expect merge_spellings(sent) == [total("bald eagle", 43), total("bald ibis", 1)]
+}

@@ -12,6 +12,7 @@ import server/saved_state
 import ./client
 import ./gossip
 import ./link
+import ./names { plain_name }
 import ./peer
 import ./ridge_key { RidgeKey }
 import ./state { database, Entry, EntryId, EntryKind }
@@ -54,12 +55,12 @@ data TotalsOptions {
 }
 
 fn observer_named(typed: Str) -> Observer {
-  Observer.of(client.plain_name(typed))
+  Observer.of(plain_name(typed))
     else fail cli.invalid("hawks", "an observer's name takes 1 to {tally.max_observer_size} bytes")
 }
 
 fn subject_of(day: time.Date, typed: Str) -> Subject {
-  species = Species.of(client.plain_name(typed))
+  species = Species.of(plain_name(typed))
     else fail cli.invalid("hawks", "a species' name takes 1 to {tally.max_species_size} bytes")
   Subject { day: day.day_number(), species }
 }

@@ -2,16 +2,28 @@
 import server/rules
 import server/saved_state
 import server/store
+import ./names { plain_observer, plain_subject }
 import ./tally { Author, Birds, Observer, Report, Subject, Tally, TallyKey }
 
 pub type State {
-  pub readonly tallies: store.Table<TallyKey, Tally> = store.Table(),
+  pub readonly tallies: store.Table<TallyKey, Tally, store.InMemory, TallyIndexes> = store.Table(),
 
   // These are kept for good, since a copy of a packet can turn up at any time.
   receipts: store.Table<EntryId, Receipt> = store.Table(),
 }
 
 pub State is store.Tables
+
+// A tally whose species wasn't saved by its plain name is respelled, and is found by that name
+// here. The rest are found by their keys, and indexing them too would treble a peer's memory.
+pub data TallyIndexes { respelled: store.Index<Subject> }
+
+pub TallyIndexes is store.Indexes<TallyKey, Tally> {
+  fn add_keys(edit self, key: TallyKey, _tally: Tally) {
+    subject = plain_subject(key.0)
+    if subject != key.0 { @respelled.add(subject) }
+  }
+}
 
 pub const database = saved_state.Database<State>.new()
 
@@ -45,13 +57,14 @@ pub spec fn State.includes(self, other: State) -> Bool {
   }
 }
 
-// The sum of every tally of one day and species, for one observer or else for all of them.
+// The sum of every tally of one day and species, for one observer or else for all of them. The
+// names are plain ones, and cover every spelling.
 pub spec fn State.birds(self, subject: Subject, observer: Observer?) -> Int {
   @tallies.entries().sum(row => if is_about(row.0, subject, observer) { row.1.count() } else { 0 })
 }
 
 pub spec fn is_about(key: TallyKey, subject: Subject, observer: Observer?) -> Bool {
-  key.0 == subject and (observer is none or observer == key.1)
+  plain_subject(key.0) == subject and (observer is none or observer == plain_observer(key.1))
 }
 
 // How much all of the counts together have risen.
@@ -73,6 +86,12 @@ pub type Outcome =
   | too_many
   | id_in_use  // by a different entry
 
+fn Entry.is_same_as(self, other: Entry) -> Bool {
+  @kind == other.kind
+    and @birds == other.birds
+    and plain_subject(@subject) == plain_subject(other.subject)
+}
+
 data Receipt { entry: Entry, outcome: Outcome }
 
 // Applies an entry the first time that its id is seen, and gives every repeat the same answer. That
@@ -80,14 +99,16 @@ data Receipt { entry: Entry, outcome: Outcome }
 pub fn State.enter(edit self, author: Author, id: EntryId, entry: Entry) -> Outcome {
   spec is_new = (old @receipts).row(id) is none
   spec this_runs = (entry.subject, author.observer, author.run)
-  spec count_before = (old self).birds(entry.subject, author.observer)
+  spec subject = plain_subject(entry.subject)
+  spec observer = plain_observer(author.observer)
+  spec count_before = (old self).birds(subject, observer)
 
   // **Repeats.** An id is remembered with its answer. A repeat gets that, and changes nothing.
   claim @receipts.row(id) is not none
   claim if is_new { @receipts.row(id) == Receipt { entry, outcome: result } }
   claim if (old @receipts).row(id) is some(first) {
     identical(self, old self)
-      and result == if first.entry == entry { first.outcome } else { Outcome.id_in_use }
+      and result == if first.entry.is_same_as(entry) { first.outcome } else { Outcome.id_in_use }
   }
 
   // **Amounts.** A new sighting adds just its birds, and a new correction removes just the excess.
@@ -113,13 +134,11 @@ pub fn State.enter(edit self, author: Author, id: EntryId, entry: Entry) -> Outc
   }
 
   // **Answers.** The count that an observer is told is the one that all of their tallies now make.
-  claim if is_new and result is :counted(count) { count == @birds(entry.subject, author.observer) }
+  claim if is_new and result is :counted(count) { count == @birds(subject, observer) }
 
   // **Ownership.** An entry changes only its own observer's count, for its own day and species.
   claim every key: TallyKey {
-    if key.0 != entry.subject or key.1 != author.observer {
-      @tallies.row(key) == (old @tallies).row(key)
-    }
+    if not is_about(key, subject, observer) { @tallies.row(key) == (old @tallies).row(key) }
   }
 
   // **Runs.** A sighting goes in this run's tally, and a correction adds no sighting to any.
@@ -134,12 +153,14 @@ pub fn State.enter(edit self, author: Author, id: EntryId, entry: Entry) -> Outc
   claim @includes(old self)
 
   if @receipts.get(id) is some(receipt) {
-    return if receipt.entry == entry { receipt.outcome } else { :id_in_use }
+    return if receipt.entry.is_same_as(entry) { receipt.outcome } else { :id_in_use }
   }
 
   outcome = match entry.kind {
     :sighting => @add_sighting(author, entry.subject, entry.birds)
-    :correction => @correct(author.observer, entry.subject, entry.birds)
+    :correction => {
+      @correct(plain_observer(author.observer), plain_subject(entry.subject), entry.birds)
+    }
   }
 
   @receipts.insert(id, Receipt { entry, outcome })
@@ -151,10 +172,10 @@ fn State.add_sighting(edit self, author: Author, subject: Subject, birds: Birds)
 
   key: TallyKey = (subject, author.observer, author.run)
   @tallies.put(key, @tally(key).plus(birds) else return :too_many)
-  :counted(@own_count(author.observer, subject))
+  :counted(@count(plain_subject(subject), plain_observer(author.observer)))
 }
 
-// The observer's birds may be spread over the tallies of several runs.
+// The observer's birds may be spread over the tallies of several runs and spellings.
 fn State.correct(edit self, observer: Observer, subject: Subject, birds: Birds) -> Outcome {
   spec count_before = (old self).birds(subject, observer)
 
@@ -167,15 +188,15 @@ fn State.correct(edit self, observer: Observer, subject: Subject, birds: Birds) 
   claim every key: TallyKey { @tally(key).seen == (old self).tally(key).seen }
   claim @birds_gained_since(old self) == min(birds - count_before, 0)
   claim every key: TallyKey {
-    if key.0 != subject or key.1 != observer { @tallies.row(key) == (old @tallies).row(key) }
+    if not is_about(key, subject, observer) { @tallies.row(key) == (old @tallies).row(key) }
   }
 
   claim @includes(old self)
 
-  count = @own_count(observer, subject)
+  count = @count(subject, observer)
   if birds > count { return :count_is_lower(count) }
 
-  own = @own_tallies(observer, subject)
+  own = @tallies_about(subject, observer)
   var excess = count - birds
   for done, (key, tally) in own {
     invariant 0 <= excess <= own[done..].sum(row => row.1.count())
@@ -191,28 +212,31 @@ fn State.correct(edit self, observer: Observer, subject: Subject, birds: Birds) 
   :counted(birds)
 }
 
-fn State.own_tallies(self, observer: Observer, subject: Subject) -> List<(TallyKey, Tally)> {
+fn State.tallies_about(self, subject: Subject, observer: Observer?) -> List<(TallyKey, Tally)> {
   claim result == @tallies.entries().filter(row => is_about(row.0, subject, observer))
 
-  own = @tallies.all().under((subject, observer)).to_list()
+  var rows = @tallies.all_with_key(it => it.respelled, subject).to_list()
+  if plain_subject(subject) == subject { rows.append(@tallies.all().under(subject).to_list()) }
+  if observer is some(name) { rows.retain(row => plain_observer(row.0.1) == name) }
+  rows.sort_with((a, b) => a.0 < b.0)
   spec wanted = @tallies.entries().filter(row => is_about(row.0, subject, observer))
 
   // Both lists are in the order of their keys, and have the same rows.
-  prove every row in own {
+  prove every row in rows {
     is_about(row.0, subject, observer) and @tallies.row(row.0) == row.1
   }
 
-  prove every row in own { @tallies.entries().has(row) }
-  prove every row in own { wanted.has(row) }
-  prove every row in wanted { own.has(row) }
-  proof same_members_sorted(own, wanted, (a, b) => a.0 < b.0)
-  own
+  prove every row in rows { @tallies.entries().has(row) }
+  prove every row in rows { wanted.has(row) }
+  prove every row in wanted { rows.has(row) }
+  proof same_members_sorted(rows, wanted, (a, b) => a.0 < b.0)
+  rows
 }
 
-fn State.own_count(self, observer: Observer, subject: Subject) -> Int {
+pub fn State.count(self, subject: Subject, observer: Observer?) -> Int {
   claim result == @birds(subject, observer)
 
-  @own_tallies(observer, subject).sum(row => row.1.count())
+  @tallies_about(subject, observer).sum(row => row.1.count())
 }
 
 // ## Reports from other peers

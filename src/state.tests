@@ -44,8 +44,8 @@ test "each observer's count follows their own entries, over any runs" (steps: Li
       expect outcome == :counted(count)
     }
 
-    expect state.own_count("ann", ospreys) == counts.get(true)
-    expect state.own_count("anna", ospreys) == counts.get(false)
+    expect state.count(ospreys, "ann") == counts.get(true)
+    expect state.count(ospreys, "anna") == counts.get(false)
   }
 }
 
@@ -65,12 +65,12 @@ test "a device that lost its disk, or went back to a backup, still counts and co
   device = if each(true, false) { backup } else { State.new() }
   _ = device.enter(second_run, 3, Entry { kind: :sighting, subject: ospreys, birds: 1 })
   ridge.merge(device.reports())
-  expect ridge.own_count("ann", ospreys) == 51
+  expect ridge.count(ospreys, "ann") == 51
 
   device.merge(ridge.reports())
   stale = device.reports()
   _ = device.enter(second_run, 4, Entry { kind: :correction, subject: ospreys, birds: 7 })
   ridge.merge(device.reports())
   ridge.merge(stale)
-  expect ridge.own_count("ann", ospreys) == 7
+  expect ridge.count(ospreys, "ann") == 7
 }

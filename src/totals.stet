@@ -2,6 +2,7 @@
 import time
 import server/store
 import ./key_order
+import ./names { plain_observer, plain_subject }
 import ./state { is_about, State }
 import ./tally { Observer, Subject, Tally, TallyKey }
 
@@ -26,10 +27,14 @@ spec fn Query.has_begun_at(self, subject: Subject) -> Bool {
   (@day is not some(day) or day <= subject.day) and (@after is not some(after) or after < subject)
 }
 
-fn rows_from(state: State, query: Query) -> store.Iter<TallyKey, Tally> {
+fn rows_between(state: State, query: Query, end: Subject?) -> store.Iter<TallyKey, Tally> {
   claim every key: TallyKey {
     result.plan.rows.get(key)
-      == if query.has_begun_at(key.0) { state.tallies.row(key) } else { none }
+      == if query.has_begun_at(key.0) and is_before(key.0, end) {
+        state.tallies.row(key)
+      } else {
+        none
+      }
   }
 
   var rows = state.tallies.all()
@@ -43,7 +48,39 @@ fn rows_from(state: State, query: Query) -> store.Iter<TallyKey, Tally> {
     rows = rows.from(tally.first_subject_on(day))
   }
 
+  if end is some(subject) {
+    proof key_order.around_subject(subject)
+    rows = rows.before(subject)
+  }
+
   rows
+}
+
+// Returns the first subject that's asked for and has a respelled tally.
+fn first_respelled(state: State, query: Query) -> Subject? {
+  claim if result is some(subject) { query.asks_for(subject) }
+  claim is_plain_until(state, query, result)
+
+  var rows = state.tallies.all_by(it => it.respelled)
+  if query.after is some(subject) { rows = rows.after(subject) }
+  if query.day is some(day) { rows = rows.from(tally.first_subject_on(day)) }
+  subject = plain_subject((try rows.limit(1).keys().first()).0)
+  if query.day is none or query.day == subject.day { subject } else { none }
+}
+
+spec fn is_before(subject: Subject, end: Subject?) -> Bool {
+  end is not some(last) or subject < last
+}
+
+// Whether no subject that's asked for has a respelled tally, before `end`.
+spec fn is_plain_until(state: State, query: Query, end: Subject?) -> Bool {
+  every key: TallyKey {
+    if state.tallies.row(key) is not none
+        and query.asks_for(plain_subject(key.0))
+        and is_before(plain_subject(key.0), end) {
+      plain_subject(key.0) == key.0
+    }
+  }
 }
 
 spec fn is_in_order(totals: [Total]) -> Bool {
@@ -52,29 +89,63 @@ spec fn is_in_order(totals: [Total]) -> Bool {
   }
 }
 
+// Whether the subject is on this page, or can be on a later one.
+spec fn Page.reaches(self, subject: Subject) -> Bool {
+  @totals.any(total => total.subject == subject)
+    or (@has_more and every total in @totals { total.subject < subject })
+}
+
 pub fn page(state: State, query: Query) -> Page {
+  spec observer = query.observer.map(plain_observer)
+
   // **Sums.** Each total is the sum of all of its tallies, so none is split between two pages.
-  claim every total in result.totals { total.birds == state.birds(total.subject, query.observer) }
+  claim every total in result.totals { total.birds == state.birds(total.subject, observer) }
 
   // **Lines.** Each was asked for, and comes once. One is left out only if it's on a later page.
   claim every total in result.totals { query.asks_for(total.subject) }
   claim is_in_order(result.totals)
   claim every key: TallyKey {
-    if state.tallies.row(key) is not none and query.asks_for(key.0) {
-      result.totals.any(total => total.subject == key.0)
-        or (result.has_more and result.totals.last() is some(last) and last.subject < key.0)
+    if state.tallies.row(key) is not none and query.asks_for(plain_subject(key.0)) {
+      result.reaches(plain_subject(key.0))
     }
   }
 
   claim result.totals.size <= page_size
   claim if result.has_more { result.totals.size == page_size }
 
+  // A respelled subject's tallies aren't next to each other, so it's looked up between two walks.
+  var totals = List<Total>(), rest = Query { ..query, observer: query.observer.map(plain_observer) }
+  loop {
+    respelled = first_respelled(state, rest)
+    walked = walk(state, rest, respelled, room: page_size - totals.size)
+    totals.extend(walked.totals)
+    if walked.has_more { return Page { totals, has_more: true } }
+
+    subject = respelled else return Page { totals, has_more: false }
+    if totals.size == page_size { return Page { totals, has_more: true } }
+    totals.push(Total { subject, birds: state.count(subject, rest.observer) })
+    rest.after = subject
+  }
+}
+
+// Adds up the subjects before `end`, as many as there's room for, in one pass over their tallies.
+fn walk(state: State, query: Query, end: Subject?, room: Int) -> Page {
+  proved require room >= 0 and is_plain_until(state, query, end)
+  claim every total in result.totals { total.birds == state.birds(total.subject, query.observer) }
+  claim every total in result.totals {
+    query.asks_for(total.subject) and is_before(total.subject, end)
+  }
+
+  claim is_in_order(result.totals)
+  claim result.totals.size <= room
+  claim if result.has_more { result.totals.size == room }
+
   var totals = List<Total>()
-  rows = rows_from(state, query)
+  rows = rows_between(state, query, end)
   spec var left = rows.plan.rows
   for row in take rows {
     invariant every key: TallyKey { left.has(key) == _rest.rows_left().has(key) }
-    invariant totals.size <= page_size and is_in_order(totals)
+    invariant totals.size <= room and is_in_order(totals)
     invariant every total in totals { query.asks_for(total.subject) }
     invariant every key: TallyKey {
       if left.has(key) {
@@ -97,11 +168,12 @@ pub fn page(state: State, query: Query) -> Page {
     proof read_one_more(state, left, row.key(), query.observer)
     spec left = left.without(row.key())
     if totals.last()?.subject != subject {
-      if totals.size == page_size { return Page { totals, has_more: true } }
+      if plain_subject(subject) != subject { continue }
+      if totals.size == room { return Page { totals, has_more: true } }
       totals.push(Total { subject, birds: 0 })
     }
 
-    if query.observer is none or query.observer == observer {
+    if query.observer is none or query.observer == plain_observer(observer) {
       totals[totals.size - 1].birds += row.value().count()
     }
   }
@@ -109,7 +181,7 @@ pub fn page(state: State, query: Query) -> Page {
   Page { totals, has_more: false }
 }
 
-// ## For the proof of `page`
+// ## For the proof of `walk`
 
 // The part of a total that a walk has passed, if these rows are left.
 spec fn birds_read(
