@@ -1,5 +1,7 @@
 // These tests type commands on a simulated device that runs the real peer.
-import server/scenarios { CommandResult, host, kill, run_command, set_disk_fault, start }
+import server/scenarios {
+  CommandResult, host, kill, run_command, set_disk_fault, start, start_command,
+}
 import ./main
 import ./samples
 import ./tally
@@ -88,6 +90,19 @@ test "an entry that isn't confirmed can be repeated by its id, and counts once" 
     for _ in 0..2 {
       expect hawks("add 2026-09-15 osprey 3 --id {id}").stdout.ends_with(" is 3\n")
     }
+  })
+}
+
+test "a confirmed entry succeeds though its output is lost, and is confirmed on standard error" {
+  with_peer(() => {
+    for (verb, birds) in [("add", 5), ("correct", 3)] {
+      command = start_command("--local 8090 {verb} 2026-09-15 osprey {birds}")
+      command.close_output()
+      expect command.wait_for_exit(20s) == 0
+      expect command.stderr() == "your count of osprey on 2026-09-15 is {birds}\n"
+    }
+
+    expect hawks("totals").stdout == "2026-09-15  osprey  3\ntotal               3\n"
   })
 }
 
