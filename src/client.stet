@@ -9,6 +9,10 @@ import ./tally { Species }
 import ./totals { Query, Total }
 
 pub fn enter(peer: Link, id: EntryId, entry: Entry) -> u8 {
+  // **Exit codes.** It's 0 just when the peer confirmed the entry, or the observer would repeat it.
+  claim succeeds and (result == 0) == (send_entry returned :counted(_))
+  claim (result == 3) == (send_entry failed)
+
   outcome = send_entry(peer, id, entry) catch e {
     Log.line("hawks: {e}, so this entry may or may not be saved")
     return io.report(3, "hawks: repeat the command with --id {id}, and it will count just once")
@@ -29,6 +33,8 @@ pub fn enter(peer: Link, id: EntryId, entry: Entry) -> u8 {
 }
 
 fn send_entry(peer: Link, id: EntryId, entry: Entry) -> state.Outcome {
+  claim if succeeds { Link.ask_with_id(_, id, :enter(entry)) returned :entered(result) }
+
   :entered(outcome) = peer.ask_with_id(id, :enter(entry)) else fail Failure.wrong_reply
   outcome
 }

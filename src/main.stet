@@ -93,6 +93,10 @@ fn serve(options: ServeOptions, local: net.Port) -> u8 {
 }
 
 fn enter(entry: Entry, options: EntryOptions, local: net.Port) -> u8 {
+  // Any other way to print changes the exit code, or ends the program, if its output is lost.
+  claim never uses Console except [io.write_stdout]
+  claim never uses Stdout except [io.write_stdout]
+
   client.enter(link.open("127.0.0.1", local), options.id else link.new_id(), entry)
 }
 
