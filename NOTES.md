@@ -18,6 +18,9 @@
 6. Only I can change my counts, and no count is ever below zero.
 7. My device never jams a slow link with its own packets so that no news gets across. That outranks how soon it notices that a neighbor is back.
 8. Up to eight devices on one slow channel never jam it between them, whether or not some are off, and they get out of a long queue by themselves. So rule 1 holds there too.
+9. I can correct every bird that I entered, once my device has heard of it, whichever build saved it.
+10. An upgrade never loses a bird or counts one twice, even while some devices haven't upgraded.
+11. If my device confirmed an entry, the command never tells me that it failed.
 
 ## Other rules
 - Names that differ only in case, spacing or how an accent was typed are the same, and are shown in lower case. Any other spelling is another species. To mend one, correct its count to 0 and add it again.

@@ -21,7 +21,8 @@ pub fn enter(peer: Link, id: EntryId, entry: Entry) -> u8 {
   match outcome {
     :counted(birds) => {
       day = time.Date.from_day_number(entry.subject.day)
-      Console.print("your count of {entry.subject.species} on {day} is {birds}")
+      confirmation = "your count of {entry.subject.species} on {day} is {birds}"
+      io.write_stdout("{confirmation}\n") catch _ { io.print_error(confirmation) }
       0
     }
     :count_is_lower(birds) => {
@@ -33,7 +34,9 @@ pub fn enter(peer: Link, id: EntryId, entry: Entry) -> u8 {
 }
 
 fn send_entry(peer: Link, id: EntryId, entry: Entry) -> state.Outcome {
-  claim if succeeds { Link.ask_with_id(_, id, :enter(entry)) returned :entered(result) }
+  claim if succeeds {
+    Link.ask_with_id(_, id, :enter(entry)) returned :entered(result)
+  }
 
   :entered(outcome) = peer.ask_with_id(id, :enter(entry)) else fail Failure.wrong_reply
   outcome
