@@ -124,6 +124,44 @@ test "a name is the same whichever kind of space is in it" {
   })
 }
 
+test "characters that can't be seen are no part of a name" {
+  with_peer(() => {
+    expect hawks("add 2026-09-15 osprey 5").stdout == "your count of osprey on 2026-09-15 is 5\n"
+    for (pasted, count) in [
+      ("osprey\u{200b}", 12),
+      ("\u{feff}osprey", 19),
+      ("os\u{ad}prey", 26),
+      ("osprey\u{1}", 33),
+    ] {
+      expect hawks("add 2026-09-15 '{pasted}' 7").stdout
+        == "your count of osprey on 2026-09-15 is {count}\n"
+    }
+
+    expect hawks("totals").stdout == "2026-09-15  osprey  33\ntotal               33\n"
+    expect hawks("add 2026-09-15 'a\u{1b}[2Jb' 1").stdout
+      == "your count of a[2jb on 2026-09-15 is 1\n"
+    expect hawks("add 2026-09-15 'bald\teagle' 1").stdout
+      == "your count of bald eagle on 2026-09-15 is 1\n"
+  })
+}
+
+test "a name's size is that of what can be seen" {
+  with_peer(() => {
+    for blank in ["\u{200b}", "\u{1} \u{ad}"] {
+      expect hawks("add 2026-09-15 '{blank}' 1").exit_code == 2
+    }
+
+    expect hawks("totals").stdout == "total    0\n"
+    refused = host("bo").run_command("serve --observer '\u{200b}' --listen 0.0.0.0:7400")
+    expect refused.exit_code == 2 and refused.stderr.contains("an observer's name")
+
+    longest = "x".repeat(64)
+    expect hawks("add 2026-09-15 '{longest}\u{200b}' 1").exit_code == 0
+    expect hawks("add 2026-09-15 {longest} 1").stdout
+      == "your count of {longest} on 2026-09-15 is 2\n"
+  })
+}
+
 fn total(species: Str, birds: Int) -> Total {
   Total { subject: tally.Subject { day: samples.first_day, species }, birds }
 }

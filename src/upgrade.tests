@@ -107,6 +107,34 @@ test "names are the same whichever peer passed them on" {
   })
 }
 
+test "saved names lose what can't be seen, and are a question mark if that's all they had" {
+  with_devices(() => {
+    for id, (species, birds) in [
+      ("osprey", 5),
+      ("osprey\u{200b}", 7),
+      ("\u{200b}", 2),
+      ("\u{1}", 4),
+    ] {
+      add_on_old_build("ann", "ann", species, birds, id)
+    }
+
+    start_peer("ann", [])
+    expect totals_at("ann") == ["2026-09-15 ? 6", "2026-09-15 osprey 12", "total 18"]
+    enter("ann", "correct 2026-09-15 '?' 0")
+    enter("ann", "correct 2026-09-15 osprey 6")
+    expect totals_at("ann") == only("osprey", 6)
+  })
+}
+
+test "an observer whose saved name can't be seen corrects her count as a question mark" {
+  with_devices(() => {
+    add_on_old_build("ann", "\u{200b}", "osprey", 5, id: 1)
+    start_as("ann", "?")
+    expect totals_at("ann", "--observer '?'") == only("osprey", 5)
+    expect host("ann").run_command("correct 2026-09-15 osprey 2") == confirmed("osprey", 2)
+  })
+}
+
 // ## Any spellings, from any device
 
 const observers: [Str] = ["mei sato", "mei satomi"]
