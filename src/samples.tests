@@ -12,6 +12,8 @@ const spellings: [(Str, Str, Str)] = [
   ("", " \u{2009}", ""),
   ("\u{3000}", "\u{3000}", " "),
   (" ", "\t", ""),
+  ("", " ", "\u{200b}"),
+  ("\u{feff}", " \u{ad} ", "\u{1}"),
 ]
 
 pub type Spelling = Int where 0 <= it < spellings.size

@@ -1,11 +1,13 @@
 // These tests start the real main on folders in which an older build saved names by its own rules.
+import unicode
 import server/saved_state
 import server/scenarios { CommandResult, host, wait }
 import ./main
+import ./names { plain_name }
 import ./ridge { enter, start_peer, totals_at }
 import ./samples { spell, Spelling }
 import ./state { database, Entry, EntryKind, Outcome, State }
-import ./tally { Author, Report, Subject }
+import ./tally { Author, Report, Species, Subject }
 import ./totals { Query }
 
 with scenarios
@@ -204,4 +206,66 @@ test "counts follow their observers' entries, however names were spelled and whe
     expect reports_of(old_peer).sum(report => report.tally.count())
       == notebook.sum(counts => counts.sum())
   }
+}
+
+// ## Any name that an older build took
+
+// Accents may join another letter once what's between them is dropped, or come apart from it.
+const pieces: [Str] = [
+  "E",
+  "ǖ",
+  "ᾳ",
+  "ß",
+  "\u{301}",
+  "\u{323}",
+  " ",
+  "\u{a0}",
+  "\u{200b}",
+  "\u{34f}",
+  "\u{1}",
+  "ǖ\u{1}\u{323}",
+]
+
+type Piece = Int where 0 <= it < pieces.size
+
+// Returns the name as the builds before and after the review saved it.
+fn as_saved(typed: Str, is_before_review: Bool) -> Text {
+  key = unicode.name_key(typed)
+  (if is_before_review { key.words().list() } else { unicode.words(key) }).join(" ")
+}
+
+fn check_old_sighting(typed: Str, is_before_review: Bool) {
+  species = Species.of(as_saved(typed, is_before_review)) else return
+  var state = State.new()
+  ann = Author { observer: "ann", run: 1 }
+  saved = Entry { kind: :sighting, subject: Subject { day: samples.first_day, species }, birds: 5 }
+  _ = state.enter(ann, 1, saved)
+
+  if Species.of(plain_name(typed)) is some(retyped) {
+    repeat = Entry { ..saved, subject: Subject { ..saved.subject, species: retyped } }
+    expect state.enter(ann, 1, repeat) == :counted(5)
+  }
+
+  [line] = totals.page(state, Query {}).totals else panic("one sighting makes one line")
+  expect line.birds == 5 and plain_name(line.subject.species) == line.subject.species
+  expect state.enter(ann, 2, Entry { kind: :correction, subject: line.subject, birds: 2 })
+    == :counted(2)
+  expect reports_of(state).map(report => report.tally.count()) == [2]
+}
+
+test "any old sighting can be repeated as it was typed, and corrected as it's shown" (
+  typed: List<Piece>,
+  is_before_review: Bool,
+) {
+  name = typed.first_items(6).map(at => pieces[at]).join("")
+  check_old_sighting(name, is_before_review)
+  check_old_sighting("x".repeat(max(64 - name.size, 0)) + name, is_before_review)
+}
+
+test "so can one whose name grows past the limit, or whose accents change places" {
+  grows = "ǖ\u{1}\u{323}"
+  check_old_sighting(
+    each("x".repeat(59) + grows, grows + "x".repeat(57) + " x", "ᾳ\u{200b}\u{301}"),
+    each(true, false),
+  )
 }
