@@ -415,13 +415,15 @@ fn is_true_within_contacts(
 
 test "news crosses a slow channel that's only ever up for a short while" {
   set_time_limit(120s)
-  (count, delay, contact) = each((2, 30s, 3m), (4, 0s, 30s))
+
+  // Four devices usually take 30 contacts, and took up to 63 in 80 runs.
+  (count, delay, contact, contacts) = each((2, 30s, 3m, 40), (4, 0s, 30s, 80))
   with_channel(channel.down, () => {
     hand_out_season()
     switch_all_on(count, lineup: Lineup { name_size: ordinary_name, shuffle_seed: 1 })
     enter("ann", "add 2026-09-15 osprey 1")
     conditions = Conditions { ..channel.slow, delay }
-    expect is_true_within_contacts(40, conditions, contact, apart: 5m, () => {
+    expect is_true_within_contacts(contacts, conditions, contact, apart: 5m, () => {
       all_show(count, ["total 1351"])
     })
   })
