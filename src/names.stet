@@ -1,12 +1,29 @@
 // Which names are the same. A tally keeps the spelling that it was saved with, since older peers
 // know it by that, and would count a renamed one twice. So names are made plain as they're read.
 import unicode
-import ./tally { Observer, Species, Subject }
+import ./tally { Observer, Subject }
 
-// Names that differ only in case or spacing have to land in the same total.
+// Names that differ only in case, spacing or what can't be seen have to land in the same total.
 pub fn plain_name(name: Str) -> Text {
   if is_plain_ascii(name) { return name }
-  unicode.words(unicode.name_key(name)).join(" ")
+
+  // Older builds saved this key. Starting from it gives the same name for what they saved as for
+  // what was typed.
+  var key = unicode.name_key(name)
+  if key.chars.any(is_invisible) {
+    var visible = ""
+    for char in key.chars {
+      if not is_invisible(char) { visible.push_char(char) }
+    }
+
+    key = unicode.name_key(visible)  // An accent may now be next to its letter.
+  }
+
+  unicode.words(key).join(" ")
+}
+
+fn is_invisible(char: Char) -> Bool {
+  unicode.is_default_ignorable(char) or (unicode.category(char) is :control and not char.is_space())
 }
 
 // Nearly every saved name is, and this is much quicker than Unicode's tables.
@@ -24,7 +41,17 @@ fn is_plain_ascii(name: Str) -> Bool {
 pub fn plain_subject(saved: Subject) -> Subject {
   claim result.day == saved.day
 
-  Subject { day: saved.day, species: Species.of(plain_name(saved.species)) else saved.species }
+  Subject { day: saved.day, species: plain_within(saved.species, tally.max_species_size) }
 }
 
-pub fn plain_observer(saved: Observer) -> Observer { Observer.of(plain_name(saved)) else saved }
+pub fn plain_observer(saved: Observer) -> Observer { plain_within(saved, tally.max_observer_size) }
+
+// A saved name can't be refused, and its birds have to be under a name that can be typed. It may
+// have nothing left, or have grown, since a letter's accents can come apart when they're reordered.
+fn plain_within(saved: Str, max_size: Int) -> Text {
+  claim 1 <= result.size <= max(max_size, 1)
+
+  var name = plain_name(saved)
+  if name.size > max_size { name = name.first_bytes(max_size).trim_end() }
+  if name.is_empty() { "?" } else { name }
+}

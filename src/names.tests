@@ -27,6 +27,8 @@ test "every character is dropped, or is a space, or shows and can be typed as it
     expect (name == "é") == is_dropped(code)
     expect (name == "e \u{301}") == char.is_space()
     expect plain_name(name) == name
-    expect not name.chars.any(each => each.is_unsafe_to_print())
+
+    // Stet also counts these private-use characters as unsafe, but they aren't controls.
+    expect name.chars.any(each => each.is_unsafe_to_print()) == (code is 0x10fe80..=0x10feff)
   }
 }
