@@ -38,20 +38,50 @@ fn is_plain_ascii(name: Str) -> Bool {
   previous != ' '
 }
 
-pub fn plain_subject(saved: Subject) -> Subject {
-  claim result.day == saved.day
+// ## Saved names
+// A saved name can't be refused, and its birds have to be under a name that can be typed.
 
-  Subject { day: saved.day, species: plain_within(saved.species, tally.max_species_size) }
+const nameless = "?"
+
+pub fn plain_subject(saved: Subject) -> Subject {
+  claim result == subject_meant(saved)
+
+  Subject {
+    day: saved.day,
+    species: plain_within(saved.species, tally.max_species_size) else nameless,
+  }
 }
 
-pub fn plain_observer(saved: Observer) -> Observer { plain_within(saved, tally.max_observer_size) }
+pub fn plain_observer(saved: Observer) -> Observer {
+  claim result == observer_meant(saved)
 
-// A saved name can't be refused, and its birds have to be under a name that can be typed. It may
-// have nothing left, or have grown, since a letter's accents can come apart when they're reordered.
-fn plain_within(saved: Str, max_size: Int) -> Text {
-  claim 1 <= result.size <= max(max_size, 1)
+  plain_within(saved, tally.max_observer_size) else nameless
+}
+
+// Returns none if nothing is left. A name may also have grown, since a letter's accents can come
+// apart when they're reordered.
+fn plain_within(saved: Str, max_size: Size) -> Text? {
+  claim if result is some(name) { 1 <= name.size <= max_size }
 
   var name = plain_name(saved)
   if name.size > max_size { name = name.first_bytes(max_size).trim_end() }
-  if name.is_empty() { "?" } else { name }
+  if name.is_empty() { none } else { name }
+}
+
+// Claims use these two, since a sum in a claim can't call code that might run out of memory.
+pub spec fn subject_meant(saved: Subject) -> Subject {
+  opaque
+
+  claim result.day == saved.day
+
+  Subject {
+    day: saved.day,
+    species: plain_within(saved.species, tally.max_species_size) else nameless,
+  }
+}
+
+pub spec fn observer_meant(saved: Observer) -> Observer {
+  opaque
+
+  plain_within(saved, tally.max_observer_size) else nameless
 }

@@ -2,7 +2,7 @@
 import server/rules
 import server/saved_state
 import server/store
-import ./names { plain_observer, plain_subject }
+import ./names { observer_meant, plain_observer, plain_subject, subject_meant }
 import ./tally { Author, Birds, Observer, Report, Subject, Tally, TallyKey }
 
 pub type State {
@@ -64,7 +64,7 @@ pub spec fn State.birds(self, subject: Subject, observer: Observer?) -> Int {
 }
 
 pub spec fn is_about(key: TallyKey, subject: Subject, observer: Observer?) -> Bool {
-  plain_subject(key.0) == subject and (observer is none or observer == plain_observer(key.1))
+  subject_meant(key.0) == subject and (observer is none or observer == observer_meant(key.1))
 }
 
 // How much all of the counts together have risen.
@@ -99,8 +99,8 @@ data Receipt { entry: Entry, outcome: Outcome }
 pub fn State.enter(edit self, author: Author, id: EntryId, entry: Entry) -> Outcome {
   spec is_new = (old @receipts).row(id) is none
   spec this_runs = (entry.subject, author.observer, author.run)
-  spec subject = plain_subject(entry.subject)
-  spec observer = plain_observer(author.observer)
+  spec subject = subject_meant(entry.subject)
+  spec observer = observer_meant(author.observer)
   spec count_before = (old self).birds(subject, observer)
 
   // **Repeats.** An id is remembered with its answer. A repeat gets that, and changes nothing.
@@ -215,10 +215,8 @@ fn State.correct(edit self, observer: Observer, subject: Subject, birds: Birds) 
 fn State.tallies_about(self, subject: Subject, observer: Observer?) -> List<(TallyKey, Tally)> {
   claim result == @tallies.entries().filter(row => is_about(row.0, subject, observer))
 
-  var rows = @tallies.all_with_key(it => it.respelled, subject).to_list()
-  if plain_subject(subject) == subject { rows.append(@tallies.all().under(subject).to_list()) }
-  if observer is some(name) { rows.retain(row => plain_observer(row.0.1) == name) }
-  rows.sort_with((a, b) => a.0 < b.0)
+  rows =
+    @spellings_of(subject).filter(row => observer is none or observer == plain_observer(row.0.1))
   spec wanted = @tallies.entries().filter(row => is_about(row.0, subject, observer))
 
   // Both lists are in the order of their keys, and have the same rows.
@@ -230,6 +228,43 @@ fn State.tallies_about(self, subject: Subject, observer: Observer?) -> List<(Tal
   prove every row in rows { wanted.has(row) }
   prove every row in wanted { rows.has(row) }
   proof same_members_sorted(rows, wanted, (a, b) => a.0 < b.0)
+  rows
+}
+
+fn State.spellings_of(self, subject: Subject) -> List<(TallyKey, Tally)> {
+  claim every row in result {
+    subject_meant(row.0.0) == subject and @tallies.row(row.0) == row.1
+  }
+
+  claim every row in @tallies.entries() {
+    if subject_meant(row.0.0) == subject { result.has(row) }
+  }
+
+  claim result.strictly_sorted((a, b) => a.0 < b.0)
+
+  var rows = @tallies.all_with_key(it => it.respelled, subject).to_list()
+  prove every row in rows { subject_meant(row.0.0) == subject and row.0.0 != subject }
+  prove every row in @tallies.entries() {
+    if subject_meant(row.0.0) == subject and row.0.0 != subject { rows.has(row) }
+  }
+
+  prove rows.strictly_sorted((a, b) => a.0 < b.0)
+  if plain_subject(subject) == subject {
+    as_plain = @tallies.all().under(subject).to_list()
+    prove every row in as_plain { row.0.0 == subject }
+    prove every row in @tallies.entries() {
+      if row.0.0 == subject { as_plain.has(row) }
+    }
+
+    prove as_plain.strictly_sorted((a, b) => a.0 < b.0)
+    rows.append(as_plain)
+  }
+
+  prove every i in 0..rows.size {
+    every j in 0..i { rows[i].0 != rows[j].0 }
+  }
+
+  rows.sort_with((a, b) => a.0 < b.0)
   rows
 }
 

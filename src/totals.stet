@@ -2,7 +2,7 @@
 import time
 import server/store
 import ./key_order
-import ./names { plain_observer, plain_subject }
+import ./names { observer_meant, plain_observer, plain_subject, subject_meant }
 import ./state { is_about, State }
 import ./tally { Observer, Subject, Tally, TallyKey }
 
@@ -62,9 +62,46 @@ fn first_respelled(state: State, query: Query) -> Subject? {
   claim is_plain_until(state, query, result)
 
   var rows = state.tallies.all_by(it => it.respelled)
-  if query.after is some(subject) { rows = rows.after(subject) }
-  if query.day is some(day) { rows = rows.from(tally.first_subject_on(day)) }
-  subject = plain_subject((try rows.limit(1).keys().first()).0)
+  if query.after is some(subject) {
+    proof key_order.around_indexed(subject)
+    rows = rows.after(subject)
+  }
+
+  if query.day is some(day) {
+    proof key_order.around_indexed(tally.first_subject_on(day))
+    rows = rows.from(tally.first_subject_on(day))
+  }
+
+  keys = rows.limit(1).keys()
+  prove every key in keys {
+    state.tallies.row(key) is not none and subject_meant(key.0) != key.0
+  }
+
+  prove every key in keys {
+    query.after is not some(after) or after < subject_meant(key.0)
+  }
+
+  prove every key in keys {
+    query.day is not some(day) or tally.first_subject_on(day) <= subject_meant(key.0)
+  }
+
+  prove every key: TallyKey {
+    if state.tallies.row(key) is not none
+        and subject_meant(key.0) != key.0
+        and query.has_begun_at(subject_meant(key.0)) {
+      keys.size > 0
+    }
+  }
+
+  prove every key: TallyKey {
+    if state.tallies.row(key) is not none
+        and subject_meant(key.0) != key.0
+        and query.has_begun_at(subject_meant(key.0)) {
+      subject_meant(keys[0].0) <= subject_meant(key.0)
+    }
+  }
+
+  subject = plain_subject((try keys.first()).0)
   if query.day is none or query.day == subject.day { subject } else { none }
 }
 
@@ -76,9 +113,9 @@ spec fn is_before(subject: Subject, end: Subject?) -> Bool {
 spec fn is_plain_until(state: State, query: Query, end: Subject?) -> Bool {
   every key: TallyKey {
     if state.tallies.row(key) is not none
-        and query.asks_for(plain_subject(key.0))
-        and is_before(plain_subject(key.0), end) {
-      plain_subject(key.0) == key.0
+        and query.asks_for(subject_meant(key.0))
+        and is_before(subject_meant(key.0), end) {
+      subject_meant(key.0) == key.0
     }
   }
 }
@@ -96,7 +133,7 @@ spec fn Page.reaches(self, subject: Subject) -> Bool {
 }
 
 pub fn page(state: State, query: Query) -> Page {
-  spec observer = query.observer.map(plain_observer)
+  spec observer = query.observer.map(observer_meant)
 
   // **Sums.** Each total is the sum of all of its tallies, so none is split between two pages.
   claim every total in result.totals { total.birds == state.birds(total.subject, observer) }
@@ -105,8 +142,8 @@ pub fn page(state: State, query: Query) -> Page {
   claim every total in result.totals { query.asks_for(total.subject) }
   claim is_in_order(result.totals)
   claim every key: TallyKey {
-    if state.tallies.row(key) is not none and query.asks_for(plain_subject(key.0)) {
-      result.reaches(plain_subject(key.0))
+    if state.tallies.row(key) is not none and query.asks_for(subject_meant(key.0)) {
+      result.reaches(subject_meant(key.0))
     }
   }
 
@@ -116,6 +153,22 @@ pub fn page(state: State, query: Query) -> Page {
   // A respelled subject's tallies aren't next to each other, so it's looked up between two walks.
   var totals = List<Total>(), rest = Query { ..query, observer: query.observer.map(plain_observer) }
   loop {
+    invariant rest.day == query.day and rest.observer == observer
+    invariant rest.after == if totals.last() is some(last) { last.subject } else { query.after }
+    invariant totals.size <= page_size and is_in_order(totals)
+    invariant every total in totals {
+      query.asks_for(total.subject)
+        and not rest.asks_for(total.subject)
+        and total.birds == state.birds(total.subject, observer)
+    }
+
+    invariant every key: TallyKey {
+      if state.tallies.row(key) is not none and query.asks_for(subject_meant(key.0)) {
+        rest.asks_for(subject_meant(key.0))
+          or totals.any(total => total.subject == subject_meant(key.0))
+      }
+    }
+
     respelled = first_respelled(state, rest)
     walked = walk(state, rest, respelled, room: page_size - totals.size)
     totals.extend(walked.totals)
@@ -137,6 +190,14 @@ fn walk(state: State, query: Query, end: Subject?, room: Int) -> Page {
   }
 
   claim is_in_order(result.totals)
+  claim every key: TallyKey {
+    if state.tallies.row(key) is not none
+        and query.asks_for(subject_meant(key.0))
+        and is_before(subject_meant(key.0), end) {
+      result.reaches(key.0)
+    }
+  }
+
   claim result.totals.size <= room
   claim if result.has_more { result.totals.size == room }
 
@@ -146,15 +207,30 @@ fn walk(state: State, query: Query, end: Subject?, room: Int) -> Page {
   for row in take rows {
     invariant every key: TallyKey { left.has(key) == _rest.rows_left().has(key) }
     invariant totals.size <= room and is_in_order(totals)
-    invariant every total in totals { query.asks_for(total.subject) }
+    invariant every total in totals {
+      query.asks_for(total.subject)
+        and is_before(total.subject, end)
+        and subject_meant(total.subject) == total.subject
+    }
+
     invariant every key: TallyKey {
       if left.has(key) {
         every total in totals { total.subject <= key.0 }
       }
     }
 
+    invariant every total in totals {
+      every row in state.tallies.entries() {
+        (subject_meant(row.0.0) == total.subject) == (row.0.0 == total.subject)
+      }
+    }
+
     invariant every key: TallyKey {
-      if state.tallies.row(key) is not none and query.asks_for(key.0) and not left.has(key) {
+      if state.tallies.row(key) is not none
+          and query.asks_for(key.0)
+          and is_before(key.0, end)
+          and subject_meant(key.0) == key.0
+          and not left.has(key) {
         totals.any(total => total.subject == key.0)
       }
     }
@@ -169,13 +245,49 @@ fn walk(state: State, query: Query, end: Subject?, room: Int) -> Page {
     spec left = left.without(row.key())
     if totals.last()?.subject != subject {
       if plain_subject(subject) != subject { continue }
-      if totals.size == room { return Page { totals, has_more: true } }
+      if totals.size == room {
+        prove every total in totals { total.subject < subject }
+        prove every total in totals {
+          every other in state.tallies.entries() {
+            subject_meant(other.0.0) != total.subject or not left.has(other.0)
+          }
+        }
+
+        prove every total in totals {
+          total.birds == birds_read(state, left, total.subject, query.observer)
+        }
+
+        prove every total in totals {
+          total.birds == state.birds(total.subject, query.observer)
+        } by {
+          read_all_or_none(state, left, total.subject, query.observer)
+        }
+
+        return Page { totals, has_more: true }
+      }
+
       totals.push(Total { subject, birds: 0 })
     }
 
     if query.observer is none or query.observer == plain_observer(observer) {
       totals[totals.size - 1].birds += row.value().count()
     }
+  }
+
+  prove every total in totals {
+    every key: TallyKey {
+      if left.has(key) { total.subject < key.0 }
+    }
+  }
+
+  prove every total in totals {
+    every row in state.tallies.entries() {
+      subject_meant(row.0.0) != total.subject or not left.has(row.0)
+    }
+  }
+
+  prove every total in totals { total.birds == state.birds(total.subject, query.observer) } by {
+    read_all_or_none(state, left, total.subject, query.observer)
   }
 
   Page { totals, has_more: false }
@@ -218,11 +330,15 @@ proof fn read_all_or_none(
   observer: Observer?,
 ) {
   about birds_read(state, left, subject, observer)
-  claim if every row in state.tallies.entries() { row.0.0 != subject or not left.has(row.0) } {
+  claim if every row in state.tallies.entries() {
+    subject_meant(row.0.0) != subject or not left.has(row.0)
+  } {
     birds_read(state, left, subject, observer) == state.birds(subject, observer)
   }
 
-  claim if every row in state.tallies.entries() { row.0.0 != subject or left.has(row.0) } {
+  claim if every row in state.tallies.entries() {
+    subject_meant(row.0.0) != subject or left.has(row.0)
+  } {
     birds_read(state, left, subject, observer) == 0
   }
 }
