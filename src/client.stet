@@ -44,7 +44,7 @@ fn send_entry(peer: Link, id: EntryId, entry: Entry) -> state.Outcome {
 
 pub fn show_totals(peer: Link, query: Query) -> u8 {
   all = fetch_totals(peer, query) catch e { return io.report(3, "hawks: {e}") }
-  Console.print(table_of(merge_spellings(all).filter(total => total.birds > 0)).trim_end())
+  Console.print(table_of(all.filter(total => total.birds > 0)).trim_end())
   0
 }
 
@@ -61,20 +61,17 @@ fn fetch_totals(peer: Link, take query: Query) -> List<Total> {
   }
 }
 
-// An older peer sends a total for each spelling of a species.
-fn merge_spellings(take all: List<Total>) -> List<Total> {
+// Has a line for each day and species, and then for each species if there are several days.
+fn table_of(take all: List<Total>) -> Text {
+  // An older peer sends a total for each spelling of a species.
   for edit total in all { total.subject = plain_subject(total.subject) }
 
   all.sort_with((a, b) => a.subject < b.subject)
-  all
-    .chunks_by(total => total.subject)
-    .map(same => Total { subject: same[0].subject, birds: same.sum(total => total.birds) })
-}
 
-// Has a line for each day and species, and then for each species if there are several days.
-fn table_of(all: [Total]) -> Text {
   var rows = List<List<Text>>(), days = Set<Int>(), by_species = Map<Species, i128>()
-  for Total { subject, birds } in all {
+  for spellings in all.chunks_by(total => total.subject) {
+    subject = spellings[0].subject
+    birds = spellings.sum(total => i128(total.birds))
     rows.push(["{time.Date.from_day_number(subject.day)}", subject.species, "{birds}"])
     days.add(subject.day)
     by_species.get_or_insert(subject.species, 0) += birds

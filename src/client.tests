@@ -168,5 +168,15 @@ fn total(species: Str, birds: Int) -> Total {
 
 test "an older peer's totals for one species make one line" {
   sent = [total("bald eagle", 3), total("bald ibis", 1), total("bald\u{a0}eagle", 40)]
-  expect merge_spellings(sent) == [total("bald eagle", 43), total("bald ibis", 1)]
+  expect table_of(sent) == """
+    2026-09-15  bald eagle  43
+    2026-09-15  bald ibis    1
+    total                   44
+
+    """
+}
+
+test "no totals that a peer sends are too large to add up" {
+  sent = [total("osprey", Int.max_value()), total("osprey\u{200b}", Int.max_value())]
+  expect table_of(sent).starts_with("2026-09-15  osprey  18446744073709551614\n")
 }
