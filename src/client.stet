@@ -12,6 +12,7 @@ pub fn enter(peer: Link, id: EntryId, entry: Entry) -> u8 {
   // **Exit codes.** It's 0 just when the peer confirmed the entry, or the observer would repeat it.
   claim succeeds and (result == 0) == (send_entry returned :counted(_))
   claim (result == 3) == (send_entry failed)
+  claim send_entry(_, id, entry) called
 
   outcome = send_entry(peer, id, entry) catch e {
     Log.line("hawks: {e}, so this entry may or may not be saved")
