@@ -1,13 +1,7 @@
 # Notes
 
 ## Open questions
-- **Who may gossip?** SPEC.md lets anyone ask for totals, but lets observers correct only their own counts. So the ridge's devices share one key, and gossip without it is ignored. Whoever has the key is trusted, and that includes the name that they give as their own.
-- **May a correction raise a count?** SPEC.md only speaks of downward ones, so a higher one is refused. Missed birds are entered as a sighting.
-- **How does a peer find its neighbors?** SPEC.md doesn't say, so each is given their addresses. There's no broadcast.
-- **Must six devices swap a day's counts in 20 minutes, whatever their observers' names?** The ticket that set that limit gave no names. It's taken to be for ordinary ones, and the longest get 30 minutes. To do much better, packets would have to stop repeating a name in every tally, and older peers couldn't read those.
-- **Should a correction cover sightings that its device hasn't heard of?** SPEC.md has a device keep its tallies, and doesn't speak of backups or replacements. A correction withdraws only birds that the device knows of. So if Ann's count is 50, and she restores a backup that has 20 and corrects it to 5 before meeting anyone, it ends up as 35 until she corrects it again. Making it 5 would take a new kind of tally, and could wipe out what she enters on another device meanwhile.
-- **Must a peer stand up to a stranger who replays gossip?** SPEC.md doesn't speak of attacks. A replay changes no count, but it's answered, with up to a full packet, at whatever address it seems to come from. A replayed comparison also makes the peer read its tallies. Refusing one without a clock would take a handshake, which older peers couldn't make.
-- **Does a link that only works one way count?** It's taken not to. Every request needs its reply, so such a link carries no news in either direction.
+None.
 
 ## Rules that must always hold
 1. Once entries stop and packets get through, even slowly, every peer shows the same totals, and they're what the observers entered, even between devices that never met.
@@ -15,7 +9,7 @@
 3. An old, higher count never undoes my correction, whatever any clock says.
 4. An entry that my device confirmed is never lost, even if its battery dies.
 5. What I enter after a restart always counts, and is never taken for old news.
-6. Only I can change my counts, and no count is ever below zero.
+6. Only I can change my counts, and no count is ever below zero. Whoever has the ridge's key, or uses my device, is trusted, and that includes the name that they give as their own.
 7. My device never jams a slow link with its own packets so that no news gets across. That outranks how soon it notices that a neighbor is back.
 8. Up to eight devices on one slow channel never jam it between them, whether or not some are off, and they get out of a long queue by themselves. So rule 1 holds there too.
 9. I can correct every bird that I entered, once my device has heard of it, whichever build saved it.
@@ -32,7 +26,12 @@
 - A total of zero isn't printed. With several days, each species also gets a line for all of them.
 - Long totals come in several packets. Each day's line is exact, but an entry that's made meanwhile may be missing.
 - Devices with the same observer's name share that observer's counts, so a replacement device can correct the old one's once it has heard of them. If two of them correct one tally before they've met, the larger withdrawal stands.
-- Any program or user on a device can make entries as its observer.
+- A correction only lowers a count, and a higher one is refused. Missed birds are entered as a sighting.
+- A correction withdraws only birds that its device has heard of.
+- Gossip without the ridge's key is ignored. Gossip that a stranger replays may be answered.
+- Each peer is given its neighbors' addresses. There's no broadcast.
+- A link that only works one way needn't carry news.
+- Six devices on one slow channel swap a day's counts in 20 minutes, or in 30 with the longest names.
 - A command repeats its request for about 12 seconds before it gives up.
 - A neighbor whose last reply took over 0.8 seconds counts as slow, whether that was the link, a queue or its disk. A peer that names several compares with a slow one only as often as it calls a silent one, which README.md gives.
 - A peer swaps tallies with one slow neighbor at a time. Another goes ahead meanwhile only if it answers about as quickly as it ever has, so neighbors on separate slow links whose delay varies a lot may wait for each other. For a neighbor's first six replies after a start, a smaller difference is enough to make it wait.

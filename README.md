@@ -26,6 +26,12 @@ On a real ridge, use `--listen 0.0.0.0:7400`, leave out `--local`, and give a `-
 
 `add` and `correct` go to your own device's peer, on a port that other devices can't reach. `totals` needs no key, and takes `--day` and `--observer`. A command exits with 1 if the entry was refused, 2 if it was mistyped, and 3 if the peer didn't confirm it. In that case it prints an `--id` with which the entry is safe to repeat. `add` and `correct` exit with 0 whenever the peer confirmed the entry. If their output is lost, as on a full disk, they put the confirmation on standard error. `totals` fails if its output is lost.
 
+**A correction withdraws only birds that your device has heard of.** After you restore a backup, or if two devices use your name, your count may settle on another number than the one that you gave. Let the device catch up with its neighbors, and then correct the count again.
+
+Gossip has two limits:
+- A stranger can replay gossip that they overheard. That changes no count, but the peer may read its tallies and answer with up to a full packet, at whatever address the replay seems to come from.
+- A link that only works one way carries no news in either direction, since every request needs its reply.
+
 ## Slow links
 Gossip is known to work on a link as slow as 1,200 bits a second, shared by both directions, and with a delay as long as 30 seconds each way. That holds with both at once, and with packets lost, repeated and reordered. You needn't say how fast a link is, and a slow neighbor doesn't hold up a fast one.
 

@@ -113,6 +113,28 @@ test "entries count on a device that has lost its disk, or gone back to a backup
   })
 }
 
+test "a correction withdraws only the birds that its device has heard of" {
+  with_ridge(() => {
+    enter("ann", "add 2026-09-15 osprey 20")
+    host("ann").send_sigterm()
+    backup = host("ann").edit_disk(disk => copy disk.files)
+    host("ann").start()
+    enter("ann", "add 2026-09-15 osprey 30")
+    all_settle_on(["2026-09-15 osprey 50"])
+
+    partition([host("ann")])
+    host("ann").send_sigterm()
+    host("ann").edit_disk(disk => { disk.files = copy backup })
+    host("ann").start()
+    enter("ann", "correct 2026-09-15 osprey 5")
+    heal_network()
+    all_settle_on(["2026-09-15 osprey 35"])
+
+    enter("ann", "correct 2026-09-15 osprey 5")
+    all_settle_on(["2026-09-15 osprey 5"])
+  })
+}
+
 test "a backlog of many packets crosses in both directions" {
   with_ridge(() => {
     partition([host("ann")])
