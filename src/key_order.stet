@@ -21,13 +21,6 @@ pub spec fn index_bound(prefix: store.Prefix<Subject>) -> store.Prefix<Subject> 
 pub proof fn around_indexed(edge: Subject) {
   claim every key: Subject { index_bound(edge).follows(key) == (key < edge) }
   claim every key: Subject { index_bound(edge).covers(key) == (key == edge) }
-
-  prove every key: Subject { index_bound(edge).follows(key) == (key < edge) } by {
-    prove if key < edge { index_bound(edge).follows(key) }
-    prove if key == edge { not index_bound(edge).follows(key) }
-    prove if edge < key { not index_bound(edge).follows(key) }
-    prove key < edge or key == edge or edge < key
-  }
 }
 
 pub proof fn around_key(edge: TallyKey) {

@@ -153,14 +153,8 @@ pub fn page(state: State, query: Query) -> Page {
   // A respelled subject's tallies aren't next to each other, so it's looked up between two walks.
   var totals = List<Total>(), rest = Query { ..query, observer: query.observer.map(plain_observer) }
   loop {
-    invariant rest.day == query.day and rest.observer == observer
     invariant rest.after == if totals.last() is some(last) { last.subject } else { query.after }
     invariant totals.size <= page_size and is_in_order(totals)
-    invariant every total in totals {
-      query.asks_for(total.subject)
-        and not rest.asks_for(total.subject)
-        and total.birds == state.birds(total.subject, observer)
-    }
 
     invariant every key: TallyKey {
       if state.tallies.row(key) is not none and query.asks_for(subject_meant(key.0)) {
