@@ -231,6 +231,7 @@ fn State.tallies_about(self, subject: Subject, observer: Observer?) -> List<(Tal
   rows
 }
 
+// Returns every observer's tallies of the subject, whether they're respelled or not.
 fn State.spellings_of(self, subject: Subject) -> List<(TallyKey, Tally)> {
   claim every row in result {
     subject_meant(row.0.0) == subject and @tallies.row(row.0) == row.1

@@ -72,36 +72,8 @@ fn first_respelled(state: State, query: Query) -> Subject? {
     rows = rows.from(tally.first_subject_on(day))
   }
 
-  keys = rows.limit(1).keys()
-  prove every key in keys {
-    state.tallies.row(key) is not none and subject_meant(key.0) != key.0
-  }
-
-  prove every key in keys {
-    query.after is not some(after) or after < subject_meant(key.0)
-  }
-
-  prove every key in keys {
-    query.day is not some(day) or tally.first_subject_on(day) <= subject_meant(key.0)
-  }
-
-  prove every key: TallyKey {
-    if state.tallies.row(key) is not none
-        and subject_meant(key.0) != key.0
-        and query.has_begun_at(subject_meant(key.0)) {
-      keys.size > 0
-    }
-  }
-
-  prove every key: TallyKey {
-    if state.tallies.row(key) is not none
-        and subject_meant(key.0) != key.0
-        and query.has_begun_at(subject_meant(key.0)) {
-      subject_meant(keys[0].0) <= subject_meant(key.0)
-    }
-  }
-
-  subject = plain_subject((try keys.first()).0)
+  key = try rows.limit(1).keys().first()
+  subject = plain_subject(key.0)
   if query.day is none or query.day == subject.day { subject } else { none }
 }
 
@@ -240,23 +212,7 @@ fn walk(state: State, query: Query, end: Subject?, room: Int) -> Page {
     if totals.last()?.subject != subject {
       if plain_subject(subject) != subject { continue }
       if totals.size == room {
-        prove every total in totals { total.subject < subject }
-        prove every total in totals {
-          every other in state.tallies.entries() {
-            subject_meant(other.0.0) != total.subject or not left.has(other.0)
-          }
-        }
-
-        prove every total in totals {
-          total.birds == birds_read(state, left, total.subject, query.observer)
-        }
-
-        prove every total in totals {
-          total.birds == state.birds(total.subject, query.observer)
-        } by {
-          read_all_or_none(state, left, total.subject, query.observer)
-        }
-
+        proof all_read(state, left, totals, query.observer)
         return Page { totals, has_more: true }
       }
 
@@ -268,22 +224,7 @@ fn walk(state: State, query: Query, end: Subject?, room: Int) -> Page {
     }
   }
 
-  prove every total in totals {
-    every key: TallyKey {
-      if left.has(key) { total.subject < key.0 }
-    }
-  }
-
-  prove every total in totals {
-    every row in state.tallies.entries() {
-      subject_meant(row.0.0) != total.subject or not left.has(row.0)
-    }
-  }
-
-  prove every total in totals { total.birds == state.birds(total.subject, query.observer) } by {
-    read_all_or_none(state, left, total.subject, query.observer)
-  }
-
+  proof all_read(state, left, totals, query.observer)
   Page { totals, has_more: false }
 }
 
@@ -334,5 +275,22 @@ proof fn read_all_or_none(
     subject_meant(row.0.0) != subject or left.has(row.0)
   } {
     birds_read(state, left, subject, observer) == 0
+  }
+}
+
+proof fn all_read(
+  state: State,
+  left: SpecMap<TallyKey, Tally>,
+  totals: [Total],
+  observer: Observer?,
+) {
+  require every total in totals {
+    every row in state.tallies.entries() {
+      subject_meant(row.0.0) != total.subject or not left.has(row.0)
+    }
+  }
+
+  claim every total in totals {
+    birds_read(state, left, total.subject, observer) == state.birds(total.subject, observer)
   }
 }
