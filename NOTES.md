@@ -19,8 +19,8 @@ None.
 ## Other rules
 - Names that differ only in case, spacing or how an accent was typed are the same, and are shown in lower case. Any other spelling is another species. To mend one, correct its count to 0 and add it again.
 - Unicode's default-ignorable characters, and control characters that aren't spacing, are dropped from every name.
-- Both of those hold whichever build saved a name, and whichever peer passed it on. The exception is what an older peer answers, since it goes by its own rules for `add`, `correct` and `--observer`.
-- A species' name takes 1 to 64 bytes, and an observer's 1 to 32, of what's left. A typed name outside those limits is refused, even in a repeat by `--id`. A saved name with nothing left counts as `?`, so such an observer starts their peer with `--observer '?'`. A saved name whose accents now take it over its limit is cut to fit.
+- Both of those hold whichever build saved a name, and whichever peer passed it on. A peer that hasn't been upgraded still answers `add`, `correct` and `--observer` by its own rules.
+- A species' name takes 1 to 64 bytes, and an observer's 1 to 32, of what's left. A typed name outside those limits is refused, even in a repeat by `--id`. A saved name with nothing left counts as `?`, so type `?` for it, whether it's a species or an observer. A saved name whose accents now take it over its limit is cut to fit.
 - An entry is for at most a billion birds, and so are a device's sightings of one species and day between two restarts.
 - The observer gives the day, and any date is accepted, since no clock is trusted.
 - A total of zero isn't printed. With several days, each species also gets a line for all of them.

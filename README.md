@@ -68,33 +68,35 @@ The more neighbors a peer names, the less often it calls each one that's silent 
 
 ## How it works
 - **Tallies** (src/tally.stet). A tally has two numbers, birds seen and birds withdrawn, and neither ever falls. Peers merge reports by taking the larger of each, so they need no clock. Each start of a peer has a random id and begins tallies of its own, so its entries can't look stale.
+- **Names** (src/names.stet). A tally keeps the spelling that it was saved with, on disk and in packets, so older peers still know it. Entries and totals make each name plain as they read it, and an index finds the tallies whose species was spelled another way.
 - **Saving** (src/state.stet). An entry is on disk, with a receipt for its id, before it's confirmed or passed on.
 - **Gossip** (src/gossip.stet, src/spans.stet). After a pause, which is one to three seconds on a fast link, a peer sends each neighbor a fingerprint of all its tallies. Where they differ, the two narrow the span down until its tallies fit in a packet, and then swap them. Peers that agree exchange just two small packets.
 - **Packets** (src/wire.stet). Each request gets one reply, but a copy of a probe gets none. A packet has at most 1,200 bytes: the mark `MCG1`, an id and a message in Stet's binary format, and for gossip an HMAC-SHA-256 of all that. Nothing is encrypted.
 - **Lost packets** (src/link.stet, src/pace.stet). A command just repeats its request. Gossip has one request in the air for each neighbor. If the reply takes longer than recent ones did, it sends small probes, and repeats the request only when a probe is answered first. So a slow link never fills up with copies. A probe may just have overtaken the request, so the last copies are spread over a minute, and a reply to any copy counts.
 - **A shared channel** (src/gossip.stet, src/pace.stet). A peer can't tell which of its slow or silent neighbors share a channel, so it spaces its calls as if they all did. It has an exchange with one slow neighbor at a time, and sends the others only a probe. One whose probe meets no queue goes ahead anyway.
 
-On loopback, two new peers caught up with 50,000 tallies in 5 s, and with a million in 40 s, after which each peer held 50 to 100 MB. An exchange reads every tally, which takes about 7 ms for 50,000.
+On loopback, two new peers caught up with 50,000 tallies in 5 s, and with a million in 40 s, after which each peer held 50 to 100 MB. An exchange reads every tally, which takes about 7 ms for 50,000. Printing 50,000 totals takes 0.2 s, or 0.6 s if every species was saved in another spelling.
 
 ## What's proved
-These take the store's library at its word.
+These take the store's library at its word. An observer or a species here covers every spelling that has the same plain name, whichever build saved it. Which plain name a spelling has is only tested.
 
 **Tallies** (src/tally.stet, src/state.stet)
 - Merging a tally's reports gives the same result in any order, however often they're repeated. A report from before a correction never brings the old count back.
 - A merge takes in every report, and makes no number up.
 - No change to the saved data loses a sighting, a correction or a receipt.
 
-**Entries** (src/state.stet, src/peer.stet)
+**Entries** (src/state.stet, src/peer.stet, src/client.stet)
 - An entry whose id was seen before changes nothing. It gets the first answer again, or is refused if the id was another entry's.
 - A new sighting adds just its birds, up to a tally's limit, and only to the tally of its author's run. That each start of a peer is a new run is only tested.
 - A new correction lowers the sum of all of its observer's tallies to just what was asked, or is refused if that would raise it. Neither kind of entry touches another observer, day or species, and a refused one changes no tally.
 - The count in the answer to a new entry is that sum.
 - A peer confirms an entry or a neighbor's reports only after the store has saved them.
-- A reply has its request's id, and is the answer to that request, or else says that the save failed. What a command prints of it is only tested.
+- A reply has its request's id, and is the answer to that request, or else says that the save failed.
+- Once `add` or `correct` has sent its entry, it ends with 0 just when the peer confirmed it, and with 3 just when the peer gave no answer or couldn't save it. It never uses a kind of print that would change that if its output were lost. What it prints, and the built program's exit codes with a full disk or a closed pipe, are only tested.
 - A request is saved as an entry only if it's taken to be from this device, and as gossip only if it's taken to be from a neighbor. Telling which it is, by its socket and signature, is only tested.
 
 **Totals** (src/totals.stet)
-- Each total on a page is the sum of all of its tallies. A page has the days and species that were asked for, once each and in order, and says if more follow. Fetching the pages, adding up several days and printing are only tested.
+- Each total on a page is the sum of all of its tallies. A page has the days and species that were asked for, once each and in order, and says if more follow. Fetching the pages, merging an older peer's lines, adding up several days and printing are only tested.
 
 **Gossip** (src/spans.stet, src/gossip.stet)
 - A span's fingerprint is the sum of the hashes of all of its tallies.
@@ -114,4 +116,5 @@ These take the store's library at its word.
 - That those steps together make the peers converge: that exchanges end, and that news gets from each peer to every other. Simulated devices run the real program through partitions, power failures, wrong clocks, and a relay that loses, repeats and reorders packets. Two spans that differ could have the same 64-bit fingerprint, by a chance of about 1 in 10^19.
 - That gossip works on slow links without jamming them, and stays quick on fast ones. The proofs are about the waits that are chosen, and not the time that passes or the traffic that news makes, and one try can make more than one call. So tests measure a call's time on the air, an idle peer's share of the channel, and the times in the tables above. They also draw a simulated channel's rate, queue, delay, losses and repeats, the time between short contacts, how many devices share it, the size of their observers' names, the order of their neighbors, and how long other traffic holds it up. It hasn't been tried on a real radio.
 - That confirmed entries outlast a crash, and that new ones count after a restart or a lost disk.
+- That names are made plain as NOTES.md says, and that a name which is shown can be typed to correct its count. Tests try every Unicode character, and draw names as older builds saved them. A stand-in plays the older build in those tests.
 - That no count is below zero is part of a tally's type, and is checked whenever one is read from a packet or the disk.
