@@ -87,6 +87,11 @@ pub type Outcome =
   | id_in_use  // by a different entry
 
 fn Entry.is_same_as(self, other: Entry) -> Bool {
+  // They may differ in how the species is spelled, and in nothing else.
+  claim result
+    == (Entry { ..self, subject: other.subject } == other
+      and subject_meant(@subject) == subject_meant(other.subject))
+
   @kind == other.kind
     and @birds == other.birds
     and plain_subject(@subject) == plain_subject(other.subject)
