@@ -15,6 +15,8 @@ None.
 9. I can correct every bird that I entered, once my device has heard of it, whichever build saved it.
 10. An upgrade never loses a bird or counts one twice, even while some devices haven't upgraded.
 11. If my device confirmed an entry, the command never tells me that it failed.
+12. A device shows my day as closed only if it has exactly the counts that I closed it with, species by species, in whatever order packets arrive.
+13. Once entries stop and packets get through between upgraded devices, they all show the same status, whatever any clock says.
 
 ## Other rules
 - Names that differ only in case, spacing or how an accent was typed are the same, and are shown in lower case. Any other spelling is another species. To mend one, correct its count to 0 and add it again.
@@ -28,6 +30,12 @@ None.
 - Devices with the same observer's name share that observer's counts, so a replacement device can correct the old one's once it has heard of them. If two of them correct one tally before they've met, the larger withdrawal stands.
 - A correction only lowers a count, and a higher one is refused. Missed birds are entered as a sighting.
 - A correction withdraws only birds that its device has heard of.
+- A closing is an entry, so rules 4 to 6 and 11 cover it. It changes no count, and covers my entries for that day that my device has heard of, whichever run or build saved them.
+- Any change to one of my counts opens that day again, even if I undo it, and so does any entry in my name that the closing didn't cover. Two closings don't add up to one. An entry that changes no count changes no status, so adding 0 birds gives me no line.
+- Any of my closings can show a day as closed. So a device that has all that an earlier one covered, and no more, shows it as closed even if a later closing arrives ahead of its entries.
+- If two devices with my name correct one tally before they've met, a closing that covers the larger withdrawal covers the smaller too.
+- An entry says that a day is open again only if its own device showed the day as closed. A repeat doesn't say it, even one that the command sends by itself because the first answer was lost. Nor does an older build's command.
+- A long status comes in several packets. Each line is from one moment, but two lines may be from different ones.
 - Gossip without the ridge's key is ignored. Gossip that a stranger replays may be answered.
 - Each peer is given its neighbors' addresses. There's no broadcast.
 - A link that only works one way needn't carry news.
