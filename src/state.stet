@@ -1,7 +1,9 @@
 // What a peer saves, and the only ways in which that changes.
+import time
 import server/rules
 import server/saved_state
 import server/store
+import ./closing { is_closing }
 import ./names { observer_meant, plain_observer, plain_subject, subject_meant }
 import ./tally { Author, Birds, Observer, Report, Subject, Tally, TallyKey }
 
@@ -81,20 +83,23 @@ pub type EntryKind = sighting | correction
 pub data Entry { kind: EntryKind, subject: Subject, birds: Birds }
 
 pub type Outcome =
-  | counted(Int)         // with the observer's own count for that day and species, after the entry
+  | counted(Int)         // with the observer's count of that day and species, or of the day closed
   | count_is_lower(Int)  // than the correction, which would have raised it
   | too_many
   | id_in_use  // by a different entry
 
 fn Entry.is_same_as(self, other: Entry) -> Bool {
-  // They may differ in how the species is spelled, and in nothing else.
+  // They may differ in how the species is spelled, and in nothing else. A closing is no spelling of
+  // any species.
   claim result
     == (Entry { ..self, subject: other.subject } == other
-      and subject_meant(@subject) == subject_meant(other.subject))
+      and subject_meant(@subject) == subject_meant(other.subject)
+      and is_closing(@subject) == is_closing(other.subject))
 
   @kind == other.kind
     and @birds == other.birds
     and plain_subject(@subject) == plain_subject(other.subject)
+    and is_closing(@subject) == is_closing(other.subject)
 }
 
 data Receipt { entry: Entry, outcome: Outcome }
@@ -278,6 +283,46 @@ pub fn State.count(self, subject: Subject, observer: Observer?) -> Int {
   claim result == @birds(subject, observer)
 
   @tallies_about(subject, observer).sum(row => row.1.count())
+}
+
+// ## Closing a day
+
+// What a closing's receipt holds. It's in a form that older builds can read, so that they can still
+// open the data.
+fn closing_entry(day: time.DayNumber) -> Entry {
+  Entry { kind: :sighting, subject: closing.subject_on(day), birds: 0 }
+}
+
+// Closes the author's day the first time that the id is seen, and gives every repeat the same
+// answer.
+pub fn State.close(edit self, author: Author, id: EntryId, day: time.DayNumber) -> Outcome {
+  entry = closing_entry(day)
+  if @receipts.get(id) is some(receipt) {
+    return if receipt.entry == entry { receipt.outcome } else { :id_in_use }
+  }
+
+  own = @own_tallies_on(day, plain_observer(author.observer))
+  key: TallyKey = (entry.subject, author.observer, closing.digest(own))
+  if not @tallies.has(key) { @tallies.insert(key, Tally {}) }
+
+  outcome: Outcome = :counted(own.sum(row => row.1.count()))
+  @receipts.insert(id, Receipt { entry, outcome })
+  outcome
+}
+
+pub fn State.is_closed(self, day: time.DayNumber, observer: Observer) -> Bool {
+  closing.is_closed(@own_tallies_on(day, observer))
+}
+
+fn State.own_tallies_on(self, day: time.DayNumber, observer: Observer) -> List<(TallyKey, Tally)> {
+  @tallies_on(day).filter(row => plain_observer(row.0.1) == observer)
+}
+
+// Returns every observer's tallies and closings of the day.
+pub fn State.tallies_on(self, day: time.DayNumber) -> List<(TallyKey, Tally)> {
+  var rows = @tallies.all().from(tally.first_subject_on(day))
+  if time.DayNumber.of(day + 1) is some(next) { rows = rows.before(tally.first_subject_on(next)) }
+  rows.to_list()
 }
 
 // ## Reports from other peers
