@@ -4,25 +4,49 @@ import time
 import unicode
 import ./link { Failure, Link }
 import ./names { plain_subject }
-import ./state { Entry, EntryId }
+import ./state { Entry, EntryId, Outcome }
 import ./tally { Species }
 import ./totals { Query, Total }
+import ./wire { Request }
 
-pub fn enter(peer: Link, id: EntryId, entry: Entry) -> u8 {
+// What an observer enters.
+pub type Change = count(Entry) | close(time.DayNumber)
+
+fn Change.request(self) -> Request {
+  match self {
+    :count(entry) => :enter(entry)
+    :close(day) => :close(day)
+  }
+}
+
+fn Change.date(self) -> time.Date {
+  time.Date.from_day_number(match self {
+    :count(entry) => entry.subject.day
+    :close(day) => day
+  })
+}
+
+fn Change.confirmation(self, birds: Int) -> Text {
+  match self {
+    :count(entry) => "your count of {entry.subject.species} on {@date()} is {birds}"
+    :close(_) => "you closed {@date()} with a count of {birds}"
+  }
+}
+
+pub fn enter(peer: Link, id: EntryId, change: Change) -> u8 {
   // **Exit codes.** It's 0 just when the peer confirmed the entry, or the observer would repeat it.
   claim succeeds and (result == 0) == (send_entry returned :counted(_))
   claim (result == 3) == (send_entry failed)
-  claim send_entry(_, id, entry) called
+  claim send_entry(_, id, change) called
 
-  outcome = send_entry(peer, id, entry) catch e {
+  outcome = send_entry(peer, id, change) catch e {
     Log.line("hawks: {e}, so this entry may or may not be saved")
     return io.report(3, "hawks: repeat the command with --id {id}, and it will count just once")
   }
 
   match outcome {
     :counted(birds) => {
-      day = time.Date.from_day_number(entry.subject.day)
-      confirmation = "your count of {entry.subject.species} on {day} is {birds}"
+      confirmation = change.confirmation(birds)
       io.write_stdout("{confirmation}\n") catch _ { io.print_error(confirmation) }
       0
     }
@@ -34,12 +58,15 @@ pub fn enter(peer: Link, id: EntryId, entry: Entry) -> u8 {
   }
 }
 
-fn send_entry(peer: Link, id: EntryId, entry: Entry) -> state.Outcome {
+fn send_entry(peer: Link, id: EntryId, change: Change) -> Outcome {
   claim if succeeds {
-    Link.ask_with_id(_, id, :enter(entry)) returned :entered(result)
+    match change {
+      :count(entry) => Link.ask_with_id(_, id, :enter(entry)) returned :entered(result)
+      :close(day) => Link.ask_with_id(_, id, :close(day)) returned :entered(result)
+    }
   }
 
-  :entered(outcome) = peer.ask_with_id(id, :enter(entry)) else fail Failure.wrong_reply
+  :entered(outcome) = peer.ask_with_id(id, change.request()) else fail Failure.wrong_reply
   outcome
 }
 

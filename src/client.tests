@@ -162,6 +162,42 @@ test "a name's size is that of what can be seen" {
   })
 }
 
+// ## Closing a day
+
+fn closed_with(birds: Int) -> CommandResult {
+  CommandResult { stdout: "you closed 2026-09-15 with a count of {birds}\n" }
+}
+
+test "a closing adds up all of the day's species, and changes no total" {
+  with_peer(() => {
+    expect hawks("close 2026-09-15") == closed_with(0)
+    expect hawks("totals").stdout == "total    0\n"
+    for entry in ["2026-09-15 osprey 3", "2026-09-15 closed 120", "2026-09-14 osprey 4"] {
+      expect hawks("add {entry}").exit_code == 0
+    }
+
+    before = hawks("totals")
+    expect hawks("close 2026-09-15") == closed_with(123)
+    expect hawks("close 2026-09-16").exit_code == 0
+    expect hawks("totals") == before
+    expect hawks("close 2026-02-30").exit_code == 2
+  })
+}
+
+test "a closing that isn't confirmed can be repeated by its id" {
+  with_peer(() => {
+    is_down = each(true, false)
+    if is_down { kill() } else { set_disk_fault(:full) }
+    lost = hawks("close 2026-09-15 --id 7")
+    expect lost.exit_code == 3 and lost.stderr.contains("--id 7,")
+    if is_down { start([]) } else { set_disk_fault(:ok) }
+
+    expect hawks("close 2026-09-15 --id 7") == closed_with(0)
+  })
+}
+
+// ## Totals from other peers
+
 fn total(species: Str, birds: Int) -> Total {
   Total { subject: tally.Subject { day: samples.first_day, species }, birds }
 }

@@ -32,10 +32,11 @@ data Options {
 Options is cli.Cli { command as "COMMAND" }
 
 type Command =
-  | serve(ServeOptions)                                                 // run this device's peer
-  | add(day: time.Date, species: Text, birds: Birds, EntryOptions)      // add birds to your count
+  | serve(ServeOptions)  // run this device's peer
+  | add(day: time.Date, species: Text, birds: Birds, EntryOptions)  // add birds to your count
   | correct(day: time.Date, species: Text, birds: Birds, EntryOptions)  // lower your count to BIRDS
-  | totals(TotalsOptions)                                               // print the ridge's totals
+  | close(day: time.Date, EntryOptions)  // say that you've finished counting
+  | totals(TotalsOptions)  // print the ridge's totals
 
 data ServeOptions {
   listen: net.Address,  // where neighbors, and anyone who wants the totals, reach this peer
@@ -92,12 +93,12 @@ fn serve(options: ServeOptions, local: net.Port) -> u8 {
   }
 }
 
-fn enter(entry: Entry, options: EntryOptions, local: net.Port) -> u8 {
+fn enter(change: client.Change, options: EntryOptions, local: net.Port) -> u8 {
   // Any other way to print changes the exit code, or ends the program, if its output is lost.
   claim never uses Console except [io.write_stdout]
   claim never uses Stdout except [io.write_stdout]
 
-  client.enter(link.open("127.0.0.1", local), options.id else link.new_id(), entry)
+  client.enter(link.open("127.0.0.1", local), options.id else link.new_id(), change)
 }
 
 fn show_totals(options: TotalsOptions, local: net.Port) -> u8 {
@@ -116,11 +117,14 @@ fn run() -> u8 {
   match command {
     :serve(options) => serve(options, local)
     :add(day, species, birds, options) => {
-      enter(Entry { kind: :sighting, subject: subject_of(day, species), birds }, options, local)
+      entry = Entry { kind: :sighting, subject: subject_of(day, species), birds }
+      enter(:count(entry), options, local)
     }
     :correct(day, species, birds, options) => {
-      enter(Entry { kind: :correction, subject: subject_of(day, species), birds }, options, local)
+      entry = Entry { kind: :correction, subject: subject_of(day, species), birds }
+      enter(:count(entry), options, local)
     }
+    :close(day, options) => enter(:close(day.day_number()), options, local)
     :totals(options) => show_totals(options, local)
   }
 }

@@ -125,6 +125,18 @@ test "a sighting that would overflow its tally is refused" {
   })
 }
 
+test "whatever fails while a closing is saved, sending it again gets the day's count" {
+  with_peer(() => {
+    expect send("local", 1, sighting(3)) == :entered(:counted(3))
+    _ = simulate(() => send("local", 2, :close(ospreys.day)))
+    udp_connect_to("retry", 8090)
+    expect send("retry", 2, :close(ospreys.day)) == :entered(:counted(3))
+    power_loss()
+    start([])
+    expect send("retry", 2, sighting(1)) == :entered(:id_in_use)
+  })
+}
+
 test "a packet that isn't a request gets no reply" {
   with_peer(() => {
     request = wire.encode(Envelope { id: 1, message: :request(sighting(1)) })
@@ -177,6 +189,8 @@ test "gossip is ignored without the right signature, and entries are ignored on 
     expect is_ignored("radio", request_packet(:compare(spans.Span {}, 1)))
     expect is_ignored("radio", request_packet(sighting(1)))
     expect is_ignored("radio", signed(request_packet(sighting(1))))
+    expect is_ignored("radio", request_packet(:close(ospreys.day)))
+    expect is_ignored("radio", signed(request_packet(:close(ospreys.day))))
     expect ridge_total() == 0
   })
 }

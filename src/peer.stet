@@ -98,22 +98,26 @@ fn reply_for(caller: Caller, packet: [u8]) -> List<u8>? {
 // Returns none if the caller may not ask this. A change is on disk before its reply is made.
 fn answer(caller: Caller, id: Int, request: Request) -> Reply? {
   // **Access.** Entries come only from this device, and reports only from a holder of the key.
-  claim if caller is not :observer(_) { state.save_entry never called }
+  claim if caller is not :observer(_) {
+    state.save_entry never called and state.save_closing never called
+  }
+
   claim if caller is not :neighbor { state.save_reports never called }
 
   // **Confirming.** What's confirmed has been saved, just as it was asked, and under its own id.
   claim if succeeds and result is some(:entered(outcome)) {
-    caller is :observer(author)
-      and request is :enter(entry)
-      and last state.save_entry(author, id, entry) returned saved
-      and saved == outcome
+    caller is :observer(author) and match request {
+      :enter(entry) => last state.save_entry(author, id, entry) returned saved and saved == outcome
+      :close(day) => last state.save_closing(author, id, day) returned saved and saved == outcome
+      else => false
+    }
   }
 
   claim if succeeds and result is some(:accepted) {
     request is :offer(reports) and state.save_reports(reports) returned _
   }
 
-  claim state.save_entry.calls.size <= 1
+  claim state.save_entry.calls.size + state.save_closing.calls.size <= 1
 
   // **Questions.** Each gets the answer that was worked out for it.
   claim if succeeds and request is :totals(query) {
@@ -128,11 +132,12 @@ fn answer(caller: Caller, id: Int, request: Request) -> Reply? {
   match (caller, request) {
     (_, :totals(query)) => :totals(totals.page(database.state(), query))
     (:observer(author), :enter(entry)) => :entered(state.save_entry(author, id, entry))
+    (:observer(author), :close(day)) => :entered(state.save_closing(author, id, day))
     (:neighbor, :compare(span, theirs)) => :compared(spans.compare(database.state(), span, theirs))
     (:neighbor, :offer(reports)) => {
       state.save_reports(reports)
       :accepted
     }
-    (_, :enter(_) | :compare(_, _) | :offer(_)) => none
+    (_, :enter(_) | :close(_) | :compare(_, _) | :offer(_)) => none
   }
 }

@@ -372,6 +372,12 @@ pub fn save_entry(author: Author, id: EntryId, entry: Entry) -> Outcome {
   database.change(rules.no_caller(), (state, _) => state.enter(author, id, entry))
 }
 
+pub fn save_closing(author: Author, id: EntryId, day: time.DayNumber) -> Outcome {
+  claim if succeeds { State.close(_, author, id, day) returned result }
+
+  database.change(rules.no_caller(), (state, _) => state.close(author, id, day))
+}
+
 pub fn save_reports(reports: [Report]) {
   claim if succeeds { State.merge(_, reports) returned _ }
 

@@ -1,5 +1,6 @@
 // The packets. Each is a four-byte mark, and then an Envelope in Stet's binary format.
 import bytes { Bytes }
+import time
 import ./spans
 import ./state { Entry, Outcome }
 import ./tally { Report }
@@ -15,6 +16,7 @@ pub type Request =
   | totals(totals.Query)
   | compare(spans.Span, spans.Fingerprint)
   | offer(List<Report>)
+  | close(time.DayNumber)
 
 // An offer of nothing is small, and so is its reply. It also waits its turn at the neighbor's disk,
 // so it doesn't overtake an offer that's being saved. Each probe is sent once, with an id of its
