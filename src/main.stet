@@ -20,7 +20,7 @@ import ./tally { Author, Birds, Observer, Species, Subject }
 import ./totals { Query }
 import ./wire
 
-// No message has more reports, parts or totals than a packet is meant to hold.
+// No message has more reports, parts, totals or lines than a packet is meant to hold.
 claim before wire.encode(envelope) { envelope.message.is_short() }
 
 // Counts migrating birds, and shares the counts along a ridge.

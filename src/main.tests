@@ -8,6 +8,7 @@ import server/scenarios {
 import ./samples { ospreys }
 import ./spans
 import ./state { Entry }
+import ./status
 import ./tally { Birds, Report, Tally }
 import ./totals { Page, Query, Total }
 import ./wire { Envelope, Reply, Request }
@@ -231,9 +232,9 @@ test "a neighbor's reply counts only if it's signed, and answers the request" {
   })
 }
 
-test "a request for totals is ignored unless it's as large as any reply" {
+test "a request for totals or the status is ignored unless it's as large as any reply" {
   with_peer(() => {
-    packet = request_packet(:totals(Query {}))
+    packet = request_packet(each<Request>(:totals(Query {}), :status(status.Query {})))
     expect packet.size == wire.max_packet_size and not is_ignored("radio", packet)
     expect is_ignored("radio", packet[..packet.size - 1])
   })

@@ -5,6 +5,7 @@ import tasks
 import ./ridge_key { RidgeKey }
 import ./spans
 import ./state { database }
+import ./status
 import ./tally { Author }
 import ./totals
 import ./wire { Envelope, Reply, Request }
@@ -124,6 +125,10 @@ fn answer(caller: Caller, id: Int, request: Request) -> Reply? {
     last totals.page(query: query) returned page and result == some(:totals(page))
   }
 
+  claim if succeeds and request is :status(query) {
+    last status.page(query: query) returned page and result == some(:status(page))
+  }
+
   claim if succeeds and caller is :neighbor and request is :compare(span, theirs) {
     last spans.compare(span: span, theirs: theirs) returned found
       and result == some(:compared(found))
@@ -131,6 +136,7 @@ fn answer(caller: Caller, id: Int, request: Request) -> Reply? {
 
   match (caller, request) {
     (_, :totals(query)) => :totals(totals.page(database.state(), query))
+    (_, :status(query)) => :status(status.page(database.state(), query))
     (:observer(author), :enter(entry)) => :entered(state.save_entry(author, id, entry))
     (:observer(author), :close(day)) => :entered(state.save_closing(author, id, day))
     (:neighbor, :compare(span, theirs)) => :compared(spans.compare(database.state(), span, theirs))

@@ -3,6 +3,7 @@ import bytes { Bytes }
 import time
 import ./spans
 import ./state { Entry, Outcome }
+import ./status
 import ./tally { Report }
 import ./totals
 
@@ -17,6 +18,7 @@ pub type Request =
   | compare(spans.Span, spans.Fingerprint)
   | offer(List<Report>)
   | close(time.DayNumber)
+  | status(status.Query)
 
 // An offer of nothing is small, and so is its reply. It also waits its turn at the neighbor's disk,
 // so it doesn't overtake an offer that's being saved. Each probe is sent once, with an id of its
@@ -26,6 +28,7 @@ pub const probe: Request = :offer([])
 pub type Reply =
   | entered(Outcome)
   | totals(totals.Page)
+  | status(status.Page)
   | compared(spans.Comparison)
   | accepted
   | not_saved  // The disk failed or is full. The change may have been saved all the same.
@@ -38,9 +41,10 @@ pub data Envelope { id: Int, message: Message }
 
 Envelope is Bytes
 
-// Anyone can ask for totals, and can forge the address that the reply goes to. So that request has
-// to be padded to a full packet, which makes it useless for flooding someone else.
-fn Envelope.is_padded(self) -> Bool { @message is :request(:totals(_)) }
+// Anyone can ask for totals or the status, and can forge the address that the reply goes to. So
+// those requests have to be padded to a full packet, which makes them useless for flooding someone
+// else.
+fn Envelope.is_padded(self) -> Bool { @message is :request(:totals(_) | :status(_)) }
 
 // Whether its list, if it has one, is within the limit for its kind.
 pub spec fn Message.is_short(self) -> Bool {
@@ -49,6 +53,7 @@ pub spec fn Message.is_short(self) -> Bool {
       spans.fit_in_a_packet(reports)
     :reply(:compared(:parts(parts))) => parts.size <= spans.max_parts
     :reply(:totals(page)) => page.totals.size <= totals.page_size
+    :reply(:status(page)) => page.lines.size <= status.page_size
     else => true
   }
 }
@@ -76,9 +81,15 @@ pub fn decode(packet: [u8]) -> Envelope? {
 pub proof fn reads_back(envelope: Envelope) {
   claim decode(encode(envelope)) == envelope
 
-  // A request for totals is no longer than its padding.
+  // A request for totals or the status is no longer than its padding.
   if envelope.message is :request(:totals(query)) {
     asked = Envelope { id: envelope.id, message: :request(:totals(query)) }
+    prove bytes.written(asked).size <= 1000
+    prove identical(asked, envelope)
+  }
+
+  if envelope.message is :request(:status(query)) {
+    asked = Envelope { id: envelope.id, message: :request(:status(query)) }
     prove bytes.written(asked).size <= 1000
     prove identical(asked, envelope)
   }

@@ -54,6 +54,15 @@ test "the largest message of each kind fits in a packet" {
     <= max_packet_size
 }
 
+test "the largest page of the status fits in a packet" {
+  key: status.LineKey = (2_932_896, "o".repeat(tally.max_observer_size))
+  line = status.Line { key, birds: Int.max_value(), is_closed: true }
+  page = status.Page { lines: List.filled(status.page_size, line), has_more: true }
+  expect encode(Envelope { id: Int.min_value(), message: :reply(:status(page)) }).size
+      + signature_size
+    <= max_packet_size
+}
+
 type NameSize = Int where 1 <= it <= tally.max_species_size
 
 // Reports of one size seldom use up the last bytes of the limit, so these are of mixed sizes.
