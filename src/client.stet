@@ -5,6 +5,7 @@ import unicode
 import ./link { Failure, Link }
 import ./names { plain_subject }
 import ./state { Entry, EntryId, Outcome }
+import ./status { Line, LineKey }
 import ./tally { Species }
 import ./totals { Query, Total }
 import ./wire { Request }
@@ -70,6 +71,8 @@ fn send_entry(peer: Link, id: EntryId, change: Change) -> Outcome {
   outcome
 }
 
+// ## Totals
+
 pub fn show_totals(peer: Link, query: Query) -> u8 {
   all = fetch_totals(peer, query) catch e { return io.report(3, "hawks: {e}") }
   Console.print(table_of(all.filter(total => total.birds > 0)).trim_end())
@@ -113,4 +116,45 @@ fn table_of(take all: List<Total>) -> Text {
 
   rows.push(["total", "", "{by_species.values().sum()}"])
   unicode.format_table(rows, [:left, :left, :right])
+}
+
+// ## The status
+
+// Each of the `expected` lines is shown, even if the peer has no such line.
+pub fn show_status(peer: Link, day: time.DayNumber?, expected: [LineKey]) -> u8 {
+  lines = fetch_status(peer, status.Query { day }) catch e { return io.report(3, "hawks: {e}") }
+  unheard = Set.of(expected).keys().filter(key => not lines.any(line => line.key == key))
+  closed = lines.count(line => line.is_closed)
+  count = lines.size + unheard.size
+  Console.print("{status_table(lines, unheard)}{closed} of {count} closed")
+  if closed == count and count > 0 { 0 } else { 4 }
+}
+
+fn fetch_status(peer: Link, take query: status.Query) -> List<Line> {
+  var all = List<Line>()
+  loop {
+    :status(page) = peer.ask(:status(query)) else fail Failure.wrong_reply
+    all.extend(page.lines)
+    if not page.has_more { return all }
+
+    last = page.lines.last() else fail Failure.wrong_reply
+    if query.after is some(previous) and last.key <= previous { fail Failure.wrong_reply }
+    query.after = last.key
+  }
+}
+
+data StatusRow { key: LineKey, birds: Int, word: Text }
+
+fn status_table(lines: [Line], unheard: [LineKey]) -> Text {
+  var rows = unheard.map(key => StatusRow { key, birds: 0, word: "no news" })
+  for Line { key, birds, is_closed } in lines {
+    rows.push(StatusRow { key, birds, word: if is_closed { "closed" } else { "open" } })
+  }
+
+  rows.sort_with((a, b) => a.key < b.key)
+  cells = rows.map<List<Text>>(row => {
+    ["{time.Date.from_day_number(row.key.0)}", row.key.1, "{row.birds}", row.word]
+  })
+
+  unicode.format_table(cells, [:left, :left, :right])
 }

@@ -110,7 +110,8 @@ test "a command gives up after about 12 seconds" {
   with_peer(() => {
     kill()
     began = scenarios.now()
-    expect hawks(each("totals", "add 2026-09-15 osprey 3")).exit_code == 3
+    expect hawks(each("totals", "status", "close 2026-09-15", "add 2026-09-15 osprey 3")).exit_code
+      == 3
     expect 12_000 <= scenarios.now() - began < 13_000
   })
 }
@@ -193,6 +194,76 @@ test "a closing that isn't confirmed can be repeated by its id" {
     if is_down { start([]) } else { set_disk_fault(:ok) }
 
     expect hawks("close 2026-09-15 --id 7") == closed_with(0)
+  })
+}
+
+fn only_ann(birds: Int, word: Str) -> CommandResult {
+  (closed, exit_code) = if word == "closed" { (1, 0) } else { (0, 4) }
+  CommandResult { stdout: "2026-09-15  ann  {birds}  {word}\n{closed} of 1 closed\n", exit_code }
+}
+
+test "a repeated closing gets its first answer, and closes nothing anew" {
+  with_peer(() => {
+    expect hawks("add 2026-09-15 osprey 5 --id 6").exit_code == 0
+    expect hawks("close 2026-09-15 --id 7") == closed_with(5)
+    expect hawks("add 2026-09-15 osprey 2").exit_code == 0
+    kill()
+    start([])
+    expect hawks("close 2026-09-15 --id 7") == closed_with(5)
+    for other in [
+      "close 2026-09-16 --id 7",
+      "add 2026-09-15 osprey 1 --id 7",
+      "close 2026-09-15 --id 6",
+    ] {
+      expect hawks(other).exit_code == 1
+    }
+
+    expect hawks("status") == only_ann(7, "open")
+
+    command = start_command("--local 8090 close 2026-09-15")
+    command.close_output()
+    expect command.wait_for_exit(20s) == 0
+    expect command.stderr() == "you closed 2026-09-15 with a count of 7\n"
+    expect hawks("status") == only_ann(7, "closed")
+  })
+}
+
+test "an expected observer with no line has no news, in their place by name" {
+  with_peer(() => {
+    expect hawks("status") == CommandResult { stdout: "0 of 0 closed\n", exit_code: 4 }
+    expect hawks("add 2026-09-15 osprey 123").exit_code == 0
+    expect hawks("close 2026-09-15").exit_code == 0
+    expect hawks("status --day 2026-09-15 --expect ' ANN\u{200b}'") == only_ann(123, "closed")
+    expect hawks("status --day 2026-09-15 --expect DI --expect Al --expect di") == CommandResult {
+      exit_code: 4,
+      stdout: """
+        2026-09-15  al     0  no news
+        2026-09-15  ann  123  closed
+        2026-09-15  di     0  no news
+        1 of 3 closed
+
+        """,
+    }
+
+    expect hawks("status --day 2026-09-16 --expect ann").stdout
+      == "2026-09-16  ann  0  no news\n0 of 1 closed\n"
+    expect hawks("status --expect di").exit_code == 2
+    for name in ["\u{200b}", "x".repeat(33)] {
+      expect hawks("status --day 2026-09-15 --expect '{name}'").exit_code == 2
+    }
+  })
+}
+
+test "anyone can ask for the status, and one that takes several packets is all printed" {
+  with_peer(() => {
+    var expected = ""
+    for year in 2001..=2050 {
+      expect hawks("close {year}-09-15").exit_code == 0
+      expected.add("{year}-09-15  ann  0  closed\n")
+    }
+
+    expect host("visitor").run_command("RIDGE_KEY= status --from server:7400")
+      == CommandResult { stdout: "{expected}50 of 50 closed\n" }
   })
 }
 

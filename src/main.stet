@@ -16,6 +16,7 @@ import ./names { plain_name }
 import ./peer
 import ./ridge_key { RidgeKey }
 import ./state { database, Entry, EntryId, EntryKind }
+import ./status
 import ./tally { Author, Birds, Observer, Species, Subject }
 import ./totals { Query }
 import ./wire
@@ -37,6 +38,7 @@ type Command =
   | correct(day: time.Date, species: Text, birds: Birds, EntryOptions)  // lower your count to BIRDS
   | close(day: time.Date, EntryOptions)  // say that you've finished counting
   | totals(TotalsOptions)  // print the ridge's totals
+  | status(StatusOptions)  // print whose days are closed
 
 data ServeOptions {
   listen: net.Address,  // where neighbors, and anyone who wants the totals, reach this peer
@@ -54,6 +56,14 @@ data TotalsOptions {
   from: settings.Peer?,  // ask this peer, and not this device's
   observer: Text?,       // only this observer's counts
 }
+
+data StatusOptions {
+  day: time.Date?,       // only this day
+  from: settings.Peer?,  // ask this peer, and not this device's
+  expected: List<Text>,  // with --day, someone who was on watch, once for each
+}
+
+StatusOptions is cli.Cli { expected as "--expect" }
 
 fn observer_named(typed: Str) -> Observer {
   Observer.of(plain_name(typed))
@@ -101,15 +111,28 @@ fn enter(change: client.Change, options: EntryOptions, local: net.Port) -> u8 {
   client.enter(link.open("127.0.0.1", local), options.id else link.new_id(), change)
 }
 
-fn show_totals(options: TotalsOptions, local: net.Port) -> u8 {
-  var query = Query { day: options.day?.day_number() }
-  if options.observer is some(typed) { query.observer = observer_named(typed) }
-  source = match options.from {
+fn link_to(from: settings.Peer?, local: net.Port) -> link.Link {
+  match from {
     some(other) => link.open(other.host, other.port)
     none => link.open("127.0.0.1", local)
   }
+}
 
-  client.show_totals(source, query)
+fn show_totals(options: TotalsOptions, local: net.Port) -> u8 {
+  var query = Query { day: options.day?.day_number() }
+  if options.observer is some(typed) { query.observer = observer_named(typed) }
+  client.show_totals(link_to(options.from, local), query)
+}
+
+fn show_status(options: StatusOptions, local: net.Port) -> u8 {
+  day = options.day?.day_number()
+  var expected = List<status.LineKey>()
+  for typed in options.expected {
+    watch_day = day else fail cli.invalid("hawks", "--expect needs --day")
+    expected.push((watch_day, observer_named(typed)))
+  }
+
+  client.show_status(link_to(options.from, local), day, expected)
 }
 
 fn run() -> u8 {
@@ -126,6 +149,7 @@ fn run() -> u8 {
     }
     :close(day, options) => enter(:close(day.day_number()), options, local)
     :totals(options) => show_totals(options, local)
+    :status(options) => show_status(options, local)
   }
 }
 
