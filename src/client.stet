@@ -4,7 +4,7 @@ import time
 import unicode
 import ./link { Failure, Link }
 import ./names { plain_subject }
-import ./state { Entry, EntryId, Outcome }
+import ./state { Answer, Entry, EntryId }
 import ./status { Line, LineKey }
 import ./tally { Species }
 import ./totals { Query, Total }
@@ -36,11 +36,12 @@ fn Change.confirmation(self, birds: Int) -> Text {
 
 pub fn enter(peer: Link, id: EntryId, change: Change) -> u8 {
   // **Exit codes.** It's 0 just when the peer confirmed the entry, or the observer would repeat it.
-  claim succeeds and (result == 0) == (send_entry returned :counted(_))
+  claim succeeds
+    and (result == 0) == (last send_entry returned told and told.outcome is :counted(_))
   claim (result == 3) == (send_entry failed)
   claim send_entry(_, id, change) called
 
-  outcome = send_entry(peer, id, change) catch e {
+  Answer { outcome, has_reopened } = send_entry(peer, id, change) catch e {
     Log.line("hawks: {e}, so this entry may or may not be saved")
     return io.report(3, "hawks: repeat the command with --id {id}, and it will count just once")
   }
@@ -49,6 +50,7 @@ pub fn enter(peer: Link, id: EntryId, change: Change) -> u8 {
     :counted(birds) => {
       confirmation = change.confirmation(birds)
       io.write_stdout("{confirmation}\n") catch _ { io.print_error(confirmation) }
+      if has_reopened { io.print_error("{change.date()} is open again") }
       0
     }
     :count_is_lower(birds) => {
@@ -59,16 +61,17 @@ pub fn enter(peer: Link, id: EntryId, change: Change) -> u8 {
   }
 }
 
-fn send_entry(peer: Link, id: EntryId, change: Change) -> Outcome {
+fn send_entry(peer: Link, id: EntryId, change: Change) -> Answer {
   claim if succeeds {
     match change {
-      :count(entry) => Link.ask_with_id(_, id, :enter(entry)) returned :entered(result)
-      :close(day) => Link.ask_with_id(_, id, :close(day)) returned :entered(result)
+      :count(entry) =>
+        last Link.ask_with_id(_, id, :enter(entry)) returned reply and reply.answer() == result
+      :close(day) =>
+        last Link.ask_with_id(_, id, :close(day)) returned reply and reply.answer() == result
     }
   }
 
-  :entered(outcome) = peer.ask_with_id(id, change.request()) else fail Failure.wrong_reply
-  outcome
+  peer.ask_with_id(id, change.request()).answer() else fail Failure.wrong_reply
 }
 
 // ## Totals

@@ -202,6 +202,53 @@ fn only_ann(birds: Int, word: Str) -> CommandResult {
   CommandResult { stdout: "2026-09-15  ann  {birds}  {word}\n{closed} of 1 closed\n", exit_code }
 }
 
+fn osprey_count(birds: Int, stderr: Str = "") -> CommandResult {
+  CommandResult { stdout: "your count of osprey on 2026-09-15 is {birds}\n", stderr }
+}
+
+const open_again = "2026-09-15 is open again\n"
+
+test "a day stays closed until one of its counts changes, and is then open until it's closed again" {
+  with_peer(() => {
+    expect hawks("add 2026-09-15 'broad-winged hawk' 120").exit_code == 0
+    expect hawks("add 2026-09-15 osprey 3") == osprey_count(3)
+    expect hawks("status") == only_ann(123, "open")
+    before = hawks("totals")
+    expect hawks("close 2026-09-15") == closed_with(123)
+    expect hawks("status") == only_ann(123, "closed")
+    kill()
+    start([])
+    expect hawks("status") == only_ann(123, "closed") and hawks("totals") == before
+
+    for (entry, exit_code) in [
+      ("add 2026-09-15 merlin 0", 0),
+      ("correct 2026-09-15 osprey 3", 0),
+      ("correct 2026-09-15 osprey 9", 1),
+      ("add 2026-09-16 osprey 4", 0),
+    ] {
+      result = hawks(entry)
+      expect result.exit_code == exit_code and not result.stderr.contains("open again")
+      expect hawks("status --day 2026-09-15") == only_ann(123, "closed")
+    }
+
+    expect hawks("add 2026-09-15 osprey 1") == osprey_count(4, open_again)
+    expect hawks("status --day 2026-09-15") == only_ann(124, "open")
+    expect hawks("correct 2026-09-15 osprey 3") == osprey_count(3)
+    expect hawks("status --day 2026-09-15") == only_ann(123, "open")
+    expect hawks("close 2026-09-15") == closed_with(123)
+    expect hawks("status --day 2026-09-15") == only_ann(123, "closed")
+    expect hawks("correct 2026-09-15 osprey 2") == osprey_count(2, open_again)
+  })
+}
+
+test "an entry says that the day is open again, though a slow disk makes it send copies" {
+  with_peer(() => {
+    expect hawks("close 2026-09-15") == closed_with(0)
+    set_disk_fault(:slow(each(310ms, 1s, 5s)))
+    expect hawks("add 2026-09-15 osprey 1") == osprey_count(1, open_again)
+  })
+}
+
 test "a repeated closing gets its first answer, and closes nothing anew" {
   with_peer(() => {
     expect hawks("add 2026-09-15 osprey 5 --id 6").exit_code == 0

@@ -7,7 +7,7 @@ import server/scenarios {
 }
 import ./samples { ospreys }
 import ./spans
-import ./state { Entry }
+import ./state { Answer, Entry }
 import ./status
 import ./tally { Birds, Report, Tally }
 import ./totals { Page, Query, Total }
@@ -135,6 +135,36 @@ test "whatever fails while a closing is saved, sending it again gets the day's c
     power_loss()
     start([])
     expect send("retry", 2, sighting(1)) == :entered(:id_in_use)
+    expect send("retry", 3, sighting(1)) == :reopened(:counted(4))
+  })
+}
+
+test "the repeat of an entry that opened a day gets a reply that an older command can read" {
+  with_peer(() => {
+    expect send("local", 1, :close(ospreys.day)) == :entered(:counted(0))
+    expect send("local", 2, sighting(3)) == :reopened(:counted(3))
+    expect send("local", 2, sighting(3)) == :entered(:counted(3))
+  })
+}
+
+test "a closing and a sighting that arrive together leave the day closed only if it covers that" {
+  with_peer(() => {
+    for i in 0..2 { udp_connect_to("line-{i}", 8090) }
+
+    requests: List<Request> = [:close(ospreys.day), sighting(5)]
+    first = each(0, 1)
+    replies = simulate(only: [], () => tasks.map_index(2, i => {
+      send("line-{i}", (first + i) % 2, requests[(first + i) % 2])
+    }))
+
+    is_closed = replies[first] == :entered(:counted(5))
+    expect is_closed or replies[first] == :entered(:counted(0))
+    expect replies[1 - first]?.answer()
+      == Answer { outcome: :counted(5), has_reopened: not is_closed }
+
+    lines: List<status.Line> = [status.Line { key: (ospreys.day, "ann"), birds: 5, is_closed }]
+    expect send("local", 9, :status(status.Query {}))
+      == :status(status.Page { lines, has_more: false })
   })
 }
 

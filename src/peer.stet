@@ -4,7 +4,7 @@ import net
 import tasks
 import ./ridge_key { RidgeKey }
 import ./spans
-import ./state { database }
+import ./state { Answer, database }
 import ./status
 import ./tally { Author }
 import ./totals
@@ -106,10 +106,12 @@ fn answer(caller: Caller, id: Int, request: Request) -> Reply? {
   claim if caller is not :neighbor { state.save_reports never called }
 
   // **Confirming.** What's confirmed has been saved, just as it was asked, and under its own id.
-  claim if succeeds and result is some(:entered(outcome)) {
+  claim if succeeds and result?.answer() is some(told) {
     caller is :observer(author) and match request {
-      :enter(entry) => last state.save_entry(author, id, entry) returned saved and saved == outcome
-      :close(day) => last state.save_closing(author, id, day) returned saved and saved == outcome
+      :enter(entry) => last state.save_entry(author, id, entry) returned saved and saved == told
+      :close(day) => {
+        last state.save_closing(author, id, day) returned saved and saved == told.outcome
+      }
       else => false
     }
   }
@@ -137,7 +139,10 @@ fn answer(caller: Caller, id: Int, request: Request) -> Reply? {
   match (caller, request) {
     (_, :totals(query)) => :totals(totals.page(database.state(), query))
     (_, :status(query)) => :status(status.page(database.state(), query))
-    (:observer(author), :enter(entry)) => :entered(state.save_entry(author, id, entry))
+    (:observer(author), :enter(entry)) => {
+      Answer { outcome, has_reopened } = state.save_entry(author, id, entry)
+      if has_reopened { :reopened(outcome) } else { :entered(outcome) }
+    }
     (:observer(author), :close(day)) => :entered(state.save_closing(author, id, day))
     (:neighbor, :compare(span, theirs)) => :compared(spans.compare(database.state(), span, theirs))
     (:neighbor, :offer(reports)) => {

@@ -310,8 +310,22 @@ pub fn State.close(edit self, author: Author, id: EntryId, day: time.DayNumber) 
   outcome
 }
 
+pub data Answer { outcome: Outcome, has_reopened: Bool = false }
+
+// Applies an entry, and says whether that opened a day which was closed.
+fn State.enter_and_watch(edit self, author: Author, id: EntryId, entry: Entry) -> Answer {
+  day = entry.subject.day
+  observer = plain_observer(author.observer)
+  was_closed = @is_closed(day, observer)
+  outcome = @enter(author, id, entry)
+  Answer { outcome, has_reopened: was_closed and not @is_closed(day, observer) }
+}
+
 pub fn State.is_closed(self, day: time.DayNumber, observer: Observer) -> Bool {
-  closing.is_closed(@own_tallies_on(day, observer))
+  // Most entries come before any closing, and needn't read the whole day.
+  closings = @tallies.all().under(closing.subject_on(day)).keys()
+  closings.any(key => plain_observer(key.1) == observer)
+    and closing.is_closed(@own_tallies_on(day, observer))
 }
 
 fn State.own_tallies_on(self, day: time.DayNumber, observer: Observer) -> List<(TallyKey, Tally)> {
@@ -366,10 +380,14 @@ pub fn State.merge(edit self, reports: [Report]) {
 // ## Saving
 // Each of these returns once its change is on disk, and only then can a read see it.
 
-pub fn save_entry(author: Author, id: EntryId, entry: Entry) -> Outcome {
-  claim if succeeds { State.enter(_, author, id, entry) returned result }
+pub fn save_entry(author: Author, id: EntryId, entry: Entry) -> Answer {
+  claim if succeeds {
+    last State.enter(_, author, id, entry) returned outcome and outcome == result.outcome
+  }
 
-  database.change(rules.no_caller(), (state, _) => state.enter(author, id, entry))
+  claim if succeeds { State.enter_and_watch(_, author, id, entry) returned result }
+
+  database.change(rules.no_caller(), (state, _) => state.enter_and_watch(author, id, entry))
 }
 
 pub fn save_closing(author: Author, id: EntryId, day: time.DayNumber) -> Outcome {

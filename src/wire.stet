@@ -2,7 +2,7 @@
 import bytes { Bytes }
 import time
 import ./spans
-import ./state { Entry, Outcome }
+import ./state { Answer, Entry, Outcome }
 import ./status
 import ./tally { Report }
 import ./totals
@@ -32,6 +32,18 @@ pub type Reply =
   | compared(spans.Comparison)
   | accepted
   | not_saved  // The disk failed or is full. The change may have been saved all the same.
+
+  // In place of `entered`, for the entry that opened a closed day. An older command can't read
+  // this, so it repeats its request, and a repeat gets `entered`.
+  | reopened(Outcome)
+
+pub fn Reply.answer(self) -> Answer? {
+  match self {
+    :entered(outcome) => Answer { outcome }
+    :reopened(outcome) => Answer { outcome, has_reopened: true }
+    else => none
+  }
+}
 
 pub type Message = request(Request) | reply(Reply)
 
