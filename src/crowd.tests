@@ -4,7 +4,7 @@ import time
 import server/scenarios { heal_network, host, partition, wait }
 import ./channel { Air, Channel, Conditions }
 import ./main
-import ./ridge { enter, hawks, is_true_within, observer_at, pass, start_peer, totals_at }
+import ./ridge { enter, hawks, is_true_within, observer_at, pass, start_peer, status_at, totals_at }
 import ./samples
 import ./tally
 
@@ -87,6 +87,18 @@ fn count_apart(count: Size, days: Int, birds: Int, name_size: Size = 0) {
   for name in names[..count] {
     install(name, saved_counts(observer_at(name, name_size), samples.first_day, days, birds))
   }
+}
+
+// Every device gets all eight observers' counts of 2026-09-15.
+fn hand_out_everyones_day(name_size: Size) {
+  var files = Map<Text, List<u8>>()
+  for name in names {
+    observer = observer_at(name, name_size)
+    install("{observer}-alone", files)
+    files = saved_counts(observer, samples.first_day, days: 1, birds: 1)
+  }
+
+  for name in names { install(name, files) }
 }
 
 // Returns when the other traffic ends. The channel goes by its own machine's clock.
@@ -240,6 +252,28 @@ test "a peer with no news takes at most an eighth of the channel, whether or not
     before = Air.time_used()
     pass(2h)
     expect Air.time_used() - before <= 15m
+  })
+}
+
+test "eight devices that all close a day at once have all heard in 14 minutes" {
+  set_time_limit(120s)
+  lineup = Lineup { name_size: ordinary_name, shuffle_seed: each<Int?>(none, 0, 1) }
+  with_channel(channel.slow, () => {
+    hand_out_everyones_day(lineup.name_size)
+    switch_all_on(8, lineup: lineup)
+    wait(each(1s, 5m))
+    expect all_show(8, ["total 120"])
+
+    for name in names { enter(name, "close 2026-09-15") }
+
+    expect is_true_within(14m, () => names.all(name => status_at(name).has("8 of 8 closed")))
+
+    // They agree again, so their calls take about three fifths of the channel, as they did before.
+    wait(5m)
+    Air.forget_longest_queue()
+    before = Air.time_used()
+    pass(20m)
+    expect Air.time_used() - before <= 20m * 3 / 4 and Air.longest_queue() <= 1m
   })
 }
 

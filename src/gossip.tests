@@ -3,6 +3,7 @@ import random
 import server/scenarios { becomes_true, heal_network, host, partition, wait }
 import ./bad_radio
 import ./main
+import ./ridge { status_at }
 import ./samples
 
 with scenarios
@@ -271,5 +272,108 @@ test "random entries and power failures settle, though packets are lost, repeate
     expected = sums.map((species, sum) => "2026-09-15 {species} {sum}").sorted()
     wait(3m)
     expect all_show(expected)
+  })
+}
+
+// ## Closings
+
+test "closings reach a device that their observer never met, whatever the clocks say" {
+  with_ridge(() => {
+    host("cy").move_clock(9000h)
+    host("ann").move_clock(-9000h)
+    for (name, command) in [
+      ("ann", "add 2026-09-14 osprey 10"),
+      ("ann", "add 2026-09-15 osprey 20"),
+      ("ann", "close 2026-09-14"),
+      ("ann", "close 2026-09-15"),
+      ("bo", "add 2026-09-15 merlin 7"),
+      ("bo", "correct 2026-09-15 merlin 0"),
+      ("cy", "close 2026-09-15"),
+    ] {
+      enter(name, command)
+    }
+
+    wait(1m)
+    earlier: List<Text> = ["2026-09-14 ann 10 closed"]
+    later: List<Text> = [
+      "2026-09-15 ann 20 closed",
+      "2026-09-15 bo 0 open",
+      "2026-09-15 cy 0 closed",
+    ]
+    for name in names {
+      expect status_at(name) == earlier + later + ["3 of 4 closed"]
+      expect status_at(name, "--day 2026-09-15 --expect DI --expect Ann --expect di")
+        == later + ["2026-09-15 di 0 no news", "2 of 4 closed"]
+      expect status_at(name, "--day 2026-09-14") == earlier + ["1 of 1 closed"]
+      expect status_at(name, "--day 2026-09-16") == ["0 of 0 closed"]
+    }
+  })
+}
+
+fn all_settle_on_ann(birds: Int, word: Str) {
+  wait(25s)
+  closed = if word == "closed" { 1 } else { 0 }
+  for name in names {
+    expect status_at(name) == ["2026-09-15 ann {birds} {word}", "{closed} of 1 closed"]
+  }
+}
+
+test "a late entry opens the day on every device, until it's closed again" {
+  with_ridge(() => {
+    partition([host("ann")])
+    enter("ann", "add 2026-09-15 osprey 5")
+    enter("ann", "add 2026-09-15 merlin 3")
+    enter("ann", "close 2026-09-15")
+    if each(true, false) {
+      heal_network()
+      all_settle_on_ann(8, "closed")
+      partition([host("ann")])
+    }
+
+    enter("ann", "add 2026-09-15 osprey 3")
+    heal_network()
+    all_settle_on_ann(11, "open")
+    enter("ann", "close 2026-09-15")
+    all_settle_on_ann(11, "closed")
+  })
+}
+
+test "two devices' closings don't add up to one" {
+  with_ridge(() => {
+    host("spare").start_service(
+      "RIDGE_KEY={samples.test_key} serve --observer Ann --listen 0.0.0.0:7400 --neighbor ann:7400"
+    )
+    partition([host("spare")])
+    for (name, birds) in [("ann", 5), ("spare", 2)] {
+      enter(name, "add 2026-09-15 osprey {birds}")
+      enter(name, "close 2026-09-15")
+    }
+
+    heal_network()
+    all_settle_on_ann(7, "open")
+    expect status_at("spare") == status_at("ann")
+    enter(each("ann", "spare"), "close 2026-09-15")
+    all_settle_on_ann(7, "closed")
+    expect status_at("spare") == status_at("ann")
+  })
+}
+
+test "a day that's closed after a backup was restored opens when the later entries turn up" {
+  with_ridge(() => {
+    enter("ann", "add 2026-09-15 osprey 20")
+    host("ann").send_sigterm()
+    backup = host("ann").edit_disk(disk => copy disk.files)
+    host("ann").start()
+    enter("ann", "add 2026-09-15 osprey 30")
+    all_settle_on_ann(50, "open")
+
+    partition([host("ann")])
+    host("ann").send_sigterm()
+    host("ann").edit_disk(disk => { disk.files = copy backup })
+    host("ann").start()
+    enter("ann", "close 2026-09-15")
+    expect status_at("ann") == ["2026-09-15 ann 20 closed", "1 of 1 closed"]
+    heal_network()
+    all_settle_on_ann(50, "open")
   })
 }

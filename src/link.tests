@@ -2,7 +2,7 @@
 import server/scenarios { host, wait }
 import ./channel { Air, Channel, Conditions }
 import ./main
-import ./ridge { enter, hawks, is_true_within, pass, start_peer, totals_at }
+import ./ridge { enter, hawks, is_true_within, pass, start_peer, status_at, totals_at }
 
 with scenarios, Air = Channel.new()
 
@@ -123,6 +123,36 @@ test "a fast link that loses packets is quick" {
     enter_backlog()
     Air.set(Conditions { delay: 50ms, jitter: 150ms, percent_lost: 30 })
     expect is_true_within(2m, both_show_backlog)
+  })
+}
+
+test "a day of 100 species is closed only once they've all crossed, and then closes as fast as one entry" {
+  (ann_names, bo_names) = each<(List<Text>, List<Text>)>(
+    ([bo_by_radio], []),
+    ([], [ann_by_radio]),
+    ([bo_by_radio], [ann_by_radio]),
+  )
+  closed: List<Text> = ["2026-09-15 ann 100 closed", "1 of 1 closed"]
+  with_radio(ann_names, bo_names, () => {
+    for n in 0..100 {
+      enter("ann", "add 2026-09-15 \"{hawks[n % hawks.size]} {n}\" 1")
+    }
+
+    enter("ann", "close 2026-09-15")
+    wait(10s * each(0..3))
+    Air.set(channel.slow)
+    deadline = scenarios.now() + 3m.ms()
+    loop {
+      lines = status_at("bo")
+      if lines == closed { break }
+      expect lines.last()?.starts_with("0 of ") == true and scenarios.now() < deadline
+      wait(1s)
+    }
+
+    enter("ann", "add 2026-09-15 merlin 1")
+    expect is_true_within(1m, () => status_at("bo").has("2026-09-15 ann 101 open"))
+    enter("ann", "close 2026-09-15")
+    expect is_true_within(1m, () => status_at("bo").has("2026-09-15 ann 101 closed"))
   })
 }
 

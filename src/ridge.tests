@@ -40,6 +40,15 @@ pub fn totals_at(name: Str, options: Str = "") -> List<Text> {
   result.stdout.lines().map(line => line.words().list().join(" "))
 }
 
+// Returns lines such as "2026-09-15 ann 3 open" and "0 of 1 closed".
+pub fn status_at(name: Str, options: Str = "") -> List<Text> {
+  result = host(name).run_command("status {options}")
+  lines = result.stdout.lines().map(line => line.words().list().join(" "))
+  is_ready = lines.size > 1 and lines[..lines.size - 1].all(line => line.ends_with(" closed"))
+  expect result.exit_code == if is_ready { 0 } else { 4 }
+  lines
+}
+
 // Unlike one long wait, this skips none of the peers' turns.
 pub fn pass(time: Duration) {
   var left = time
