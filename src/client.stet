@@ -123,6 +123,8 @@ fn table_of(take all: List<Total>) -> Text {
 
 // ## The status
 
+const lost_output: u8 = 101
+
 // Each of the `expected` lines is shown, even if the peer has no such line.
 pub fn show_status(peer: Link, day: time.DayNumber?, expected: [LineKey]) -> u8 {
   lines = fetch_status(peer, status.Query { day }) catch e { return io.report(3, "hawks: {e}") }
@@ -130,6 +132,9 @@ pub fn show_status(peer: Link, day: time.DayNumber?, expected: [LineKey]) -> u8 
   closed = lines.count(line => line.is_closed)
   count = lines.size + unheard.size
   Console.print("{status_table(lines, unheard)}{closed} of {count} closed")
+
+  // The runtime only turns a 0 into this code, so an open day would hide the loss.
+  if Stdout.flush() is :failed(_) { return lost_output }
   if closed == count and count > 0 { 0 } else { 4 }
 }
 

@@ -20,6 +20,7 @@ expect_exit() {
   [ "$code" = "$wanted" ] || { echo "$* >&$out 2>&$err exited with $code, not $wanted"; exit 1; }
 }
 
+birds=0
 for out in 3 4; do
   for err in 3 4 6; do
     exec 6>errors
@@ -35,6 +36,18 @@ for out in 3 4; do
 
     if hawks totals >&"$out" 2>&"$err"; then echo "totals hid its lost output"; exit 1; fi
     hawks totals | grep "^2026-09-15  $species  *3$"
+
+    # The status fails just as the totals do, whether the day is open or closed.
+    hawks totals >&"$out" 2>&"$err" || lost=$?
+    expect_exit "$lost" status
+    expect_exit 0 close 2026-09-15
+    expect_exit "$lost" status
+    birds=$((birds + 3))
+    hawks status | grep -x "2026-09-15  ann  $birds  closed"
+    if [ "$err" = 6 ]; then
+      grep -x "you closed 2026-09-15 with a count of $birds" errors
+      grep -x "2026-09-15 is open again" errors
+    fi
   done
 done
 
