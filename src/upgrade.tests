@@ -1,14 +1,17 @@
 // These tests start the real main on folders in which an older build saved names by its own rules.
+import net
+import tasks
 import unicode
 import server/saved_state
 import server/scenarios { CommandResult, host, wait }
 import ./main
 import ./names { plain_name }
-import ./ridge { enter, start_peer, totals_at }
+import ./ridge { enter, start_peer, status_at, totals_at }
 import ./samples { spell, Spelling }
 import ./state { database, Entry, EntryKind, Outcome, State }
 import ./tally { Author, Report, Species, Subject }
 import ./totals { Query }
+import ./wire { Envelope }
 
 with scenarios
 
@@ -134,6 +137,87 @@ test "an observer whose saved name can't be seen corrects her count as a questio
     start_as("ann", "?")
     expect totals_at("ann", "--observer '?'") == only("osprey", 5)
     expect host("ann").run_command("correct 2026-09-15 osprey 2") == confirmed("osprey", 2)
+  })
+}
+
+test "a closing covers what an older build saved, however the observer's name was spelled" {
+  with_devices(() => {
+    add_on_old_build("mei", "mei\u{3000}sato", "bald\u{a0}eagle", 120, id: 1)
+    start_as("mei", "Mei Sato")
+    enter("mei", "add 2026-09-15 osprey 3")
+    expect status_at("mei") == ["2026-09-15 mei sato 123 open", "0 of 1 closed"]
+    expect host("mei").run_command("close 2026-09-15 --id 1").exit_code == 1
+    expect host("mei").run_command("close 2026-09-15").stdout
+      == "you closed 2026-09-15 with a count of 123\n"
+    expect status_at("mei") == ["2026-09-15 mei sato 123 closed", "1 of 1 closed"]
+
+    expect host("mei").run_command("correct 2026-09-15 'bald eagle' 100").stderr
+      == "2026-09-15 is open again\n"
+  })
+}
+
+// ## A peer from before closings
+// slow/older_build.sh does this with the real one.
+
+fn is_known_to_old_peer(packet: [u8]) -> Bool {
+  envelope = wire.decode(packet) else wire.decode(packet[..packet.size - 32])
+  envelope is some(Envelope { message, .. })
+    and message is :request(:enter(_) | :totals(_) | :compare(_, _) | :offer(_))
+}
+
+fn carry_to_old_peer(front: net.Socket) {
+  loop {
+    var request = List<u8>(), reply = List<u8>()
+    :ok(_, sender) = Udp.receive(front, edit request, wire.max_packet_size) else return
+    if not is_known_to_old_peer(request) { continue }
+
+    :ok(back) = Udp.connect("127.0.0.1", 7500) else return
+    _ = Udp.write(back, request)
+    _ = tasks.limit_waits(1s, () => Udp.receive(back, edit reply, wire.max_packet_size))
+    if not reply.is_empty() { _ = Udp.reply(front, sender, reply) }
+  }
+}
+
+// Stands in front of a peer at port 7500, and drops the requests that an older one can't read.
+fn old_radio() -> u8 {
+  :ok(front) = Udp.listen("0.0.0.0", 7400) else panic("the port is taken")
+  _ = tasks.race(() => Signal.wait_for_term(), () => carry_to_old_peer(front))
+  0
+}
+
+test "an older peer swaps counts with those that close their days, and can close its own later" {
+  scenarios.run(main.main, autostart: false, other_programs: _ => old_radio(), () => {
+    radio = host("bo").start_command("", program: "old")
+    old_peer = host("bo").start_command(
+      "RIDGE_KEY={samples.test_key} serve --observer bo --listen 127.0.0.1:7500"
+        + " --neighbor ann:7400 --neighbor cy:7400"
+    )
+    start_peer("ann", ["bo:7400", "cy:7400"])
+    start_peer("cy", ["ann:7400", "bo:7400"])
+    enter("ann", "add 2026-09-15 osprey 5")
+    enter("ann", "close 2026-09-15")
+    enter("bo", "add 2026-09-15 osprey 2")
+    wait(1m)
+    for device in ["ann", "bo", "cy"] { expect totals_at(device) == only("osprey", 7) }
+
+    for device in ["ann", "cy"] {
+      expect status_at(device)
+        == ["2026-09-15 ann 5 closed", "2026-09-15 bo 2 open", "1 of 2 closed"]
+      expect totals_at(device, "--from bo:7400") == only("osprey", 7)
+      expect host(device).run_command("status --from bo:7400").exit_code == 3
+    }
+
+    radio.signal(:term)
+    old_peer.signal(:term)
+    expect radio.wait_for_exit(10s) == 0 and old_peer.wait_for_exit(10s) == 0
+    start_peer("bo", ["ann:7400", "cy:7400"])
+    expect host("bo").run_command("close 2026-09-15").stdout
+      == "you closed 2026-09-15 with a count of 2\n"
+    wait(2m)
+    for device in ["ann", "bo", "cy"] {
+      expect status_at(device, "--from bo:7400").has("2 of 2 closed")
+      expect status_at(device).has("2 of 2 closed")
+    }
   })
 }
 

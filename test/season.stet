@@ -62,6 +62,28 @@ fn wait_for_agreement(birds: Int) {
   Log.line("agreed on {birds} birds after {Clock.monotonic() - began}")
 }
 
+fn close_first_peers_days() {
+  peer = link.open("127.0.0.1", port(0))
+  for day in first_day..first_day + days {
+    if peer.ask(:close(day)) != :entered(:counted(2 * species)) { panic("a day wasn't closed") }
+  }
+}
+
+fn wait_for_status(closed: Int) {
+  began = Clock.monotonic()
+  loop {
+    tables = [0, 1, 2].map(n => exec.run(hawks(n, ["status"])).unchecked_output.utf8_lossy())
+    if tables.all(
+      table => table == tables[0] and table.ends_with("\n{closed} of {days + 1} closed\n")
+    ) {
+      break
+    }
+
+    if Clock.monotonic() - began > 5m { panic("the peers never agreed on {closed} closed days") }
+    _ = tasks.sleep(1s)
+  }
+}
+
 fn main() {
   first = start_peer(0)
   fill_first_peer()
@@ -70,12 +92,17 @@ fn main() {
   _ = output_of(2, ["add", "2026-09-15", "Cooper's Hawk", "40"])
   wait_for_agreement(2 * days * species + 40)
 
+  close_first_peers_days()
+  _ = output_of(2, ["close", "2026-09-15"])
+  wait_for_status(closed: days + 1)
+
   _ = exec.stop(last, :kill, 10s)
   restarted = start_peer(2)
   _ = output_of(2, ["add", "2026-09-15", "cooper's hawk", "1"])
   _ = output_of(2, ["correct", "2026-09-15", "cooper's hawk", "5"])
   _ = output_of(0, ["correct", "2024-10-04", "broad-winged hawk 0", "0"])
   wait_for_agreement(2 * days * species + 5 - 2)
+  wait_for_status(closed: days - 1)
 
   for stopped in [
     exec.stop(first, :term, 10s),
