@@ -127,6 +127,16 @@ const lost_output: u8 = 101
 
 // Each of the `expected` lines is shown, even if the peer has no such line.
 pub fn show_status(peer: Link, day: time.DayNumber?, expected: [LineKey]) -> u8 {
+  // **Exit codes.** It's 0 only if there's a line, all are closed, and nobody expected is missing.
+  claim if result == 0 {
+    last fetch_status returned lines
+      and not lines.is_empty()
+      and lines.all(line => line.is_closed)
+      and every key in expected { lines.any(line => line.key == key) }
+  }
+
+  claim (result == 3) == (fetch_status failed)
+
   lines = fetch_status(peer, status.Query { day }) catch e { return io.report(3, "hawks: {e}") }
   unheard = Set.of(expected).keys().filter(key => not lines.any(line => line.key == key))
   closed = lines.count(line => line.is_closed)
@@ -161,7 +171,7 @@ fn status_table(lines: [Line], unheard: [LineKey]) -> Text {
 
   rows.sort_with((a, b) => a.key < b.key)
   cells = rows.map<List<Text>>(row => {
-    ["{time.Date.from_day_number(row.key.0)}", row.key.1, "{row.birds}", row.word]
+    ["{time.Date.from_day_number(row.key.day)}", row.key.observer, "{row.birds}", row.word]
   })
 
   unicode.format_table(cells, [:left, :left, :right])

@@ -15,17 +15,41 @@ pub fn subject_on(day: time.DayNumber) -> Subject { Subject { day, species } }
 
 pub fn is_closing(subject: Subject) -> Bool { subject.species == species }
 
-// Each of these takes all of one observer's tallies for one day, in the order of their keys.
+// What a tally adds to a digest. Neither of its numbers ever falls, so a change that's undone still
+// changes this. Digests are saved, so every later build has to work them out the same way.
+fn hash(key: TallyKey, tally: Tally) -> u64 {
+  claim result == hash_of(key, tally)
 
-// Neither of a tally's numbers ever falls, so a change that's undone still changes the digest.
-// Digests are saved, so every later build has to work them out the same way.
-pub fn digest(rows: [(TallyKey, Tally)]) -> Run {
   // Adding no birds makes an empty tally, but changes no count. Closings are empty too.
-  covered = rows.filter(row => row.1.seen > 0).map(row => Report { key: row.0, tally: row.1 })
-  Int(xxh.xxh64(bytes.encode(covered)) / 2)
+  if tally.seen == 0 { 0 } else { xxh.xxh64(bytes.encode(Report { key, tally })) }
 }
 
-pub fn is_closed(rows: [(TallyKey, Tally)]) -> Bool {
-  current = digest(rows)
-  rows.any(row => is_closing(row.0.0) and row.0.2 == current)
+pub spec fn hash_of(key: TallyKey, tally: Tally) -> Int {
+  opaque
+
+  claim if tally.seen == 0 { result == 0 }
+
+  prove bytes.written(Report { key, tally }).size <= 160
+
+  if tally.seen == 0 { 0 } else { xxh.xxh64(bytes.written(Report { key, tally })) }
+}
+
+// Each of these takes all of one observer's tallies for one day.
+
+pub fn digest(own: [(TallyKey, Tally)]) -> Run {
+  claim result == own.sum(row => hash_of(row.0, row.1)).floor_mod(1 << 63)
+
+  var sum: u64 = 0
+  for done, (key, tally) in own {
+    invariant sum == own[..done].sum(row => hash_of(row.0, row.1)).floor_mod(1 << 64)
+
+    sum +%= hash(key, tally)
+  }
+
+  Int(sum % (1 << 63))
+}
+
+pub fn is_closed(own: [(TallyKey, Tally)]) -> Bool {
+  current = digest(own)
+  own.any(row => is_closing(row.0.0) and row.0.2 == current)
 }

@@ -129,7 +129,7 @@ fn show_status(options: StatusOptions, local: net.Port) -> u8 {
   var expected = List<status.LineKey>()
   for typed in options.expected {
     watch_day = day else fail cli.invalid("hawks", "--expect needs --day")
-    expected.push((watch_day, observer_named(typed)))
+    expected.push(status.LineKey { day: watch_day, observer: observer_named(typed) })
   }
 
   client.show_status(link_to(options.from, local), day, expected)

@@ -162,7 +162,8 @@ test "a closing and a sighting that arrive together leave the day closed only if
     expect replies[1 - first]?.answer()
       == Answer { outcome: :counted(5), has_reopened: not is_closed }
 
-    lines: List<status.Line> = [status.Line { key: (ospreys.day, "ann"), birds: 5, is_closed }]
+    key = status.LineKey { day: ospreys.day, observer: "ann" }
+    lines: List<status.Line> = [status.Line { key, birds: 5, is_closed }]
     expect send("local", 9, :status(status.Query {}))
       == :status(status.Page { lines, has_more: false })
   })

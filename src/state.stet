@@ -4,6 +4,7 @@ import server/rules
 import server/saved_state
 import server/store
 import ./closing { is_closing }
+import ./key_order
 import ./names { observer_meant, plain_observer, plain_subject, subject_meant }
 import ./tally { Author, Birds, Observer, Report, Subject, Tally, TallyKey }
 
@@ -287,6 +288,32 @@ pub fn State.count(self, subject: Subject, observer: Observer?) -> Int {
 
 // ## Closing a day
 
+pub spec fn is_on(key: TallyKey, day: time.DayNumber, observer: Observer) -> Bool {
+  key.0.day == day and observer_meant(key.1) == observer
+}
+
+// The sum of an observer's counts of every species on one day.
+pub spec fn State.birds_on(self, day: time.DayNumber, observer: Observer) -> Int {
+  @tallies.entries().sum(row => if is_on(row.0, day, observer) { row.1.count() } else { 0 })
+}
+
+// The digest of every tally in which the observer added birds that day.
+spec fn State.digest_on(self, day: time.DayNumber, observer: Observer) -> Int {
+  @hashes_on(day, observer).floor_mod(1 << 63)
+}
+
+spec fn State.hashes_on(self, day: time.DayNumber, observer: Observer) -> Int {
+  @tallies.entries()
+    .sum(row => if is_on(row.0, day, observer) { closing.hash_of(row.0, row.1) } else { 0 })
+}
+
+// Whether one of the observer's closings of the day was made with just the tallies that are here.
+pub spec fn State.has_closed(self, day: time.DayNumber, observer: Observer) -> Bool {
+  any row in @tallies.entries() {
+    is_on(row.0, day, observer) and is_closing(row.0.0) and row.0.2 == @digest_on(day, observer)
+  }
+}
+
 // What a closing's receipt holds. It's in a form that older builds can read, so that they can still
 // open the data.
 fn closing_entry(day: time.DayNumber) -> Entry {
@@ -296,6 +323,35 @@ fn closing_entry(day: time.DayNumber) -> Entry {
 // Closes the author's day the first time that the id is seen, and gives every repeat the same
 // answer.
 pub fn State.close(edit self, author: Author, id: EntryId, day: time.DayNumber) -> Outcome {
+  spec is_new = (old @receipts).row(id) is none
+  spec observer = observer_meant(author.observer)
+
+  // **Repeats.** An id is remembered with its answer. A repeat gets that, and changes nothing.
+  claim if is_new {
+    @receipts.row(id) == Receipt { entry: closing_entry(day), outcome: result }
+  }
+
+  claim if (old @receipts).row(id) is some(first) {
+    identical(self, old self)
+      and result
+        == if first.entry == closing_entry(day) { first.outcome } else { Outcome.id_in_use }
+  }
+
+  // **Closing.** A new one closes the day, and answers with all of the observer's birds on it.
+  claim if is_new { @has_closed(day, observer) }
+  claim if is_new {
+    result is :counted(count) and count == (old self).birds_on(day, observer)
+  }
+
+  // It changes no count, and adds no closing but its author's, of that day as it stands.
+  claim every key: TallyKey { @tally(key) == (old self).tally(key) }
+  claim every key: TallyKey {
+    @tallies.row(key) == (old @tallies).row(key)
+      or (is_on(key, day, observer)
+        and is_closing(key.0)
+        and key.2 == (old self).digest_on(day, observer))
+  }
+
   entry = closing_entry(day)
   if @receipts.get(id) is some(receipt) {
     return if receipt.entry == entry { receipt.outcome } else { :id_in_use }
@@ -303,7 +359,12 @@ pub fn State.close(edit self, author: Author, id: EntryId, day: time.DayNumber) 
 
   own = @own_tallies_on(day, plain_observer(author.observer))
   key: TallyKey = (entry.subject, author.observer, closing.digest(own))
+  prove key.2 == @digest_on(day, observer)
+  prove closing.hash_of(key, Tally {}) == 0
   if not @tallies.has(key) { @tallies.insert(key, Tally {}) }
+  prove @hashes_on(day, observer) == (old self).hashes_on(day, observer)
+  prove @tallies.entries().has((key, @tally(key)))
+  prove @has_closed(day, observer)
 
   outcome: Outcome = :counted(own.sum(row => row.1.count()))
   @receipts.insert(id, Receipt { entry, outcome })
@@ -314,6 +375,13 @@ pub data Answer { outcome: Outcome, has_reopened: Bool = false }
 
 // Applies an entry, and says whether that opened a day which was closed.
 fn State.enter_and_watch(edit self, author: Author, id: EntryId, entry: Entry) -> Answer {
+  spec whose = observer_meant(author.observer)
+
+  claim result.has_reopened
+    == ((old self).has_closed(entry.subject.day, whose)
+      and not @has_closed(entry.subject.day, whose))
+  claim last State.enter(_, author, id, entry) returned outcome and outcome == result.outcome
+
   day = entry.subject.day
   observer = plain_observer(author.observer)
   was_closed = @is_closed(day, observer)
@@ -322,6 +390,8 @@ fn State.enter_and_watch(edit self, author: Author, id: EntryId, entry: Entry) -
 }
 
 pub fn State.is_closed(self, day: time.DayNumber, observer: Observer) -> Bool {
+  claim result == @has_closed(day, observer)
+
   // Most entries come before any closing, and needn't read the whole day.
   closings = @tallies.all().under(closing.subject_on(day)).keys()
   closings.any(key => plain_observer(key.1) == observer)
@@ -329,14 +399,35 @@ pub fn State.is_closed(self, day: time.DayNumber, observer: Observer) -> Bool {
 }
 
 fn State.own_tallies_on(self, day: time.DayNumber, observer: Observer) -> List<(TallyKey, Tally)> {
-  @tallies_on(day).filter(row => plain_observer(row.0.1) == observer)
+  claim result == @tallies.entries().filter(row => is_on(row.0, day, observer))
+
+  rows = @tallies_on(day).filter(row => plain_observer(row.0.1) == observer)
+  spec wanted = @tallies.entries().filter(row => is_on(row.0, day, observer))
+  prove every row in rows { wanted.has(row) }
+  prove every row in wanted { rows.has(row) }
+  proof same_members_sorted(rows, wanted, (a, b) => a.0 < b.0)
+  rows
 }
 
 // Returns every observer's tallies and closings of the day.
 pub fn State.tallies_on(self, day: time.DayNumber) -> List<(TallyKey, Tally)> {
-  var rows = @tallies.all().from(tally.first_subject_on(day))
-  if time.DayNumber.of(day + 1) is some(next) { rows = rows.before(tally.first_subject_on(next)) }
-  rows.to_list()
+  claim result == @tallies.entries().filter(row => row.0.0.day == day)
+
+  proof key_order.around_subject(tally.first_subject_on(day))
+  var walk = @tallies.all().from(tally.first_subject_on(day))
+  if time.DayNumber.of(day + 1) is some(next) {
+    proof key_order.around_subject(tally.first_subject_on(next))
+    walk = walk.before(tally.first_subject_on(next))
+  }
+
+  rows = walk.to_list()
+  spec wanted = @tallies.entries().filter(row => row.0.0.day == day)
+  prove every row in rows { row.0.0.day == day and @tallies.row(row.0) == row.1 }
+  prove every row in rows { @tallies.entries().has(row) }
+  prove every row in rows { wanted.has(row) }
+  prove every row in wanted { rows.has(row) }
+  proof same_members_sorted(rows, wanted, (a, b) => a.0 < b.0)
+  rows
 }
 
 // ## Reports from other peers
@@ -381,10 +472,6 @@ pub fn State.merge(edit self, reports: [Report]) {
 // Each of these returns once its change is on disk, and only then can a read see it.
 
 pub fn save_entry(author: Author, id: EntryId, entry: Entry) -> Answer {
-  claim if succeeds {
-    last State.enter(_, author, id, entry) returned outcome and outcome == result.outcome
-  }
-
   claim if succeeds { State.enter_and_watch(_, author, id, entry) returned result }
 
   database.change(rules.no_caller(), (state, _) => state.enter_and_watch(author, id, entry))

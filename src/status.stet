@@ -1,14 +1,15 @@
 // Says whose days are closed, a packet's worth at a time.
 import time
 import ./closing
-import ./names { plain_observer }
-import ./state { State }
-import ./tally { Observer }
+import ./key_order
+import ./names { observer_meant, plain_observer }
+import ./state { is_on, State }
+import ./tally { Observer, Tally, TallyKey }
 
 pub const page_size = 20
 
 // Lines go by day and then name.
-pub type LineKey = (time.DayNumber, Observer)
+pub data LineKey is Ordered { day: time.DayNumber, observer: Observer }
 
 pub data Query {
   day: time.DayNumber? = none,  // every day by default
@@ -19,13 +20,79 @@ pub data Line { key: LineKey, birds: Int, is_closed: Bool }
 
 pub data Page { lines: List<Line>, has_more: Bool }
 
+spec fn Query.asks_for(self, key: LineKey) -> Bool {
+  (@day is none or @day == key.day) and (@after is not some(after) or after < key)
+}
+
+// Whether the observer has added birds that day, or closed it.
+spec fn is_listed(state: State, key: LineKey) -> Bool {
+  any row in state.tallies.entries() {
+    is_on(row.0, key.day, key.observer) and (row.1.seen > 0 or closing.is_closing(row.0.0))
+  }
+}
+
+spec fn Line.is_true_of(self, state: State) -> Bool {
+  @birds == state.birds_on(@key.day, @key.observer)
+    and @is_closed == state.has_closed(@key.day, @key.observer)
+}
+
+// Whether the line is on this page, or can be on a later one.
+spec fn Page.reaches(self, key: LineKey) -> Bool {
+  @lines.any(line => line.key == key) or (@has_more and every line in @lines { line.key < key })
+}
+
 pub fn page(state: State, query: Query) -> Page {
+  // **Lines.** Each has the observer's birds and whether they've closed, both from this one state.
+  claim every line in result.lines { line.is_true_of(state) }
+
+  // Each was asked for, and comes once. One is left out only if it's on a later page.
+  claim every line in result.lines { query.asks_for(line.key) and is_listed(state, line.key) }
+  claim result.lines.strictly_sorted((a, b) => a.key < b.key)
+  claim every key: LineKey {
+    if query.asks_for(key) and is_listed(state, key) { result.reaches(key) }
+  }
+
   claim result.lines.size <= page_size
+  claim if result.has_more { result.lines.size == page_size }
 
   var lines = List<Line>()
-  var next = query.day else first_day_from(state, query.after.map(key => key.0))
+  var next = query.day else first_day_from(state, query.after.map(key => key.day))
   while next is some(day) {
-    for line in lines_on(state, day) {
+    invariant lines.size <= page_size and lines.strictly_sorted((a, b) => a.key < b.key)
+    invariant every line in lines {
+      query.asks_for(line.key) and is_listed(state, line.key) and line.is_true_of(state)
+    }
+
+    invariant if next is some(first) { query.day is none or query.day == first }
+    invariant if next is some(first) {
+      every line in lines { line.key.day < first }
+    }
+
+    invariant every key: LineKey {
+      if query.asks_for(key) and is_listed(state, key) {
+        lines.any(line => line.key == key) or (next is some(first) and first <= key.day)
+      }
+    }
+
+    days_lines = lines_on(state, day)
+    for done, line in days_lines {
+      invariant lines.size <= page_size and lines.strictly_sorted((a, b) => a.key < b.key)
+      invariant every each in lines {
+        query.asks_for(each.key) and is_listed(state, each.key) and each.is_true_of(state)
+      }
+
+      invariant every each in lines {
+        each.key.day <= day and every i in done..days_lines.size { each.key < days_lines[i].key }
+      }
+
+      invariant every key: LineKey {
+        if query.asks_for(key) and is_listed(state, key) {
+          lines.any(each => each.key == key)
+            or day < key.day
+            or any i in done..days_lines.size { days_lines[i].key == key }
+        }
+      }
+
       if query.after is some(previous) and line.key <= previous { continue }
       if lines.size == page_size { return Page { lines, has_more: true } }
       lines.push(line)
@@ -40,22 +107,100 @@ pub fn page(state: State, query: Query) -> Page {
 
 // Returns the first day with a tally, from `start` on.
 fn first_day_from(state: State, start: time.DayNumber?) -> time.DayNumber? {
+  claim if result is some(day) and start is some(least) { least <= day }
+  claim every row in state.tallies.entries() {
+    if start is not some(least) or least <= row.0.0.day {
+      result is some(day) and day <= row.0.0.day
+    }
+  }
+
   var rows = state.tallies.all()
-  if start is some(day) { rows = rows.from(tally.first_subject_on(day)) }
+  if start is some(day) {
+    proof key_order.around_subject(tally.first_subject_on(day))
+    rows = rows.from(tally.first_subject_on(day))
+  }
+
   (subject, _, _) = try rows.limit(1).keys().first()
   subject.day
 }
 
 // Has a line for each observer who added birds that day, or closed it.
 fn lines_on(state: State, day: time.DayNumber) -> List<Line> {
-  var lines = List<Line>()
-  for observer, own in state.tallies_on(day).group_by(row => plain_observer(row.0.1)) {
-    if own.any(row => row.1.seen > 0 or closing.is_closing(row.0.0)) {
-      birds = own.sum(row => row.1.count())
-      lines.push(Line { key: (day, observer), birds, is_closed: closing.is_closed(own) })
-    }
+  claim every line in result {
+    line.key.day == day and is_listed(state, line.key) and line.is_true_of(state)
   }
 
-  lines.sort_with((a, b) => a.key < b.key)
+  claim every key: LineKey {
+    if key.day == day and is_listed(state, key) { result.any(line => line.key == key) }
+  }
+
+  claim result.strictly_sorted((a, b) => a.key < b.key)
+
+  rows = state.tallies_on(day)
+  prove rows.strictly_sorted((a, b) => a.0 < b.0)
+  groups = by_observer(rows)
+  var observers = groups.keys()
+  observers.sort()
+  prove observers.strictly_sorted((a, b) => a < b)
+  prove every row in rows { observers.has(observer_meant(row.0.1)) }
+  prove every row in state.tallies.entries() {
+    if row.0.0.day == day { observers.has(observer_meant(row.0.1)) }
+  }
+
+  var lines = List<Line>()
+  for done, observer in observers {
+    invariant every line in lines {
+      line.key.day == day and is_listed(state, line.key) and line.is_true_of(state)
+    }
+
+    invariant every i in 0..done {
+      if is_listed(state, LineKey { day, observer: observers[i] }) {
+        lines.any(line => line.key == LineKey { day, observer: observers[i] })
+      }
+    }
+
+    invariant every line in lines {
+      every i in done..observers.size { line.key.observer < observers[i] }
+    }
+
+    invariant lines.strictly_sorted((a, b) => a.key < b.key)
+
+    own = groups.get(observer) else panic("each observer has a group")
+    spec wanted = state.tallies.entries().filter(row => is_on(row.0, day, observer))
+    prove own == rows.filter(row => observer_meant(row.0.1) == observer)
+    prove every row in own { wanted.has(row) }
+    prove every row in wanted { own.has(row) }
+    proof same_members_sorted(own, wanted, (a, b) => a.0 < b.0)
+    if line_of(proof_only(state), LineKey { day, observer }, own) is some(line) { lines.push(line) }
+  }
+
   lines
+}
+
+fn by_observer(rows: [(TallyKey, Tally)]) -> Map<Observer, List<(TallyKey, Tally)>> {
+  claim every row in rows { result.has(observer_meant(row.0.1)) }
+  claim every name: Observer {
+    (result.get(name) else []) == rows.filter(row => observer_meant(row.0.1) == name)
+  }
+
+  var groups = Map<Observer, List<(TallyKey, Tally)>>()
+  for done, row in rows {
+    invariant every each in rows[..done] { groups.has(observer_meant(each.0.1)) }
+    invariant every name: Observer {
+      (groups.get(name) else []) == rows[..done].filter(each => observer_meant(each.0.1) == name)
+    }
+
+    groups.get_or_insert(plain_observer(row.0.1), []).push(row)
+  }
+
+  groups
+}
+
+fn line_of(state: ProofOnly<State>, key: LineKey, own: [(TallyKey, Tally)]) -> Line? {
+  proved require own == state.tallies.entries().filter(row => is_on(row.0, key.day, key.observer))
+  claim (result is not none) == is_listed(state, key)
+  claim if result is some(line) { line.key == key and line.is_true_of(state) }
+
+  if not own.any(row => row.1.seen > 0 or closing.is_closing(row.0.0)) { return none }
+  Line { key, birds: own.sum(row => row.1.count()), is_closed: closing.is_closed(own) }
 }

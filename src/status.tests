@@ -31,9 +31,9 @@ fn all_pages(state: State, take query: Query) -> List<Line> {
 fn check(steps: [Step], only: time.DayNumber?) {
   var state = State.new(), notebook = Map<LineKey, Line>()
   for id, step in steps {
-    key: LineKey = (days[step.day], "observer {step.observer}")
-    author = Author { observer: spell(key.1, step.spelling), run: step.run }
-    subject = Subject { ..ospreys, day: key.0 }
+    key = LineKey { day: days[step.day], observer: "observer {step.observer}" }
+    author = Author { observer: spell(key.observer, step.spelling), run: step.run }
+    subject = Subject { ..ospreys, day: key.day }
     count = notebook.get(key)?.birds else 0
     match step.action {
       :add(birds) => {
@@ -47,13 +47,13 @@ fn check(steps: [Step], only: time.DayNumber?) {
         if birds < count { notebook[key] = Line { key, birds, is_closed: false } }
       }
       :close => {
-        _ = state.close(author, id, key.0)
+        _ = state.close(author, id, key.day)
         notebook[key] = Line { key, birds: count, is_closed: true }
       }
     }
   }
 
-  var expected = notebook.values().filter(line => only is none or only == line.key.0)
+  var expected = notebook.values().filter(line => only is none or only == line.key.day)
   expected.sort_with((a, b) => a.key < b.key)
   expect all_pages(state, Query { day: only }) == expected
 }

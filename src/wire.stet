@@ -15,10 +15,10 @@ const mark = "MCG1"  // The digit is the protocol's version.
 pub type Request =
   | enter(Entry)
   | totals(totals.Query)
+  | status(status.Query)
   | compare(spans.Span, spans.Fingerprint)
   | offer(List<Report>)
   | close(time.DayNumber)
-  | status(status.Query)
 
 // An offer of nothing is small, and so is its reply. It also waits its turn at the neighbor's disk,
 // so it doesn't overtake an offer that's being saved. Each probe is sent once, with an id of its

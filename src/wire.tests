@@ -55,7 +55,7 @@ test "the largest message of each kind fits in a packet" {
 }
 
 test "the largest page of the status fits in a packet" {
-  key: status.LineKey = (2_932_896, "o".repeat(tally.max_observer_size))
+  key = status.LineKey { day: 2_932_896, observer: "o".repeat(tally.max_observer_size) }
   line = status.Line { key, birds: Int.max_value(), is_closed: true }
   page = status.Page { lines: List.filled(status.page_size, line), has_more: true }
   expect encode(Envelope { id: Int.min_value(), message: :reply(:status(page)) }).size
