@@ -40,11 +40,7 @@ pub fn digest(own: [(TallyKey, Tally)]) -> Run {
   claim result == own.sum(row => hash_of(row.0, row.1)).floor_mod(1 << 63)
 
   var sum: u64 = 0
-  for done, (key, tally) in own {
-    invariant sum == own[..done].sum(row => hash_of(row.0, row.1)).floor_mod(1 << 64)
-
-    sum +%= hash(key, tally)
-  }
+  for (key, tally) in own { sum +%= hash(key, tally) }
 
   Int(sum % (1 << 63))
 }

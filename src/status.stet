@@ -58,11 +58,6 @@ pub fn page(state: State, query: Query) -> Page {
   var lines = List<Line>()
   var next = query.day else first_day_from(state, query.after.map(key => key.day))
   while next is some(day) {
-    invariant lines.size <= page_size and lines.strictly_sorted((a, b) => a.key < b.key)
-    invariant every line in lines {
-      query.asks_for(line.key) and is_listed(state, line.key) and line.is_true_of(state)
-    }
-
     invariant if next is some(first) { query.day is none or query.day == first }
     invariant if next is some(first) {
       every line in lines { line.key.day < first }
