@@ -257,7 +257,8 @@ test "a peer with no news takes at most an eighth of the channel, whether or not
 
 test "eight devices that all close a day at once have all heard in 14 minutes" {
   set_time_limit(120s)
-  lineup = Lineup { name_size: ordinary_name, shuffle_seed: each<Int?>(none, 0, 1) }
+  (name_size, limit) = each((ordinary_name, 14m), (longest_name, 28m))
+  lineup = Lineup { name_size, shuffle_seed: each<Int?>(none, 0, 1) }
   with_channel(channel.slow, () => {
     hand_out_everyones_day(lineup.name_size)
     switch_all_on(8, lineup: lineup)
@@ -266,7 +267,7 @@ test "eight devices that all close a day at once have all heard in 14 minutes" {
 
     for name in names { enter(name, "close 2026-09-15") }
 
-    expect is_true_within(14m, () => names.all(name => status_at(name).has("8 of 8 closed")))
+    expect is_true_within(limit, () => names.all(name => status_at(name).has("8 of 8 closed")))
 
     // They agree again, so their calls take about three fifths of the channel, as they did before.
     wait(5m)
