@@ -33,7 +33,7 @@ None.
 - A closing is an entry, so rules 4 to 6 and 11 cover it. It changes no count, and covers my entries for that day that my device has heard of, whichever run or build saved them.
 - Any change to one of my counts opens that day again, even if I undo it, and so does any entry in my name that the closing didn't cover. Two closings don't add up to one. An entry that changes no count changes no status, so adding 0 birds gives me no line.
 - Any of my closings can show a day as closed. So a device that has all that an earlier one covered, and no more, shows it as closed even if a later closing arrives ahead of its entries.
-- If two devices with my name correct one tally before they've met, a closing that covers the larger withdrawal covers the smaller too.
+- If two devices with my name correct one tally before they've met, a closing that covers the withdrawal that stands covers the other too.
 - An entry says that a day is open again only if its own device showed the day as closed. A repeat doesn't say it, even one that the command sends by itself because the first answer was lost. Nor does an older build's command.
 - A long status comes in several packets. Each line is from one moment, but two lines may be from different ones.
 - Gossip without the ridge's key is ignored. Gossip that a stranger replays may be answered.

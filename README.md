@@ -24,13 +24,39 @@ That ends by printing:
 
 On a real ridge, use `--listen 0.0.0.0:7400`, leave out `--local`, and give a `--neighbor` for each device that may be in range. It's enough for one of a pair to name the other.
 
-`add` and `correct` go to your own device's peer, on a port that other devices can't reach. `totals` needs no key, and takes `--day` and `--observer`. A command exits with 1 if the entry was refused, 2 if it was mistyped, and 3 if the peer didn't confirm it. In that case it prints an `--id` with which the entry is safe to repeat. `add` and `correct` exit with 0 whenever the peer confirmed the entry. If their output is lost, as on a full disk, they put the confirmation on standard error. `totals` fails if its output is lost.
+`add`, `correct` and `close` go to your own device's peer, on a port that other devices can't reach. `totals` needs no key, and takes `--day` and `--observer`. A command exits with 1 if the entry was refused, 2 if it was mistyped, and 3 if the peer didn't confirm it. In that case it prints an `--id` with which the entry is safe to repeat. Those three exit with 0 whenever the peer confirmed the entry. If their output is lost, as on a full disk, they put the confirmation on standard error. `totals` fails if its output is lost.
 
 **A correction withdraws only birds that your device has heard of.** After you restore a backup, or if two devices use your name, your count may settle on another number than the one that you gave. Let the device catch up with its neighbors, and then correct the count again.
 
 Gossip has two limits:
 - A stranger can replay gossip that they overheard. That changes no count, but the peer may read its tallies and answer with up to a full packet, at whatever address the replay seems to come from.
 - A link that only works one way carries no news in either direction, since every request needs its reply.
+
+## Closing a day
+In the evening, each observer closes the day on their own device, even if they saw no birds. Whoever reports the day names those who were on watch:
+
+    $ hawks close 2026-09-15
+    you closed 2026-09-15 with a count of 123
+    $ hawks status --day 2026-09-15 --expect bo --expect di
+    2026-09-15  ann  123  closed
+    2026-09-15  bo     7  open
+    2026-09-15  di     0  no news
+    1 of 3 closed
+
+`closed` means that this device has heard of a closing, and has all that it covered and nothing later. Bo is still counting, or some of his news hasn't arrived. Nothing has been heard from Di.
+
+`status` exits with 0 if there's at least one line and all are closed, and otherwise with 4. So this waits until the day is ready to report:
+
+    until hawks status --day 2026-09-15 --expect bo --expect di; do sleep 60; done
+    hawks totals --day 2026-09-15
+
+You can still add and correct afterwards. Any change to one of your counts opens the day until you close it again, even if you undo the change, and the entry says `2026-09-15 is open again` on standard error. The day also opens if entries in your name turn up that the closing didn't cover, as from a second device or after a restored backup.
+
+Without `--day`, `status` lists every day, and can't take `--expect`. Like `totals`, it needs no key, takes `--from`, exits with 3 if there's no answer, and fails if its output is lost. A peer that hasn't been upgraded passes closings on, but doesn't answer `close` or `status`.
+
+The status has two limits:
+- **A device shows `closed` until a late entry reaches it.**
+- **It lists an observer that it hasn't heard from only if they're expected.** So give `--expect` for everyone who was on watch.
 
 ## Slow links
 Gossip is known to work on a link as slow as 1,200 bits a second, shared by both directions, and with a delay as long as 30 seconds each way. That holds with both at once, and with packets lost, repeated and reordered. You needn't say how fast a link is, and a slow neighbor doesn't hold up a fast one.
@@ -39,7 +65,7 @@ In simulation, two peers swap 75 tallies each in about 65 seconds at 1,200 bits 
 
 A link needn't stay up for a whole exchange, since the next one carries on where it stopped. For two peers, contacts of 45 seconds and two and a half round trips are enough, and a piece of news crosses in about four of them. A crowd on a slow channel needs many more.
 
-A command gives up after about 12 seconds, so `totals --from` may fail across a slow link, as it does at 2,400 bits a second. Its attempts also take up the channel for a minute or two. Ask your own device instead, which has the same totals once gossip has caught up.
+A command gives up after about 12 seconds, so `totals --from` and `status --from` may fail across a slow link, as `totals` does at 2,400 bits a second. Its attempts also take up the channel for a minute or two. Ask your own device instead, which has the same totals once gossip has caught up.
 
 ## Many devices on one channel
 Up to eight devices that all name each other are known to work on one channel of 1,200 bits a second, whether or not some are switched off. You needn't say who shares it. More than eight aren't tested. In one simulated run each, ten and twelve got out of a long queue, but sixteen didn't.
@@ -53,6 +79,7 @@ In simulation, news reached all of them within these times. For the first two ro
 | A day's 15 tallies on each device | 3 minutes | 12 minutes | 45 minutes |
 | Five days' tallies on each device | | | 3 hours |
 | The season, for one new device | | | 20 minutes |
+| A closing on each device | | | 14 minutes |
 
 The times vary with who happens to call whom. Six devices usually swap a day's tallies in 12 minutes, and of 350 runs with names of 9 or 12 bytes, just one took over 20 (it took 21). With the longest names they usually take 17 minutes, and took up to 25.
 
@@ -69,6 +96,7 @@ The more neighbors a peer names, the less often it calls each one that's silent 
 ## How it works
 - **Tallies** (src/tally.stet). A tally has two numbers, birds seen and birds withdrawn, and neither ever falls. Peers merge reports by taking the larger of each, so they need no clock. Each start of a peer has a random id and begins tallies of its own, so its entries can't look stale.
 - **Names** (src/names.stet). A tally keeps the spelling that it was saved with, on disk and in packets, so older peers still know it. Entries and totals make each name plain as they read it, and an index finds the tallies whose species was spelled another way.
+- **Closings** (src/closing.stet, src/status.stet). A closing is a tally of no birds, under a species that nobody can enter. Its key has a digest of all of its observer's tallies for the day, so it's the size of one tally however many it covers, and gossip carries it like any other. A day is closed while the tallies that a device has give the digest in one of its closings.
 - **Saving** (src/state.stet). An entry is on disk, with a receipt for its id, before it's confirmed or passed on.
 - **Gossip** (src/gossip.stet, src/spans.stet). After a pause, which is one to three seconds on a fast link, a peer sends each neighbor a fingerprint of all its tallies. Where they differ, the two narrow the span down until its tallies fit in a packet, and then swap them. Peers that agree exchange just two small packets.
 - **Packets** (src/wire.stet). Each request gets one reply, but a copy of a probe gets none. A packet has at most 1,200 bytes: the mark `MCG1`, an id and a message in Stet's binary format, and for gossip an HMAC-SHA-256 of all that. Nothing is encrypted.
@@ -76,6 +104,8 @@ The more neighbors a peer names, the less often it calls each one that's silent 
 - **A shared channel** (src/gossip.stet, src/pace.stet). A peer can't tell which of its slow or silent neighbors share a channel, so it spaces its calls as if they all did. It has an exchange with one slow neighbor at a time, and sends the others only a probe. One whose probe meets no queue goes ahead anyway.
 
 On loopback, two new peers caught up with 50,000 tallies in 5 s, and with a million in 40 s, after which each peer held 50 to 100 MB. An exchange reads every tally, which takes about 7 ms for 50,000. Printing 50,000 totals takes 0.2 s, or 0.6 s if every species was saved in another spelling.
+
+The status of 20,000 days, with a million tallies, takes 0.4 s. A closing reads all of its day's tallies, and so do each later entry of that observer's day and each 20 lines of its status. That takes about 20 ms for 50,000 in one day, so a day with 10,000 observers takes 10 s to list.
 
 ## What's proved
 These take the store's library at its word. An observer or a species here covers every spelling that has the same plain name, whichever build saved it. Which plain name a spelling has is only tested.
@@ -89,14 +119,21 @@ These take the store's library at its word. An observer or a species here covers
 - An entry whose id was seen before changes nothing. It gets the first answer again, or is refused if the id was another entry's.
 - A new sighting adds just its birds, up to a tally's limit, and only to the tally of its author's run. That each start of a peer is a new run is only tested.
 - A new correction lowers the sum of all of its observer's tallies to just what was asked, or is refused if that would raise it. Neither kind of entry touches another observer, day or species, and a refused one changes no tally.
-- The count in the answer to a new entry is that sum.
+- The count in the answer to a new sighting or correction is that sum.
 - A peer confirms an entry or a neighbor's reports only after the store has saved them.
 - A reply has its request's id, and is the answer to that request, or else says that the save failed.
-- Once `add` or `correct` has sent its entry, it ends with 0 just when the peer confirmed it, and with 3 just when the peer gave no answer or couldn't save it. It never uses a kind of print that would change that if its output were lost. What it prints, and the built program's exit codes with a full disk or a closed pipe, are only tested.
+- Once `add`, `correct` or `close` has sent its entry, it ends with 0 just when the peer confirmed it, and with 3 just when the peer gave no answer or couldn't save it. It never uses a kind of print that would change that if its output were lost. What it prints, and the built program's exit codes with a full disk or a closed pipe, are only tested.
 - A request is saved as an entry only if it's taken to be from this device, and as gossip only if it's taken to be from a neighbor. Telling which it is, by its socket and signature, is only tested.
 
 **Totals** (src/totals.stet)
 - Each total on a page is the sum of all of its tallies. A page has the days and species that were asked for, once each and in order, and says if more follow. Fetching the pages, merging an older peer's lines, adding up several days and printing are only tested.
+
+**Closings** (src/closing.stet, src/state.stet, src/status.stet, src/client.stet)
+- A day counts as closed just when one of its observer's closings has the digest of their tallies as they now are. That's a sum of the hashes of each of their tallies for that day, except those that never had a bird. That other counts give another digest is only tested.
+- A new closing leaves its day closed and changes no count. It answers with the sum of its observer's birds that day, and adds no closing of another day or observer.
+- A peer's answer says that an entry opened a day just when that was closed before the entry, and isn't after it. Printing that is only tested.
+- Each line on a page of the status has its observer's birds and whether they've closed, both from the same moment. A page has the days that were asked for and the observers who added birds or closed, once each and in order, and says if more follow.
+- `status` ends with 0 only if the lines that it fetched are all closed, there's at least one, and they include everyone who's expected. That it then does end with 0 is only tested, as are fetching the pages, reading `--expect` and printing.
 
 **Gossip** (src/spans.stet, src/gossip.stet)
 - A span's fingerprint is the sum of the hashes of all of its tallies.
@@ -105,7 +142,7 @@ These take the store's library at its word. An observer or a species here covers
 
 **Packets** (src/wire.stet, src/main.stet)
 - A message reads back as it was written.
-- No message has more than 1,100 bytes of reports, 8 parts or 12 totals. That it then fits in 1,200 bytes with its signature is only tested.
+- No message has more than 1,100 bytes of reports, 8 parts, 12 totals or 20 lines of the status. That it then fits in 1,200 bytes with its signature is only tested.
 
 **Pace** (src/pace.stet, src/link.stet, src/gossip.stet)
 - Gossip sends a request again only after a probe was answered first. While a reply is late it sends only probes, one after each wait, and it pauses between any two tries at an exchange.
@@ -115,6 +152,8 @@ These take the store's library at its word. An observer or a species here covers
 ## What's only tested or checked
 - That those steps together make the peers converge: that exchanges end, and that news gets from each peer to every other. Simulated devices run the real program through partitions, power failures, wrong clocks, and a relay that loses, repeats and reorders packets. Two spans that differ could have the same 64-bit fingerprint, by a chance of about 1 in 10^19.
 - That gossip works on slow links without jamming them, and stays quick on fast ones. The proofs are about the waits that are chosen, and not the time that passes or the traffic that news makes, and one try can make more than one call. So tests measure a call's time on the air, an idle peer's share of the channel, and the times in the tables above. They also draw a simulated channel's rate, queue, delay, losses and repeats, the time between short contacts, how many devices share it, the size of their observers' names, the order of their neighbors, and how long other traffic holds it up. It hasn't been tried on a real radio.
+- That a day shows as closed only with the very tallies that were closed, in any order of packets. A test compares the program with a model that keeps a copy of them in place of a digest. Other tallies could have the same 63-bit digest, by a chance of about 1 in 10^19 for each closing that they're compared with.
+- That older peers go on swapping counts and show nothing of a closing. A stand-in plays one in the tests, and slow/older_build.sh builds and runs a real one.
 - That confirmed entries outlast a crash, and that new ones count after a restart or a lost disk.
 - That names are made plain as NOTES.md says, and that a name which is shown can be typed to correct its count. Tests try every Unicode character, and draw names as older builds saved them. A stand-in plays the older build in those tests.
 - That no count is below zero is part of a tally's type, and is checked whenever one is read from a packet or the disk.
