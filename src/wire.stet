@@ -38,6 +38,11 @@ pub type Reply =
   | reopened(Outcome)
 
 pub fn Reply.answer(self) -> Answer? {
+  claim (result is not none) == (self is :entered(_) | :reopened(_))
+  claim if result is some(told) {
+    self == if told.has_reopened { Reply.reopened(told.outcome) } else { :entered(told.outcome) }
+  }
+
   match self {
     :entered(outcome) => Answer { outcome }
     :reopened(outcome) => Answer { outcome, has_reopened: true }
