@@ -17,6 +17,8 @@ None.
 11. If my device confirmed an entry, the command never tells me that it failed.
 12. A device shows my day as closed only if it has exactly the counts that I closed it with, species by species, in whatever order packets arrive.
 13. Once entries stop and packets get through between upgraded devices, they all show the same status, whatever any clock says.
+14. Every device shows my birds under the date that my answer gave, whatever its own clock or time zone says.
+15. A written date means that date, whatever any clock says.
 
 ## Other rules
 - Names that differ only in case, spacing or how an accent was typed are the same, and are shown in lower case. Any other spelling is another species. To mend one, correct its count to 0 and add it again.
@@ -24,7 +26,10 @@ None.
 - Both of those hold whichever build saved a name, and whichever peer passed it on. A peer that hasn't been upgraded still answers `add`, `correct` and `--observer` by its own rules.
 - A species' name takes 1 to 64 bytes, and an observer's 1 to 32, of what's left. A typed name outside those limits is refused, even in a repeat by `--id`. A saved name with nothing left counts as `?`, so type `?` for it, whether it's a species or an observer. A saved name whose accents now take it over its limit is cut to fit.
 - An entry is for at most a billion birds, and so are a device's sightings of one species and day between two restarts.
-- The observer gives the day, and any date is accepted, since no clock is trusted.
+- The observer gives the day, and any date is accepted, even one that a wrong clock gave.
+- Wherever a day is typed, `today` and `yesterday` work too, in any case. They go by the clock and time zone of the device that they're typed on, even with `--from`. If that zone is unknown, the command exits with 2 and enters nothing.
+- A command turns the word into a date once, as it starts, and only ever sends or shows that date.
+- A repeat by `--id` has to be for the same date, and after midnight the word means another. So an unconfirmed entry that was typed with a word says which date to repeat it with. If it's repeated with the word after midnight anyway, it's refused if the first try was saved, and otherwise goes to the new date.
 - A total of zero isn't printed. With several days, each species also gets a line for all of them.
 - Long totals come in several packets. Each day's line is exact, but an entry that's made meanwhile may be missing.
 - Devices with the same observer's name share that observer's counts, so a replacement device can correct the old one's once it has heard of them. If two of them correct one tally before they've met, the larger withdrawal stands.
