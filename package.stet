@@ -2,6 +2,6 @@ stet 55 sha384:26ddffcae810c9e652173bd82c143449b901fbec22662ef3d37be99e9c436ea6b
 
 limits src/main.stet
   may listen on 127.0.0.1:($--local or 7401), $--listen
-  may read $BACKUP_SENT
+  may read $BACKUP_SENT, /etc/localtime, /usr/share/zoneinfo
   may edit $--data, data
   may connect to 127.0.0.1:($--local or 7401), $--from, each $--neighbor

@@ -7,9 +7,9 @@ import serving
 import settings
 import system
 import tasks
-import time
 import server/saved_state
 import ./client
+import ./days { Day }
 import ./gossip
 import ./link
 import ./names { plain_name }
@@ -34,9 +34,12 @@ Options is cli.Cli { command as "COMMAND" }
 
 type Command =
   | serve(ServeOptions)  // run this device's peer
-  | add(day: time.Date, species: Text, birds: Birds, EntryOptions)  // add birds to your count
-  | correct(day: time.Date, species: Text, birds: Birds, EntryOptions)  // lower your count to BIRDS
-  | close(day: time.Date, EntryOptions)  // say that you've finished counting
+  // add birds to your count for DAY (a date, today or yesterday)
+  | add(day: Day, species: Text, birds: Birds, EntryOptions)
+  // lower your count for DAY (a date, today or yesterday) to BIRDS
+  | correct(day: Day, species: Text, birds: Birds, EntryOptions)
+  // say that you've finished counting for DAY (a date, today or yesterday)
+  | close(day: Day, EntryOptions)
   | totals(TotalsOptions)  // print the ridge's totals
   | status(StatusOptions)  // print whose days are closed
 
@@ -52,13 +55,13 @@ data EntryOptions {
 }
 
 data TotalsOptions {
-  day: time.Date?,       // only this day
+  day: Day?,             // only this day (a date, today or yesterday)
   from: settings.Peer?,  // ask this peer, and not this device's
   observer: Text?,       // only this observer's counts
 }
 
 data StatusOptions {
-  day: time.Date?,       // only this day
+  day: Day?,             // only this day (a date, today or yesterday)
   from: settings.Peer?,  // ask this peer, and not this device's
   expected: List<Text>,  // with --day, someone who was on watch, once for each
 }
@@ -70,10 +73,10 @@ fn observer_named(typed: Str) -> Observer {
     else fail cli.invalid("hawks", "an observer's name takes 1 to {tally.max_observer_size} bytes")
 }
 
-fn subject_of(day: time.Date, typed: Str) -> Subject {
+fn subject_of(day: Day, typed: Str) -> Subject {
   species = Species.of(plain_name(typed))
     else fail cli.invalid("hawks", "a species' name takes 1 to {tally.max_species_size} bytes")
-  Subject { day: day.day_number(), species }
+  Subject { day: day.date().day_number(), species }
 }
 
 fn run_peer(options: ServeOptions, local_port: net.Port, author: Author, key: RidgeKey) -> u8 {
@@ -119,13 +122,13 @@ fn link_to(from: settings.Peer?, local: net.Port) -> link.Link {
 }
 
 fn show_totals(options: TotalsOptions, local: net.Port) -> u8 {
-  var query = Query { day: options.day?.day_number() }
+  var query = Query { day: options.day?.date().day_number() }
   if options.observer is some(typed) { query.observer = observer_named(typed) }
   client.show_totals(link_to(options.from, local), query)
 }
 
 fn show_status(options: StatusOptions, local: net.Port) -> u8 {
-  day = options.day?.day_number()
+  day = options.day?.date().day_number()
   var expected = List<status.LineKey>()
   for typed in options.expected {
     watch_day = day else fail cli.invalid("hawks", "--expect needs --day")
@@ -147,7 +150,7 @@ fn run() -> u8 {
       entry = Entry { kind: :correction, subject: subject_of(day, species), birds }
       enter(:count(entry), options, local)
     }
-    :close(day, options) => enter(:close(day.day_number()), options, local)
+    :close(day, options) => enter(:close(day.date().day_number()), options, local)
     :totals(options) => show_totals(options, local)
     :status(options) => show_status(options, local)
   }
