@@ -142,7 +142,8 @@ test "any other word is mistyped, and the message names the two that work" {
 test "the help names both words" {
   with_ann(() => {
     for command in ["", "add", "correct", "close", "totals", "status"] {
-      expect names_both_words(hawks("{command} --help").stdout)
+      help = hawks("{command} --help").stdout
+      expect names_both_words(help) and help.contains("DAY")
     }
   })
 }

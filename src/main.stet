@@ -66,7 +66,8 @@ data StatusOptions {
   expected: List<Text>,  // with --day, someone who was on watch, once for each
 }
 
-StatusOptions is cli.Cli { expected as "--expect" }
+TotalsOptions is cli.Cli { day as "--day DAY" }
+StatusOptions is cli.Cli { day as "--day DAY", expected as "--expect" }
 
 fn observer_named(typed: Str) -> Observer {
   Observer.of(plain_name(typed))
