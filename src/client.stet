@@ -34,7 +34,8 @@ fn Change.confirmation(self, birds: Int) -> Text {
   }
 }
 
-pub fn enter(peer: Link, id: EntryId, change: Change) -> u8 {
+// A word such as `today` means another date after midnight, so its entry is repeated by the date.
+pub fn enter(peer: Link, id: EntryId, change: Change, is_day_a_word: Bool) -> u8 {
   // **Exit codes.** It's 0 just when the peer confirmed the entry, or the observer would repeat it.
   claim succeeds
     and (result == 0) == (last send_entry returned told and told.outcome is :counted(_))
@@ -43,6 +44,10 @@ pub fn enter(peer: Link, id: EntryId, change: Change) -> u8 {
 
   Answer { outcome, has_reopened } = send_entry(peer, id, change) catch e {
     Log.line("hawks: {e}, so this entry may or may not be saved")
+    if is_day_a_word {
+      Log.line("hawks: when you repeat it, write its day as {change.date()}")
+    }
+
     return io.report(3, "hawks: repeat the command with --id {id}, and it will count just once")
   }
 
@@ -57,7 +62,15 @@ pub fn enter(peer: Link, id: EntryId, change: Change) -> u8 {
       io.report(1, "hawks: your count is {birds}, and a correction can only lower it")
     }
     :too_many => io.report(1, "hawks: that would make your count too large")
-    :id_in_use => io.report(1, "hawks: that id belongs to a different entry")
+    :id_in_use => {
+      if is_day_a_word {
+        Log.line(
+          "hawks: this is for {change.date()}, so to repeat an earlier day's, write its date"
+        )
+      }
+
+      io.report(1, "hawks: that id belongs to a different entry")
+    }
   }
 }
 

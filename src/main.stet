@@ -107,12 +107,13 @@ fn serve(options: ServeOptions, local: net.Port) -> u8 {
   }
 }
 
-fn enter(change: client.Change, options: EntryOptions, local: net.Port) -> u8 {
+fn enter(change: client.Change, day: Day, options: EntryOptions, local: net.Port) -> u8 {
   // Any other way to print changes the exit code, or ends the program, if its output is lost.
   claim never uses Console except [io.write_stdout]
   claim never uses Stdout except [io.write_stdout]
 
-  client.enter(link.open("127.0.0.1", local), options.id else link.new_id(), change)
+  id = options.id else link.new_id()
+  client.enter(link.open("127.0.0.1", local), id, change, is_day_a_word: day is not :written(_))
 }
 
 fn link_to(from: settings.Peer?, local: net.Port) -> link.Link {
@@ -145,13 +146,13 @@ fn run() -> u8 {
     :serve(options) => serve(options, local)
     :add(day, species, birds, options) => {
       entry = Entry { kind: :sighting, subject: subject_of(day, species), birds }
-      enter(:count(entry), options, local)
+      enter(:count(entry), day, options, local)
     }
     :correct(day, species, birds, options) => {
       entry = Entry { kind: :correction, subject: subject_of(day, species), birds }
-      enter(:count(entry), options, local)
+      enter(:count(entry), day, options, local)
     }
-    :close(day, options) => enter(:close(day.date().day_number()), options, local)
+    :close(day, options) => enter(:close(day.date().day_number()), day, options, local)
     :totals(options) => show_totals(options, local)
     :status(options) => show_status(options, local)
   }
