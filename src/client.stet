@@ -20,7 +20,12 @@ fn Change.request(self) -> Request {
   }
 }
 
-fn Change.date(self) -> time.Date {
+// The date that an answer gives.
+pub fn Change.date(self) -> time.Date {
+  // It's the day that `send_entry` sends.
+  claim if self is :count(entry) { result.day_number() == entry.subject.day }
+  claim if self is :close(day) { result.day_number() == day }
+
   time.Date.from_day_number(match self {
     :count(entry) => entry.subject.day
     :close(day) => day

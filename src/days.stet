@@ -30,6 +30,16 @@ pub Day is FromText {
 
 // A command asks just once, since midnight may pass while it runs.
 pub fn Day.date(self) -> time.Date {
+  // A written date means that date, and needs no clock or time zone.
+  claim if self is :written(date) {
+    succeeds and result == date and Clock.now never called and system.time_zone never called
+  }
+
+  claim if succeeds and self is :today { last local_date returned today and result == today }
+  claim if succeeds and self is :yesterday {
+    last local_date returned today and result.day_number() == today.day_number() - 1
+  }
+
   match self {
     :written(date) => date
     :today => local_date()
@@ -41,6 +51,9 @@ pub fn Day.date(self) -> time.Date {
 }
 
 fn local_date() -> time.Date {
+  // No other zone stands in for an unknown one.
+  claim fails == (zone.local failed)
+
   local = zone.local(system.time_zone()) catch _ {
     fail cli.invalid("hawks", "the time zone is unknown, so set TZ or write the date")
   }

@@ -141,6 +141,12 @@ fn show_status(options: StatusOptions, local: net.Port) -> u8 {
 }
 
 fn run() -> u8 {
+  // A command finds its date just once, and sends no entry without it or for another.
+  claim Day.date.calls.size <= 1
+  claim before client.enter(_, _, change, _) {
+    last Day.date returned date and change.date() == date
+  }
+
   Options { local, command } = cli.read<Options>("hawks")
   match command {
     :serve(options) => serve(options, local)
