@@ -32,6 +32,19 @@ Gossip has two limits:
 - A stranger can replay gossip that they overheard. That changes no count, but the peer may read its tallies and answer with up to a full packet, at whatever address the replay seems to come from.
 - A link that only works one way carries no news in either direction, since every request needs its reply.
 
+## Today and yesterday
+Wherever you type a day, you can type `today` or `yesterday`, in any case:
+
+    $ hawks add today osprey 3
+    your count of osprey on 2026-09-15 is 3
+    $ hawks totals --day yesterday
+
+They go by the clock of the device that you type on, even with `--from`, and by its time zone, or the one that TZ names. If that zone is unknown, the command exits with 2 and enters nothing. A written date needs no clock or zone.
+
+**The program doesn't notice a wrong clock.** Your birds then go to the wrong day on every device, so look at the date in the answer. To mend that, correct that date's count and add the birds under the right one.
+
+After midnight the words mean other dates. So if an entry isn't confirmed, repeat it with the date that the command prints, as well as its `--id`.
+
 ## Closing a day
 In the evening, each observer closes the day on their own device, even if they saw no birds. Whoever reports the day names those who were on watch:
 
@@ -96,6 +109,7 @@ The more neighbors a peer names, the less often it calls each one that's silent 
 ## How it works
 - **Tallies** (src/tally.stet). A tally has two numbers, birds seen and birds withdrawn, and neither ever falls. Peers merge reports by taking the larger of each, so they need no clock. Each start of a peer has a random id and begins tallies of its own, so its entries can't look stale.
 - **Names** (src/names.stet). A tally keeps the spelling that it was saved with, on disk and in packets, so older peers still know it. Entries and totals make each name plain as they read it, and an index finds the tallies whose species was spelled another way.
+- **Days** (src/days.stet). A command turns `today` or `yesterday` into a date before it sends anything, so no peer, packet or saved tally ever has the word.
 - **Closings** (src/closing.stet, src/status.stet). A closing is a tally of no birds, under a species that nobody can enter. Its key has a digest of all of its observer's tallies for the day, so it's the size of one tally however many it covers, and gossip carries it like any other. A day is closed while the tallies that a device has give the digest in one of its closings.
 - **Saving** (src/state.stet). An entry is on disk, with a receipt for its id, before it's confirmed or passed on.
 - **Gossip** (src/gossip.stet, src/spans.stet). After a pause, which is one to three seconds on a fast link, a peer sends each neighbor a fingerprint of all its tallies. Where they differ, the two narrow the span down until its tallies fit in a packet, and then swap them. Peers that agree exchange just two small packets.
@@ -124,6 +138,11 @@ These take the store's library at its word. An observer or a species here covers
 - A reply has its request's id, and is the answer to that request, or else says that the save failed.
 - Once `add`, `correct` or `close` has sent its entry, it ends with 0 just when the peer confirmed it, and with 3 just when the peer gave no answer or couldn't save it. It never uses a kind of print that would change that if its output were lost. What it prints, and the built program's exit codes with a full disk or a closed pipe, are only tested.
 - A request is saved as an entry only if it's taken to be from this device, and as gossip only if it's taken to be from a neighbor. Telling which it is, by its socket and signature, is only tested.
+
+**Days** (src/days.stet, src/main.stet, src/client.stet)
+- Once it's been read, a written date stands for itself, and finding that reads no clock or time zone. `yesterday` is one calendar day before the date that `today` would be, and both fail if the zone library doesn't know the zone.
+- A command finds its date at most once, and `add`, `correct` and `close` send their entry for that date.
+- Reading what was typed, finding today's date from the clock and zone, passing `--day` on and printing the date are only tested.
 
 **Totals** (src/totals.stet)
 - Each total on a page is the sum of all of its tallies. A page has the days and species that were asked for, once each and in order, and says if more follow. Fetching the pages, merging an older peer's lines, adding up several days and printing are only tested.
@@ -154,6 +173,7 @@ These take the store's library at its word. An observer or a species here covers
 - That gossip works on slow links without jamming them, and stays quick on fast ones. The proofs are about the waits that are chosen, and not the time that passes or the traffic that news makes, and one try can make more than one call. So tests measure a call's time on the air, an idle peer's share of the channel, and the times in the tables above. They also draw a simulated channel's rate, queue, delay, losses and repeats, the time between short contacts, how many devices share it, the size of their observers' names, the order of their neighbors, and how long other traffic holds it up. It hasn't been tried on a real radio.
 - That a day shows as closed only with the very tallies that were closed, in any order of packets. A test compares the program with a model that keeps a copy of them in place of a digest. Other tallies could have the same 63-bit digest, by a chance of about 1 in 10^19 for each closing that they're compared with.
 - That older peers go on swapping counts and show nothing of a closing. A stand-in plays one in the tests, and slow/older_build.sh builds and runs a real one.
+- That every device shows an entry under the date in its answer. Simulated devices do so with clocks that are years apart, and in different zones.
 - That confirmed entries outlast a crash, and that new ones count after a restart or a lost disk.
 - That names are made plain as NOTES.md says, and that a name which is shown can be typed to correct its count. Tests try every Unicode character, and draw names as older builds saved them. A stand-in plays the older build in those tests.
 - That no count is below zero is part of a tally's type, and is checked whenever one is read from a packet or the disk.
