@@ -122,42 +122,45 @@ On loopback, two new peers caught up with 50,000 tallies in 5 s, and with a mill
 The status of 20,000 days, with a million tallies, takes 0.4 s. A closing reads all of its day's tallies, and so do each later entry of that observer's day and each 20 lines of its status. That takes about 20 ms for 50,000 in one day, so a day with 10,000 observers takes 10 s to list.
 
 ## What's proved
-These take the store's library at its word. An observer or a species here covers every spelling that has the same plain name, whichever build saved it. Which plain name a spelling has is only tested.
+The rules below share three gaps, which are only tested:
+- **The disk.** "Saved" here means that the peer's code for saving a change ran and didn't fail. That the change is then on the disk is only tested. The proofs also take the store's library at its word.
+- **Between you and the peer.** That covers reading what you typed and passing it on, sending a request again under the same id, picking out its reply, fetching all the pages of a long answer, printing, and exiting with the code that was chosen.
+- **Names.** An observer or a species here covers all the spellings that count as one name, whichever build saved them. Which spellings those are is only tested.
 
 **Tallies** (src/tally.stet, src/state.stet)
 - Merging a tally's reports gives the same result in any order, however often they're repeated. A report from before a correction never brings the old count back.
 - A merge takes in every report, and makes no number up.
-- No change to the saved data loses a sighting, a correction or a receipt.
+- No change to the saved data loses a sighting or a correction, or forgets an entry's id.
 
 **Entries** (src/state.stet, src/peer.stet, src/client.stet)
-- An entry whose id was seen before changes nothing. It gets the first answer again, or is refused if the id was another entry's.
-- A new sighting adds just its birds, up to a tally's limit, and only to the tally of its author's run. That each start of a peer is a new run is only tested.
+- An entry whose id this device has saved changes nothing. It gets the first answer again, or is refused if the id was another entry's. Ids aren't gossiped, so a repeat on another device, or after you restore an earlier backup, can count twice.
+- A new sighting adds just its birds to one tally, or is refused if that would take the tally past a billion. That each start of a peer begins new tallies is only tested.
 - A new correction lowers the sum of all of its observer's tallies to just what was asked, or is refused if that would raise it. Neither kind of entry touches another observer, day or species, and a refused one changes no tally.
 - The count in the answer to a new sighting or correction is that sum.
-- A peer confirms an entry or a neighbor's reports only after the store has saved them.
+- A peer confirms an entry or a neighbor's reports only after it has saved them.
 - A reply has its request's id, and is the answer to that request, or else says that the save failed.
-- Once `add`, `correct` or `close` has sent its entry, it ends with 0 just when the peer confirmed it, and with 3 just when the peer gave no answer or couldn't save it. It never uses a kind of print that would change that if its output were lost. What it prints, and the built program's exit codes with a full disk or a closed pipe, are only tested.
-- A request is saved as an entry only if it's taken to be from this device, and as gossip only if it's taken to be from a neighbor. Telling which it is, by its socket and signature, is only tested.
+- Once `add`, `correct` or `close` has sent its entry, it chooses exit code 0 just when the reply confirms the entry, and 3 just when it got neither a confirmation nor a refusal. It never prints in a way that would change the code if its output were lost.
+- A peer takes entries only from this device, and offers of reports only from a neighbor. Telling who sent a packet, by its port and signature, is only tested.
 
 **Days** (src/days.stet, src/main.stet, src/client.stet)
-- Once it's been read, a written date stands for itself, and finding that reads no clock or time zone. `yesterday` is one calendar day before the date that `today` would be, and both fail if the zone library doesn't know the zone.
-- A command finds its date at most once, and `add`, `correct` and `close` send their entry for that date.
-- Reading what was typed, finding today's date from the clock and zone, passing `--day` on and printing the date are only tested.
+- A written date stands for itself, and needs no clock or time zone. `yesterday` is one calendar day before `today`.
+- Both words fail if the time zone is found to be unknown. Finding the zone, and today's date in it, is only tested. Without TZ, a device whose /etc/localtime is missing or is a broken link goes by UTC, with no warning.
+- A command turns a day into a date at most once, and `add`, `correct` and `close` make their entry for that date. That it starts from the day that you typed is only tested.
 
 **Totals** (src/totals.stet)
-- Each total on a page is the sum of all of its tallies. A page has the days and species that were asked for, once each and in order, and says if more follow. Fetching the pages, merging an older peer's lines, adding up several days and printing are only tested.
+- Each total on a page is the sum of all of its tallies. A page has the days and species that were asked for, once each and in order, and says if more follow. Merging an older peer's lines, and adding up the `all days` and `total` lines, are only tested.
 
 **Closings** (src/closing.stet, src/state.stet, src/status.stet, src/client.stet)
-- A day counts as closed just when one of its observer's closings has the digest of their tallies as they now are. That's a sum of the hashes of each of their tallies for that day, except those that never had a bird. That other counts give another digest is only tested.
+- A day counts as closed just when one of its observer's closings has the digest of their tallies as they now are. The digest is a checksum of all of their tallies for that day that ever had a bird. That other counts give another digest is only tested.
 - A new closing leaves its day closed and changes no count. It answers with the sum of its observer's birds that day, and adds no closing of another day or observer.
-- A peer's answer says that an entry opened a day just when that was closed before the entry, and isn't after it. Printing that is only tested.
+- A peer's answer says that an entry opened a day just when that was closed before the entry, and isn't after it.
 - Each line on a page of the status has its observer's birds and whether they've closed, both from the same moment. A page has the days that were asked for and the observers who added birds or closed, once each and in order, and says if more follow.
-- `status` ends with 0 only if the lines that it fetched are all closed, there's at least one, and they include everyone who's expected. That it then does end with 0 is only tested, as are fetching the pages, reading `--expect` and printing.
+- `status` chooses exit code 0 only if the lines that it fetched are all closed, there's at least one, and they include everyone who's expected. That it then does choose 0 is only tested.
 
 **Gossip** (src/spans.stet, src/gossip.stet)
-- A span's fingerprint is the sum of the hashes of all of its tallies.
+- Peers compare their tallies a range at a time, called a span. A span's fingerprint is the sum of the hashes of all of its tallies.
 - A peer says that a span is the same only if the fingerprints match. Otherwise it sends all of its tallies in the span, or two to eight parts that cover it. That those are smaller, and have the right fingerprints, is only tested.
-- An exchange that ends without a failure has dealt with every key. The neighbor said that its span was the same, or it was in no part whose fingerprints differed, or the neighbor's tallies there were saved and the rest were offered and accepted.
+- An exchange that ends without a failure skips no tally. In each span, either the fingerprints matched, or the peer saved the neighbor's tallies and the neighbor accepted those that it lacked.
 
 **Packets** (src/wire.stet, src/main.stet)
 - A message reads back as it was written.
@@ -165,7 +168,8 @@ These take the store's library at its word. An observer or a species here covers
 
 **Pace** (src/pace.stet, src/link.stet, src/gossip.stet)
 - Gossip sends a request again only after a probe was answered first. While a reply is late it sends only probes, one after each wait, and it pauses between any two tries at an exchange.
-- If a peer names several neighbors, its waits and pauses for a slow one are so long that one call to each, in that time, takes at most an eighth of a channel of 1,200 bits a second. So are any peer's waits for a neighbor that's been silent for 80 seconds, or for 10 for each that it names if that's more. The pause after giving up on a silent one is short, since a wait has just ended.
+- A peer that names several neighbors spaces out its calls to one whose last reply took a second or more. Before it probes for a late reply, and after an exchange, it waits at least 10 seconds for each neighbor that it names. A call with no news should take an eighth of those 10 seconds at 1,200 bits a second, which is only tested.
+- Any peer waits that long between probes once a neighbor has been silent for 80 seconds, or for 10 for each that it names if that's more. The pause after it gives up on a silent neighbor is short, since a wait has just ended.
 - No wait or pause is longer than 22 seconds with one or two neighbors, or 16 seconds for each with more.
 
 ## What's only tested or checked
