@@ -75,3 +75,67 @@ test "the repeat of a correction that's saved late is confirmed, even while it's
     expect hawks(repeat) == confirmed(3) and has_ospreys(43)
   })
 }
+
+// ## Any entries, troubles and repeats
+
+type Few = Int where 0 <= it < 9
+
+// Only a slow disk saves the entry, once the command has given up.
+type Trouble = peer_is_off | disk_is_full | disk_is_slow
+
+fn Trouble.during(self, command: Str) -> Text {
+  ann = host("ann")
+  match self {
+    :peer_is_off => ann.kill()
+    :disk_is_full => ann.set_disk_fault(:full)
+    :disk_is_slow => ann.set_disk_fault(:slow(15s))
+  }
+
+  repeat = advised_repeat(command)
+  if self is :peer_is_off { ann.start() } else { ann.set_disk_fault(:ok) }
+  wait(5s)
+  repeat
+}
+
+type Step = add(Few) | lose_add(Few, Trouble) | lose_correction(Few, Trouble) | repeat(u8) | restart
+
+data Advice { repeat: Text, exit_code: Int, birds_to_come: Int = 0 }
+
+test "no repeat ever withdraws a bird, and each sighting counts once" (steps: [Step; 10]) {
+  set_time_limit(120s)
+  with_ann(() => {
+    var count = 5, advised = List<Advice>()
+    for step in steps {
+      match step {
+        :add(birds) => {
+          enter("ann", "add 2026-09-15 osprey {birds}")
+          count += birds
+        }
+        :lose_add(birds, trouble) => {
+          repeat = trouble.during("add 2026-09-15 osprey {birds}")
+          saved = if trouble is :disk_is_slow { birds } else { 0 }
+          count += saved
+          advised.push(Advice { repeat, exit_code: 0, birds_to_come: birds - saved })
+        }
+        :lose_correction(birds, trouble) => {
+          repeat = trouble.during("correct 2026-09-15 osprey {birds}")
+          has_counted = trouble is :disk_is_slow and birds <= count
+          if has_counted { count = birds }
+          advised.push(Advice { repeat, exit_code: if has_counted { 0 } else { 1 } })
+        }
+        :repeat(at) => {
+          if advised.is_empty() { continue }
+          edit advice = advised[at % advised.size]
+          expect hawks(advice.repeat).exit_code == advice.exit_code
+          count += replace(edit advice.birds_to_come, 0)
+        }
+        :restart => {
+          host("ann").power_loss()
+          host("ann").start()
+        }
+      }
+
+      expect totals_at("ann").last() == "total {count}"
+    }
+  })
+}
