@@ -19,6 +19,7 @@ None.
 13. Once entries stop and packets get through between upgraded devices, they all show the same status, whatever any clock says.
 14. Every device shows my birds under the date that my answer gave, whatever its own clock or time zone says.
 15. A written date means that date, whatever any clock says.
+16. Repeating an entry as the command advised never withdraws a bird that I entered after its first try.
 
 ## Other rules
 - Names that differ only in case, spacing or how an accent was typed are the same, and are shown in lower case. Any other spelling is another species. To mend one, correct its count to 0 and add it again.
@@ -29,7 +30,8 @@ None.
 - The observer gives the day, and any date is accepted, even one that a wrong clock gave.
 - Wherever a day is typed, `today` and `yesterday` work too, in any case. They go by the clock and time zone of the device that they're typed on, even with `--from`. If that zone is unknown, the command exits with 2 and enters nothing.
 - A command turns the word into a date once, as it starts, and only ever sends or shows that date.
-- A repeat by `--id` has to be for the same date, and after midnight the word means another. So an unconfirmed entry that was typed with a word says which date to repeat it with. If it's repeated with the word after midnight anyway, it's refused if the first try was saved, and otherwise goes to the new date.
+- A repeat by `--id` has to be for the same date, and after midnight the word means another. So an unconfirmed entry that was typed with a word says which date to repeat it with. If it's repeated with the word after midnight anyway, it's refused if the first try was saved, and otherwise a sighting or a closing goes to the new date.
+- The repeat of a correction waits for a first try that's still being saved, and gets its answer, even a refusal. Once a repeat has said that it wasn't saved, the peer refuses any late copy of the first try until it's restarted, when no copy is left. That id can still be used for `add` or `close`.
 - A total of zero isn't printed. With several days, each species also gets a line for all of them.
 - Long totals come in several packets. Each day's line is exact, but an entry that's made meanwhile may be missing.
 - Devices with the same observer's name share that observer's counts, so a replacement device can correct the old one's once it has heard of them. If two of them correct one tally before they've met, the larger withdrawal stands.

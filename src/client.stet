@@ -10,12 +10,13 @@ import ./tally { Species }
 import ./totals { Query, Total }
 import ./wire { Request }
 
-// What an observer enters.
-pub type Change = count(Entry) | close(time.DayNumber)
+// What an observer enters. A correction that's repeated by its id is only recalled.
+pub type Change = count(Entry) | recall(Entry) | close(time.DayNumber)
 
 fn Change.request(self) -> Request {
   match self {
     :count(entry) => :enter(entry)
+    :recall(entry) => :recall(entry)
     :close(day) => :close(day)
   }
 }
@@ -23,20 +24,25 @@ fn Change.request(self) -> Request {
 // The date that an answer gives.
 pub fn Change.date(self) -> time.Date {
   // It's the day that `send_entry` sends.
-  claim if self is :count(entry) { result.day_number() == entry.subject.day }
+  claim if self is :count(entry) | :recall(entry) { result.day_number() == entry.subject.day }
   claim if self is :close(day) { result.day_number() == day }
 
   time.Date.from_day_number(match self {
-    :count(entry) => entry.subject.day
+    :count(entry) | :recall(entry) => entry.subject.day
     :close(day) => day
   })
 }
 
 fn Change.confirmation(self, birds: Int) -> Text {
   match self {
-    :count(entry) => "your count of {entry.subject.species} on {@date()} is {birds}"
+    :count(entry) | :recall(entry) =>
+      "your count of {entry.subject.species} on {@date()} is {birds}"
     :close(_) => "you closed {@date()} with a count of {birds}"
   }
+}
+
+fn Change.is_correction(self) -> Bool {
+  self is :count(entry) | :recall(entry) and entry.kind is :correction
 }
 
 // A word such as `today` means another date after midnight, so its entry is repeated by the date.
@@ -53,7 +59,15 @@ pub fn enter(peer: Link, id: EntryId, change: Change, is_day_a_word: Bool) -> u8
       Log.line("hawks: when you repeat it, write its day as {change.date()}")
     }
 
+    if change.is_correction() {
+      return io.report(3, "hawks: repeat the command with --id {id}, to find out if it was saved")
+    }
+
     return io.report(3, "hawks: repeat the command with --id {id}, and it will count just once")
+  }
+
+  if is_day_a_word and outcome is :id_in_use | :never_saved(_) {
+    Log.line("hawks: this is for {change.date()}, so to repeat an earlier day's, write its date")
   }
 
   match outcome {
@@ -67,23 +81,22 @@ pub fn enter(peer: Link, id: EntryId, change: Change, is_day_a_word: Bool) -> u8
       io.report(1, "hawks: your count is {birds}, and a correction can only lower it")
     }
     :too_many => io.report(1, "hawks: that would make your count too large")
-    :id_in_use => {
-      if is_day_a_word {
-        Log.line(
-          "hawks: this is for {change.date()}, so to repeat an earlier day's, write its date"
-        )
-      }
-
-      io.report(1, "hawks: that id belongs to a different entry")
+    :id_in_use => io.report(1, "hawks: that id belongs to a different entry")
+    :never_saved(birds) => {
+      Log.line("hawks: the correction wasn't saved, and your count is {birds}")
+      io.report(1, "hawks: if that's too high, correct it again without --id")
     }
   }
 }
 
 fn send_entry(peer: Link, id: EntryId, change: Change) -> Answer {
+  claim before Link.ask_with_id(_, _, request) { change is not :recall(_) or request is :recall(_) }
   claim if succeeds {
     match change {
       :count(entry) =>
         last Link.ask_with_id(_, id, :enter(entry)) returned reply and reply.answer() == result
+      :recall(entry) =>
+        last Link.ask_with_id(_, id, :recall(entry)) returned reply and reply.answer() == result
       :close(day) =>
         last Link.ask_with_id(_, id, :close(day)) returned reply and reply.answer() == result
     }

@@ -3,7 +3,7 @@ import random
 import server/scenarios { becomes_true, heal_network, host, partition, wait }
 import ./bad_radio
 import ./main
-import ./ridge { status_at }
+import ./ridge { advised_id, status_at }
 import ./samples
 
 with scenarios
@@ -167,10 +167,7 @@ test "whatever fails while observers enter counts together, the peers settle on 
   with_ridge(() => {
     enter("ann", "add 2026-09-15 osprey 50")
     wait(7s)
-    entries = [
-      ("ann", "correct 2026-09-15 osprey 5 --id 1"),
-      ("cy", "add 2026-09-15 osprey 2 --id 2"),
-    ]
+    entries = [("ann", "correct 2026-09-15 osprey 5"), ("cy", "add 2026-09-15 osprey 2 --id 2")]
     simulate(() => {
       _ = tasks.map(entries, ((name, command)) => host(name).run_command(command))
       wait(4s)
@@ -220,11 +217,18 @@ fn enter_share(name: Str, holders: [Holder], holder: Holder) -> List<Text> {
   lines
 }
 
-// Repeats a command until it's confirmed or refused, and returns whether it was confirmed.
-fn enter_over_bad_radio(name: Str, command: Str, id: Int) -> Bool {
+// Does as a command advises until it's confirmed or refused, and returns whether it was confirmed.
+fn enter_over_bad_radio(name: Str, command: Str) -> Bool {
+  var option = ""
   for _ in 0..20 {
-    code = host(name).run_command("--local 7501 {command} --id {id}").exit_code
-    if code != 3 { return code == 0 }
+    result = host(name).run_command("--local 7501 {command} {option}")
+    if result.exit_code == 3 {
+      option = advised_id(result.stderr)
+    } else if result.stderr.contains("wasn't saved") {
+      option = ""
+    } else {
+      return result.exit_code == 0
+    }
   }
 
   panic("the entry never got through")
@@ -244,17 +248,17 @@ test "random entries and power failures settle, though packets are lost, repeate
 
     // Each observer's count of each species, as they would keep it on paper.
     var notebook = Map<(Text, Text), Int>()
-    for id in 0..80 {
+    for _ in 0..80 {
       name = names[rng.below(names.size)]
       species = "{"very-".repeat(10)}rare-hawk-{rng.below(8)}"
       birds = rng.below(10)
       edit count = notebook.get_or_insert((name, species), 0)
       if rng.below(3) == 0 {
-        expect enter_over_bad_radio(name, "correct 2026-09-15 {species} {birds}", id)
+        expect enter_over_bad_radio(name, "correct 2026-09-15 {species} {birds}")
           == (birds <= count)
         count = min(count, birds)
       } else {
-        expect enter_over_bad_radio(name, "add 2026-09-15 {species} {birds}", id)
+        expect enter_over_bad_radio(name, "add 2026-09-15 {species} {birds}")
         count += birds
       }
 

@@ -147,6 +147,11 @@ fn run() -> u8 {
     last Day.date returned date and change.date() == date
   }
 
+  // A correction that's typed with an id is never sent to be applied.
+  claim before enter(change, _, options, _) {
+    options.id is none or change is not :count(entry) or entry.kind is :sighting
+  }
+
   Options { local, command } = cli.read<Options>("hawks")
   match command {
     :serve(options) => serve(options, local)
@@ -156,7 +161,7 @@ fn run() -> u8 {
     }
     :correct(day, species, birds, options) => {
       entry = Entry { kind: :correction, subject: subject_of(day, species), birds }
-      enter(:count(entry), day, options, local)
+      enter(if options.id is none { :count(entry) } else { :recall(entry) }, day, options, local)
     }
     :close(day, options) => enter(:close(day.date().day_number()), day, options, local)
     :totals(options) => show_totals(options, local)

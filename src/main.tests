@@ -2,7 +2,7 @@
 import sha256
 import tasks
 import server/scenarios {
-  checkpoint, power_loss, send_sigterm, set_disk_fault, start, udp_connect_to, udp_listen_at,
+  checkpoint, kill, power_loss, send_sigterm, set_disk_fault, start, udp_connect_to, udp_listen_at,
   write_bytes,
 }
 import ./samples { ospreys }
@@ -103,6 +103,52 @@ test "a late copy of a correction doesn't undo newer sightings, even if it was r
     expect send("local", 2, correction(5)) == :entered(:count_is_lower(3))
     expect send("local", 3, correction(2)) == :entered(:counted(2))
     expect send("local", 5, sighting(1)) == :entered(:counted(13))
+  })
+}
+
+fn recall(birds: Birds) -> Request {
+  :recall(Entry { kind: :correction, subject: ospreys, birds })
+}
+
+test "a late copy of a correction is refused, once its observer has been told that it wasn't saved" {
+  with_peer(() => {
+    expect send("local", 1, sighting(5)) == :entered(:counted(5))
+    expect send("local", 2, recall(3)) == :entered(:never_saved(5))
+    expect send("local", 3, sighting(40)) == :entered(:counted(45))
+    expect send("local", 2, correction(3)) == :entered(:never_saved(45))
+    expect send("local", 2, recall(3)) == :entered(:never_saved(45))
+  })
+}
+
+// The true answer to the repeat of a correction from 5 to 3.
+fn answer_with(total: Int) -> Reply {
+  :entered(if total == 3 { :counted(3) } else { :never_saved(5) })
+}
+
+test "if a correction and its repeat arrive together, the repeat's answer is true" {
+  with_peer(() => {
+    expect send("local", 1, sighting(5)) == :entered(:counted(5))
+    for i in 0..2 { udp_connect_to("line-{i}", 8090) }
+
+    requests: List<Request> = [recall(3), correction(3)]
+    first = each(0, 1)
+    replies = simulate(only: [], () => tasks.map_index(2, i => {
+      send("line-{i}", 2, requests[(first + i) % 2])
+    }))
+
+    expect replies[first] == answer_with(ridge_total())
+  })
+}
+
+test "whatever fails while a correction is saved, its repeat's answer outlasts a restart" {
+  with_peer(() => {
+    expect send("local", 1, sighting(5)) == :entered(:counted(5))
+    _ = simulate(() => send("local", 2, correction(3)))
+    udp_connect_to("retry", 8090)
+    told = send("retry", 2, recall(3))
+    if each(true, false) { power_loss() } else { kill() }
+    start([])
+    expect told == answer_with(ridge_total())
   })
 }
 
@@ -223,6 +269,8 @@ test "gossip is ignored without the right signature, and entries are ignored on 
     expect is_ignored("radio", signed(request_packet(sighting(1))))
     expect is_ignored("radio", request_packet(:close(ospreys.day)))
     expect is_ignored("radio", signed(request_packet(:close(ospreys.day))))
+    expect is_ignored("radio", request_packet(recall(1)))
+    expect is_ignored("radio", signed(request_packet(recall(1))))
     expect ridge_total() == 0
   })
 }

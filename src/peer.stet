@@ -112,6 +112,9 @@ fn answer(caller: Caller, id: Int, request: Request) -> Reply? {
       :close(day) => {
         last state.save_closing(author, id, day) returned saved and saved == told.outcome
       }
+      :recall(entry) => {
+        last state.recall_entry(author, id, entry) returned saved and saved == told.outcome
+      }
       else => false
     }
   }
@@ -121,6 +124,13 @@ fn answer(caller: Caller, id: Int, request: Request) -> Reply? {
   }
 
   claim state.save_entry.calls.size + state.save_closing.calls.size <= 1
+
+  // **Repeats.** Asking how an entry went saves nothing.
+  claim if request is :recall(_) {
+    state.save_entry never called
+      and state.save_closing never called
+      and state.save_reports never called
+  }
 
   // **Questions.** Each gets the answer that was worked out for it.
   claim if succeeds and request is :totals(query) {
@@ -144,11 +154,12 @@ fn answer(caller: Caller, id: Int, request: Request) -> Reply? {
       if has_reopened { :reopened(outcome) } else { :entered(outcome) }
     }
     (:observer(author), :close(day)) => :entered(state.save_closing(author, id, day))
+    (:observer(author), :recall(entry)) => :entered(state.recall_entry(author, id, entry))
     (:neighbor, :compare(span, theirs)) => :compared(spans.compare(database.state(), span, theirs))
     (:neighbor, :offer(reports)) => {
       state.save_reports(reports)
       :accepted
     }
-    (_, :enter(_) | :close(_) | :compare(_, _) | :offer(_)) => none
+    (_, :enter(_) | :close(_) | :recall(_) | :compare(_, _) | :offer(_)) => none
   }
 }

@@ -1,7 +1,7 @@
 // These tests repeat entries that weren't confirmed, on a simulated device that runs the real peer.
 import server/scenarios { CommandResult, host, wait }
 import ./main
-import ./ridge { enter, start_peer, status_at, totals_at }
+import ./ridge { advised_id, enter, start_peer, status_at, totals_at }
 
 with scenarios
 
@@ -20,9 +20,8 @@ fn hawks(arguments: Str) -> CommandResult { host("ann").run_command(arguments) }
 fn advised_repeat(command: Str) -> Text {
   lost = hawks(command)
   expect lost.exit_code == 3
-  (_, advice) = lost.stderr.cut_text("--id ")
-  (id, _) = (advice else panic("the advice gives an id")).cut(',')
-  "{command} --id {id}"
+  expect lost.stderr.contains("it will count just once") == command.starts_with("add")
+  "{command} {advised_id(lost.stderr)}"
 }
 
 fn has_ospreys(birds: Int) -> Bool {
@@ -76,6 +75,28 @@ test "the repeat of a correction that's saved late is confirmed, even while it's
   })
 }
 
+test "a repeat is refused if its id is another entry's, or if its first try was refused" {
+  with_ann(() => {
+    enter("ann", "add 2026-09-15 osprey 1 --id 7")
+    expect hawks("correct 2026-09-15 osprey 1 --id 7")
+      == CommandResult { exit_code: 1, stderr: "hawks: that id belongs to a different entry\n" }
+
+    repeat = Trouble.disk_is_slow.during("correct 2026-09-15 osprey 9")
+    enter("ann", "add 2026-09-15 osprey 40")
+    expect hawks(repeat).exit_code == 1 and has_ospreys(46)
+  })
+}
+
+test "a correction that wasn't saved is refused though the disk is still full, and uses up no id" {
+  with_ann(() => {
+    host("ann").set_disk_fault(:full)
+    repeat = advised_repeat("correct 2026-09-15 osprey 3")
+    expect hawks(repeat) == not_saved(5)
+    host("ann").set_disk_fault(:ok)
+    expect hawks("add 2026-09-15 osprey 2 {advised_id(repeat)}") == confirmed(7)
+  })
+}
+
 // ## Any entries, troubles and repeats
 
 type Few = Int where 0 <= it < 9
@@ -93,7 +114,7 @@ fn Trouble.during(self, command: Str) -> Text {
 
   repeat = advised_repeat(command)
   if self is :peer_is_off { ann.start() } else { ann.set_disk_fault(:ok) }
-  wait(5s)
+  wait(1m)
   repeat
 }
 

@@ -33,6 +33,13 @@ pub fn start_peer(name: Str, neighbors: [Text], name_size: Size = 0) {
 
 pub fn enter(name: Str, command: Str) { expect host(name).run_command(command).exit_code == 0 }
 
+// Returns the option that an unconfirmed entry is to be repeated with, such as "--id 7".
+pub fn advised_id(stderr: Str) -> Text {
+  (_, advice) = stderr.cut_text("--id ")
+  (id, _) = (advice else panic("the advice gives an id")).cut(',')
+  "--id {id}"
+}
+
 // Returns lines such as "2026-09-15 osprey 3" and "total 3".
 pub fn totals_at(name: Str, options: Str = "") -> List<Text> {
   result = host(name).run_command("totals {options}")

@@ -13,6 +13,10 @@ pub type State {
 
   // These are kept for good, since a copy of a packet can turn up at any time.
   receipts: store.Table<EntryId, Receipt> = store.Table(),
+
+  // Corrections whose observer has been told that they weren't saved, and has gone on without them.
+  // A late copy would withdraw newer birds. None outlives the peer's socket, so nor need these.
+  abandoned: store.Table<EntryId, Bool, store.Unsaved> = store.Table(),
 }
 
 pub State is store.Tables
@@ -87,7 +91,8 @@ pub type Outcome =
   | counted(Int)         // with the observer's count of that day and species, or of the day closed
   | count_is_lower(Int)  // than the correction, which would have raised it
   | too_many
-  | id_in_use  // by a different entry
+  | id_in_use         // by a different entry
+  | never_saved(Int)  // with the present count. No receipt has this, so older builds can read them.
 
 fn Entry.is_same_as(self, other: Entry) -> Bool {
   // They may differ in how the species is spelled, and in nothing else. A closing is no spelling of
@@ -105,21 +110,33 @@ fn Entry.is_same_as(self, other: Entry) -> Bool {
 
 data Receipt { entry: Entry, outcome: Outcome }
 
+fn Receipt.answer_to(self, repeat: Entry) -> Outcome {
+  if @entry.is_same_as(repeat) { @outcome } else { :id_in_use }
+}
+
 // Applies an entry the first time that its id is seen, and gives every repeat the same answer. That
 // includes a refusal, or a late copy of a refused correction could wipe out newer sightings.
 pub fn State.enter(edit self, author: Author, id: EntryId, entry: Entry) -> Outcome {
-  spec is_new = (old @receipts).row(id) is none
+  spec is_too_late = (old @receipts).row(id) is none
+    and entry.kind is :correction
+    and (old @abandoned).row(id) is not none
+  spec is_new = (old @receipts).row(id) is none and not is_too_late
   spec this_runs = (entry.subject, author.observer, author.run)
   spec subject = subject_meant(entry.subject)
   spec observer = observer_meant(author.observer)
   spec count_before = (old self).birds(subject, observer)
 
   // **Repeats.** An id is remembered with its answer. A repeat gets that, and changes nothing.
-  claim @receipts.row(id) is not none
+  claim is_too_late or @receipts.row(id) is not none
   claim if is_new { @receipts.row(id) == Receipt { entry, outcome: result } }
   claim if (old @receipts).row(id) is some(first) {
     identical(self, old self)
       and result == if first.entry.is_same_as(entry) { first.outcome } else { Outcome.id_in_use }
+  }
+
+  // Once an observer has been told that a correction wasn't saved, a late copy changes nothing.
+  claim if is_too_late {
+    identical(self, old self) and result == :never_saved(count_before)
   }
 
   // **Amounts.** A new sighting adds just its birds, and a new correction removes just the excess.
@@ -163,9 +180,8 @@ pub fn State.enter(edit self, author: Author, id: EntryId, entry: Entry) -> Outc
 
   claim @includes(old self)
 
-  if @receipts.get(id) is some(receipt) {
-    return if receipt.entry.is_same_as(entry) { receipt.outcome } else { :id_in_use }
-  }
+  if @receipts.get(id) is some(receipt) { return receipt.answer_to(entry) }
+  if entry.kind is :correction and @abandoned.has(id) { return @never_saved(author, entry) }
 
   outcome = match entry.kind {
     :sighting => @add_sighting(author, entry.subject, entry.birds)
@@ -176,6 +192,28 @@ pub fn State.enter(edit self, author: Author, id: EntryId, entry: Entry) -> Outc
 
   @receipts.insert(id, Receipt { entry, outcome })
   outcome
+}
+
+// Gives the answer that a repeat gets, but never applies the entry. A correction says what the
+// count should be, so to apply it any later would withdraw the birds that were added in between.
+fn State.recall(edit self, author: Author, id: EntryId, entry: Entry) -> Outcome {
+  claim identical(@tallies, old @tallies) and identical(@receipts, old @receipts)
+  claim if @receipts.row(id) is some(first) {
+    result == if first.entry.is_same_as(entry) { first.outcome } else { Outcome.id_in_use }
+  } else {
+    result is :never_saved(count)
+      and count == @birds(subject_meant(entry.subject), observer_meant(author.observer))
+      and @abandoned.row(id) is not none
+  }
+
+  if @receipts.get(id) is some(receipt) { return receipt.answer_to(entry) }
+
+  @abandoned.put(id, true)
+  @never_saved(author, entry)
+}
+
+fn State.never_saved(self, author: Author, entry: Entry) -> Outcome {
+  :never_saved(@count(plain_subject(entry.subject), plain_observer(author.observer)))
 }
 
 fn State.add_sighting(edit self, author: Author, subject: Subject, birds: Birds) -> Outcome {
@@ -481,6 +519,14 @@ pub fn save_closing(author: Author, id: EntryId, day: time.DayNumber) -> Outcome
   claim if succeeds { State.close(_, author, id, day) returned result }
 
   database.change(rules.no_caller(), (state, _) => state.close(author, id, day))
+}
+
+// This saves nothing, but waits its turn like the others, since the entry may still be being saved.
+pub fn recall_entry(author: Author, id: EntryId, entry: Entry) -> Outcome {
+  claim if succeeds { State.recall(_, author, id, entry) returned result }
+  claim State.enter never called and State.close never called and State.merge never called
+
+  database.change(rules.no_caller(), (state, _) => state.recall(author, id, entry))
 }
 
 pub fn save_reports(reports: [Report]) {

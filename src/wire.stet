@@ -19,6 +19,7 @@ pub type Request =
   | compare(spans.Span, spans.Fingerprint)
   | offer(List<Report>)
   | close(time.DayNumber)
+  | recall(Entry)  // Asks how an entry went, and never applies it.
 
 // An offer of nothing is small, and so is its reply. It also waits its turn at the neighbor's disk,
 // so it doesn't overtake an offer that's being saved. Each probe is sent once, with an id of its
