@@ -163,6 +163,53 @@ test "a name's size is that of what can be seen" {
   })
 }
 
+// ## Options that are given twice
+
+test "a doubled option is mistyped, and the command does nothing" {
+  (command, option) = each(
+    ("status --day 2026-09-15 --day 2026-09-16", "--day"),
+    ("totals --day today --day today", "--day"),
+    ("totals --observer ann --observer bo", "--observer"),
+    ("add 2026-09-15 osprey 1 --id 1 --id 2", "--id"),
+    ("close 2026-09-15 --id=1 --id=1", "--id"),
+    ("correct 2026-09-15 osprey 0 --id 1 --id 1", "--id"),
+    ("status --from server:7400 --from server:7400", "--from"),
+    ("totals --from server:7400 --from server:7400", "--from"),
+    ("--local 8090 add 2026-09-15 osprey 1", "--local"),
+    ("add 2026-09-15 osprey 1 --local 8090", "--local"),
+  )
+  with_peer(() => {
+    refused = hawks(command)
+    expect refused.exit_code == 2 and refused.stdout == "" and refused.stderr.contains(option)
+    expect hawks("status").stdout == "0 of 0 closed\n"
+  })
+}
+
+const serve_bo = "RIDGE_KEY={samples.test_key} serve --observer bo --listen 0.0.0.0:7400"
+
+test "a peer doesn't start with a doubled option" {
+  (more, option) = each(
+    ("--data one --data two", "--data"),
+    ("--observer bo", "--observer"),
+    ("--listen 0.0.0.0:7410", "--listen"),
+  )
+  with_peer(() => {
+    peer = host("bo").start_command("{serve_bo} {more}")
+    expect peer.wait_for_exit(10s) == 2
+    expect peer.stdout() == "" and peer.stderr().contains(option)
+    expect host("bo").edit_disk(disk => disk.files.is_empty())
+  })
+}
+
+test "--expect and --neighbor can be repeated" {
+  with_peer(() => {
+    expect hawks("status --day 2026-09-15 --expect bo --expect di").stdout
+      == "2026-09-15  bo  0  no news\n2026-09-15  di  0  no news\n0 of 2 closed\n"
+    host("bo").start_service("{serve_bo} --neighbor server:7400 --neighbor server:7410")
+    expect host("bo").run_command("totals").exit_code == 0
+  })
+}
+
 // ## Closing a day
 
 fn closed_with(birds: Int) -> CommandResult {
