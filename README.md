@@ -26,6 +26,8 @@ On a real ridge, use `--listen 0.0.0.0:7400`, leave out `--local`, and give a `-
 
 `add`, `correct` and `close` go to your own device's peer, on a port that other devices can't reach. `totals` needs no key, and takes `--day` and `--observer`. A command exits with 1 if the entry was refused, 2 if it was mistyped, and 3 if the peer didn't confirm it. In that case it prints an `--id` with which the entry is safe to repeat. Those three exit with 0 whenever the peer confirmed the entry. If their output is lost, as on a full disk, they put the confirmation on standard error. `totals` fails if its output is lost.
 
+Only `--neighbor` and `--expect` can be given more than once. Any other option that's given twice counts as mistyped, even with the same value.
+
 **On a correction, `--id` only ever repeats one that was saved.** To apply it late would withdraw the birds that you've added since. So if the peer saved nothing under that id, the repeat changes nothing, gives your present count and exits with 1. If that count is too high, correct it again without `--id`. A peer that hasn't been upgraded doesn't answer such a repeat, and a command that hasn't been upgraded still applies it. `add` and `close` are applied by their repeat if the first try wasn't saved.
 
 **A correction withdraws only birds that your device has heard of.** After you restore a backup, or if two devices use your name, your count may settle on another number than the one that you gave. Let the device catch up with its neighbors, and then correct the count again.

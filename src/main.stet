@@ -152,7 +152,7 @@ fn run() -> u8 {
     options.id is none or change is not :count(entry) or entry.kind is :sighting
   }
 
-  Options { local, command } = cli.read<Options>("hawks")
+  Options { local, command } = cli.read<Options>("hawks", reject_repeats: true)
   match command {
     :serve(options) => serve(options, local)
     :add(day, species, birds, options) => {
