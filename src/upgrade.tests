@@ -9,22 +9,31 @@ import ./names { plain_name }
 import ./ridge { enter, start_peer, status_at, totals_at }
 import ./samples { spell, Spelling }
 import ./state { database, Entry, EntryKind, Outcome, State }
+import ./status
 import ./tally { Author, Report, Species, Subject }
 import ./totals { Query }
 import ./wire { Envelope }
 
 with scenarios
 
-// Stands in for an older build, by saving one sighting with its names just as they're given.
-fn old_build() -> u8 {
-  [observer, species, birds, id] = Env.args() else panic("a sighting has four parts")
-  subject = Subject { day: samples.first_day, species: "{species}" }
-  entry = Entry { kind: :sighting, subject, birds: birds.to_int() else panic("birds is a number") }
+fn save_as_given() {
+  arguments = Env.args()
+  [observer, id, ..] = arguments else panic("an entry has an observer and an id")
   author = Author { observer: "{observer}", run: 1 }
+  entry_id = id.to_int() else panic("an id is a number")
+  if arguments is [_, _, species, birds] {
+    subject = Subject { day: samples.first_day, species: "{species}" }
+    count = birds.to_int() else panic("birds is a number")
+    _ = state.save_entry(author, entry_id, Entry { kind: :sighting, subject, birds: count })
+  } else {
+    _ = state.save_closing(author, entry_id, samples.first_day)
+  }
+}
+
+// Stands in for an older build, by saving one sighting or closing with its names as they're given.
+fn old_build() -> u8 {
   {
-    with saved_state.Store = database.open_in("data") {
-      _ = state.save_entry(author, id.to_int() else panic("an id is a number"), entry)
-    }
+    with saved_state.Store = database.open_in("data") { save_as_given() }
   } catch e {
     panic("the old build couldn't save: {e}")
   }
@@ -37,8 +46,12 @@ fn with_devices(scene: fn()) {
 }
 
 fn add_on_old_build(device: Str, observer: Str, species: Str, birds: Int, id: Int) {
-  saved = host(device).run_command("'{observer}' '{species}' {birds} {id}", program: "old")
+  saved = host(device).run_command("'{observer}' {id} '{species}' {birds}", program: "old")
   expect saved.exit_code == 0
+}
+
+fn close_on_old_build(device: Str, observer: Str, id: Int) {
+  expect host(device).run_command("'{observer}' {id}", program: "old").exit_code == 0
 }
 
 fn start_as(device: Str, observer: Str) {
@@ -153,6 +166,98 @@ test "a closing covers what an older build saved, however the observer's name wa
 
     expect host("mei").run_command("correct 2026-09-15 'bald eagle' 100").stderr
       == "2026-09-15 is open again\n"
+  })
+}
+
+// ## Turkish names
+
+const buzzards: List<Text> = ["2026-09-15 kizil şahin 2", "2026-09-15 şahin 7", "total 9"]
+
+test "Turkish names are the same in either case" {
+  with_devices(() => {
+    start_as("ipek", "İpek")
+    for sighting in ["şahin 5", "ŞAHİN 2", "'kızıl şahin' 1", "'KIZIL ŞAHİN' 1"] {
+      enter("ipek", "add 2026-09-15 {sighting}")
+    }
+
+    for options in ["", "--observer ipek", "--observer IPEK"] {
+      expect totals_at("ipek", options) == buzzards
+    }
+
+    expect host("ipek").run_command("correct 2026-09-15 ŞAHİN 0") == confirmed("şahin", 0)
+    expect totals_at("ipek") == only("kizil şahin", 2)
+    enter("ipek", "close 2026-09-15")
+    expect status_at("ipek", "--day 2026-09-15 --expect ipek")
+      == ["2026-09-15 ipek 2 closed", "1 of 1 closed"]
+  })
+}
+
+// How older builds saved İpek.
+const dotted_ipek = "i\u{307}pek"
+
+test "Turkish names that an older build kept apart are one, and their day stays closed" {
+  with_devices(() => {
+    for id, (species, birds) in [
+      ("şahin", 5),
+      ("şahi\u{307}n", 2),
+      ("kızıl şahin", 1),
+      ("kizil şahi\u{307}n", 1),
+    ] {
+      add_on_old_build("ipek", dotted_ipek, species, birds, id)
+    }
+
+    close_on_old_build("ipek", dotted_ipek, id: 4)
+    start_as("ipek", "İpek")
+    start_peer("bo", ["ipek:7400"])
+    wait(1m)
+    for device in ["ipek", "bo"] {
+      expect totals_at(device) == buzzards
+      expect status_at(device) == ["2026-09-15 ipek 9 closed", "1 of 1 closed"]
+    }
+
+    expect host("ipek").run_command("add 2026-09-15 ŞAHİN 2 --id 1") == confirmed("şahin", 2)
+    expect host("ipek").run_command("correct 2026-09-15 şahin 1")
+      == CommandResult { ..confirmed("şahin", 1), stderr: "2026-09-15 is open again\n" }
+    wait(1m)
+    for device in ["ipek", "bo"] {
+      expect totals_at(device) == ["2026-09-15 kizil şahin 2", "2026-09-15 şahin 1", "total 3"]
+      expect status_at(device) == ["2026-09-15 ipek 3 open", "0 of 1 closed"]
+    }
+  })
+}
+
+test "a closed day opens only if another spelling of its observer's name has birds" {
+  (birds, lines) = each<(Int, List<Text>)>(
+    (0, ["2026-09-15 ipek 5 closed", "1 of 1 closed"]),
+    (2, ["2026-09-15 ipek 7 open", "0 of 1 closed"]),
+  )
+  with_devices(() => {
+    add_on_old_build("ipek", dotted_ipek, "osprey", 5, id: 1)
+    close_on_old_build("ipek", dotted_ipek, id: 2)
+    add_on_old_build("ipek", each("ipek", "ıpek"), "osprey", birds, id: 3)
+    start_as("ipek", "İpek")
+    expect status_at("ipek") == lines
+  })
+}
+
+// Stands in for an older peer, which answers for the status by its own names.
+fn old_status() -> u8 {
+  :ok(socket) = Udp.listen("0.0.0.0", 7400) else panic("the port is taken")
+  var request = List<u8>()
+  :ok(_, sender) = Udp.receive(socket, edit request, wire.max_packet_size) else return 1
+  id = wire.decode(request)?.id else return 1
+  key = status.LineKey { day: samples.first_day, observer: dotted_ipek }
+  page = status.Page { lines: [status.Line { key, birds: 9, is_closed: true }], has_more: false }
+  _ = Udp.reply(socket, sender, wire.encode(Envelope { id, message: :reply(:status(page)) }))
+  0
+}
+
+test "an expected observer is found in an older peer's status" {
+  scenarios.run(main.main, autostart: false, other_programs: _ => old_status(), () => {
+    old_peer = host("bo").start_command("", program: "old")
+    expect status_at("ann", "--day 2026-09-15 --from bo:7400 --expect {each("İpek", "ipek")}")
+      == ["2026-09-15 ipek 9 closed", "1 of 1 closed"]
+    expect old_peer.wait_for_exit(1s) == 0
   })
 }
 
