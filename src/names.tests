@@ -1,3 +1,5 @@
+import ./samples
+
 expect plain_name("  Cooper's   HAWK ") == "cooper's hawk"
 expect plain_name("E\u{301}pervier") == plain_name("épervier")
 
@@ -30,5 +32,49 @@ test "every character is dropped, or is a space, or shows and can be typed as it
 
     // Stet also counts these private-use characters as unsafe, but they aren't controls.
     expect name.chars.any(each => each.is_unsafe_to_print()) == (code is 0x10fe80..=0x10feff)
+  }
+}
+
+test "every character is the same name in upper, lower and title case" {
+  set_time_limit(120s)
+  for code in 0..=0x1ffff {  // No later character has a case.
+    char = Char.of(u32(code)) else continue
+    name = plain_name("{char}")
+    expect plain_name(unicode.upper("{char}")) == name
+    expect plain_name(unicode.lower("{char}")) == name
+    expect plain_name("{unicode.lower_char(char)}") == name
+    expect plain_name("{unicode.title_char(char)}") == name
+  }
+}
+
+// Accents above and below, what can't be seen, and other letters that take a dot.
+const neighbors: [Str] = [
+  "\u{301}",
+  "\u{307}",
+  "\u{323}",
+  "\u{328}",
+  "\u{200b}",
+  " ",
+  "Z",
+  "ş",
+  "ﬁ",
+]
+
+type Neighbor = Int where 0 <= it < neighbors.size
+
+test "each way to write an i gives the same name, whatever is around it" (
+  before: List<Neighbor>,
+  after: List<Neighbor>,
+) {
+  start = before.map(at => neighbors[at]).join("")
+  end = after.map(at => neighbors[at]).join("")
+  name = plain_name("{start}i{end}")
+  expect plain_name(name) == name
+  for letter in samples.ways_to_write_i { expect plain_name("{start}{letter}{end}") == name }
+}
+
+test "other dots and accents still count" {
+  for name in ["żuraw", "iż", "i \u{307}", "í", "ï", "ị", "į", "şahin", "j\u{307}"] {
+    expect plain_name(name) == name
   }
 }

@@ -16,12 +16,14 @@ const spellings: [(Str, Str, Str)] = [
   ("\u{feff}", " \u{ad} ", "\u{1}"),
 ]
 
+pub const ways_to_write_i: [Str] = ["i", "ı", "i\u{307}", "I", "İ", "I\u{307}", "ı\u{307}"]
+
 pub type Spelling = Int where 0 <= it < spellings.size
 
 // Returns a way in which some build might have saved the name. The first is how it's shown.
 pub fn spell(name: Str, spelling: Spelling) -> Text {
   (before, between, after) = spellings[spelling]
-  "{before}{name.replace(" ", between)}{after}"
+  "{before}{name.replace(" ", between).replace("i", ways_to_write_i[spelling % 3])}{after}"
 }
 
 pub const test_key = "sixteen-or-more-bytes"

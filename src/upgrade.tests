@@ -405,6 +405,9 @@ const pieces: [Str] = [
   "ǖ",
   "ᾳ",
   "ß",
+  "İ",
+  "ı",
+  "\u{307}",
   "\u{301}",
   "\u{323}",
   " ",
