@@ -13,7 +13,7 @@ None.
 7. My device never jams a slow link with its own packets so that no news gets across. That outranks how soon it notices that a neighbor is back.
 8. Up to eight devices on one slow channel never jam it between them, whether or not some are off, and they get out of a long queue by themselves. So rule 1 holds there too.
 9. I can correct every bird that I entered, once my device has heard of it, whichever build saved it.
-10. An upgrade never loses a bird or counts one twice, even while some devices haven't upgraded.
+10. An upgrade never loses a bird or counts one twice, even while some devices haven't upgraded. My closed day stays closed, unless another spelling of my name has birds that day.
 11. If my device confirmed an entry, the command never tells me that it failed.
 12. A device shows my day as closed only if it has exactly the counts that I closed it with, species by species, in whatever order packets arrive.
 13. Once entries stop and packets get through between upgraded devices, they all show the same status, whatever any clock says.
@@ -24,7 +24,8 @@ None.
 ## Other rules
 - Names that differ only in case, spacing or how an accent was typed are the same, and are shown in lower case. Any other spelling is another species. To mend one, correct its count to 0 and add it again.
 - Unicode's default-ignorable characters, and control characters that aren't spacing, are dropped from every name.
-- Both of those hold whichever build saved a name, and whichever peer passed it on. A peer that hasn't been upgraded still answers `add`, `correct` and `--observer` by its own rules.
+- `I`, `i`, `İ` and `ı` are one letter, shown as `i`. Any dot that's added above it is dropped, and its other accents stay.
+- Those three rules hold whichever build saved a name, and whichever peer passed it on. A peer that hasn't been upgraded still answers `add`, `correct`, `close` and `--observer` by its own rules. In its status, each spelling that it keeps apart has a line of its own, though an upgraded command shows them all by the one name.
 - A species' name takes 1 to 64 bytes, and an observer's 1 to 32, of what's left. A typed name outside those limits is refused, even in a repeat by `--id`. A saved name with nothing left counts as `?`, so type `?` for it, whether it's a species or an observer. A saved name whose accents now take it over its limit is cut to fit.
 - An entry is for at most a billion birds, and so are a device's sightings of one species and day between two restarts.
 - The observer gives the day, and any date is accepted, even one that a wrong clock gave.

@@ -3,7 +3,7 @@ import io
 import time
 import unicode
 import ./link { Failure, Link }
-import ./names { plain_subject }
+import ./names { plain_observer, plain_subject }
 import ./state { Answer, Entry, EntryId }
 import ./status { Line, LineKey }
 import ./tally { Species }
@@ -183,7 +183,13 @@ fn fetch_status(peer: Link, take query: status.Query) -> List<Line> {
   var all = List<Line>()
   loop {
     :status(page) = peer.ask(:status(query)) else fail Failure.wrong_reply
-    all.extend(page.lines)
+
+    // An older peer spells names by its own rules.
+    for Line { key, birds, is_closed } in page.lines {
+      plain_key = LineKey { ..key, observer: plain_observer(key.observer) }
+      all.push(Line { key: plain_key, birds, is_closed })
+    }
+
     if not page.has_more { return all }
 
     last = page.lines.last() else fail Failure.wrong_reply

@@ -19,7 +19,24 @@ pub fn plain_name(name: Str) -> Text {
     key = unicode.name_key(visible)  // An accent may now be next to its letter.
   }
 
+  if key.chars.any(char => char == dotless_i or char == dot_above) { key = with_plain_i(key) }
   unicode.words(key).join(" ")
+}
+
+const dotless_i: Char = 'ı'
+const dot_above: Char = '\u{307}'
+
+// Turkish pairs I with ı and İ with i, and a name doesn't say which language it's in. So all four
+// are one letter. A key has İ as an i and a dot, and the i's other accents may come between those.
+fn with_plain_i(key: Str) -> Text {
+  var plain = "", is_on_i = false
+  for char in unicode.nfd(key).chars {
+    if unicode.category(char) is not :nonspacing_mark { is_on_i = char == 'i' or char == dotless_i }
+    if char == dot_above and is_on_i { continue }
+    plain.push_char(if char == dotless_i { 'i' } else { char })
+  }
+
+  unicode.nfc(plain)
 }
 
 fn is_invisible(char: Char) -> Bool {

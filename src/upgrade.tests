@@ -215,7 +215,7 @@ test "Turkish names that an older build kept apart are one, and their day stays 
       expect status_at(device) == ["2026-09-15 ipek 9 closed", "1 of 1 closed"]
     }
 
-    expect host("ipek").run_command("add 2026-09-15 ŞAHİN 2 --id 1") == confirmed("şahin", 2)
+    expect host("ipek").run_command("add 2026-09-15 ŞAHİN 5 --id 0") == confirmed("şahin", 5)
     expect host("ipek").run_command("correct 2026-09-15 şahin 1")
       == CommandResult { ..confirmed("şahin", 1), stderr: "2026-09-15 is open again\n" }
     wait(1m)
