@@ -1,4 +1,6 @@
 // These tests type today and yesterday on simulated devices, whose clocks and time zones they set.
+import file_details
+import io
 import tzdata
 import server/scenarios { becomes_true, CommandResult, host, wait }
 import ./main
@@ -170,6 +172,37 @@ test "in an unknown time zone the words enter nothing, and a written date still 
     for command in commands_for("2026-09-15") {
       expect hawks("{settings} {command}").exit_code == 0
     }
+  })
+}
+
+const new_york: Path = "/usr/share/zoneinfo/America/New_York"
+
+fn link_on_ann(at: Path, to: Path) {
+  host("ann").run_function(() => {
+    io.make_folders("/etc")
+    file_details.make_symlink(to, at)
+  })
+}
+
+test "the zone is unknown while the device's setting is a link to a missing file" {
+  with_ann(() => {
+    set_clock("ann", "2026-09-16T01:30:00Z")
+    link_on_ann("/etc/localtime", to: new_york)
+    for command in commands_for(each("today", "yesterday")) {
+      refused = hawks(command)
+      expect refused.exit_code == 2 and refused.stdout == ""
+      expect refused.stderr.contains("the time zone is unknown")
+    }
+
+    expect status_at("ann") == ["0 of 0 closed"]
+    expect hawks("add 2026-09-15 osprey 1") == says("your count of osprey on 2026-09-15 is 1")
+    expect date_of("today", "TZ=UTC") == "2026-09-16"
+
+    host("ann").write_file("{new_york}", zone_file("America/New_York"))
+    expect hawks("add today osprey 1") == says("your count of osprey on 2026-09-15 is 2")
+
+    host("ann").run_function(() => io.remove("/etc/localtime"))
+    expect date_of("today") == "2026-09-16"
   })
 }
 
