@@ -206,6 +206,42 @@ test "the zone is unknown while the device's setting is a link to a missing file
   })
 }
 
+// What's at the end of a device's zone setting.
+type Target = zone | nothing | empty_file | folder | link_to_itself
+
+fn Target.put_at(self, path: Path) {
+  match self {
+    :zone => host("ann").write_file("{path}", zone_file("America/New_York"))
+    :nothing => {}
+    :empty_file => host("ann").write_file("{path}", "")
+    :folder => host("ann").run_function(() => io.make_folders(path))
+    :link_to_itself => link_on_ann(path, to: path)
+  }
+}
+
+test "a device with any zone setting goes by that or says that it's unknown, and never by UTC" {
+  paths: List<Path> = ["/etc/localtime", "/etc/zone", "/etc/other-zone"]
+  (links, target) = (each(0..3), each(Target.all))
+  with_ann(() => {
+    set_clock("ann", "2026-09-16T01:30:00Z")
+    for at in 0..links { link_on_ann(paths[at], to: paths[at + 1]) }
+
+    target.put_at(paths[links])
+    if target is :zone {
+      expect date_of("today") == "2026-09-15"
+    } else if target is :nothing and links == 0 {
+      expect date_of("today") == "2026-09-16"
+    } else {
+      for settings in ["", "TZ=:/etc/localtime"] {
+        refused = hawks("{settings} add today osprey 1")
+        expect refused.exit_code == 2 and refused.stderr.contains("the time zone is unknown")
+      }
+    }
+
+    expect date_of("today", "TZ=JST-9") == "2026-09-16"
+  })
+}
+
 test "an entry keeps its date if midnight passes before it's confirmed" {
   with_ann(() => {
     set_clock("ann", "2026-09-15T23:59:59Z")
