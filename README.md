@@ -45,7 +45,7 @@ Wherever you type a day, you can type `today` or `yesterday`, in any case:
     your count of osprey on 2026-09-15 is 3
     $ hawks totals --day yesterday
 
-They go by the clock of the device that you type on, even with `--from`, and by its time zone, or the one that TZ names. If that zone is unknown, the command exits with 2 and enters nothing. A written date needs no clock or zone.
+They go by the clock of the device that you type on, even with `--from`, and by its time zone, or the one that TZ names. If that zone is unknown, as when /etc/localtime is a link to a file that's gone, the command exits with 2 and enters nothing. A device with no zone setting at all goes by UTC. A written date needs no clock or zone.
 
 **The program doesn't notice a wrong clock.** Your birds then go to the wrong day on every device, so look at the date in the answer. To mend that, correct that date's count and add the birds under the right one.
 
@@ -150,7 +150,7 @@ The rules below share three gaps, which are only tested:
 
 **Days** (src/days.stet, src/main.stet, src/client.stet)
 - A written date stands for itself, and needs no clock or time zone. `yesterday` is one calendar day before `today`.
-- Both words fail if the time zone is found to be unknown. Finding the zone, and today's date in it, is only tested. Without TZ, a device whose /etc/localtime is missing or is a broken link goes by UTC, with no warning.
+- Both words fail if the time zone is found to be unknown. Finding the zone, and today's date in it, is only tested.
 - A command turns a day into a date at most once, and `add`, `correct` and `close` make their entry for that date. That it starts from the day that you typed is only tested.
 
 **Totals** (src/totals.stet)

@@ -1,5 +1,6 @@
 // A day as an observer types it. Only commands see one, and all that they send or show is its date.
 import cli
+import file_details
 import system
 import time
 import zone
@@ -52,11 +53,26 @@ pub fn Day.date(self) -> time.Date {
 
 fn local_date() -> time.Date {
   // No other zone stands in for an unknown one.
-  claim fails == (zone.local failed)
+  claim fails == (local_zone returned none)
 
-  local = zone.local(system.time_zone()) catch _ {
-    fail cli.invalid("hawks", "the time zone is unknown, so set TZ or write the date")
-  }
-
+  local = local_zone()
+    else fail cli.invalid("hawks", "the time zone is unknown, so set TZ or write the date")
   local.to_local(Clock.now()).date
+}
+
+// Returns none if it's unknown.
+fn local_zone() -> zone.Zone? {
+  claim (result is none) == (zone.local failed or has_zone_setting returned true)
+
+  found = system.time_zone()
+
+  // With no TZ and no zone file, the library goes by UTC, even if that's because a link is broken.
+  if Env.get("TZ") is none and not found.starts_with("TZif") and has_zone_setting() { return none }
+  zone.local(found) catch _ { none }
+}
+
+// A setting that can't be looked at may be there.
+fn has_zone_setting() -> Bool {
+  link = file_details.metadata("/etc/localtime", follow: false) catch _ { return true }
+  link is not none
 }
