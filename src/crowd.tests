@@ -24,12 +24,14 @@ fn with_channel(conditions: Conditions, scene: fn()) {
 }
 
 // Which of the others each device names.
-type Naming = all | both_sides | the_first
+type Naming = all | both_sides | ring | the_next | the_first
 
-fn Naming.links(self, device: Size, other: Size) -> Bool {
+fn Naming.links(self, device: Size, other: Size, count: Size) -> Bool {
   match self {
     :all => other != device
     :both_sides => (other - device).abs() == 1
+    :ring => (other - device).abs() == 1 or (other - device).abs() == count - 1
+    :the_next => other == device + 1
     :the_first => other == 0 and device != 0
   }
 }
@@ -42,7 +44,7 @@ const longest_name = tally.max_observer_size
 data Lineup { name_size: Size = 0, shuffle_seed: Int? = none, between_starts: Duration = 0s }
 
 fn switch_on(device: Size, count: Size, naming: Naming = :all, lineup: Lineup = Lineup {}) {
-  var others = List.filled_by(count, n => n).filter(n => naming.links(device, n))
+  var others = List.filled_by(count, n => n).filter(n => naming.links(device, n, count))
   if lineup.shuffle_seed is some(seed) {
     var rng = random.new(seed * names.size + device)
     rng.shuffle(edit others)
@@ -396,6 +398,24 @@ test "eight devices get out of a queue that has built up for an hour" {
     hold_channel(1h)
     expect osprey_reaches(8, 2h)
   })
+}
+
+fn expect_recovery(naming: Naming, lineup: Lineup, held: Duration, limit: Duration) {
+  with_channel(channel.slow, () => {
+    hand_out_season(name_size: lineup.name_size)
+    switch_all_on(8, naming: naming, lineup: lineup)
+    wait(5m)
+    hold_channel(held)
+    expect osprey_reaches(8, limit)
+  })
+}
+
+test "eight devices recover from a hold-up as soon as README.md says, whoever names whom" {
+  set_time_limit(120s)
+  naming = each<Naming>(:all, :both_sides, :ring, :the_next, :the_first)
+  (held, time) = each((10m, 20m), (1h, 90m))
+  limit = if naming is :all { time } else { time * 2 }
+  expect_recovery(naming, Lineup { name_size: ordinary_name }, held, limit)
 }
 
 test "eight devices' backlogs cross one slow channel, even with the longest delay and losses" {

@@ -3,7 +3,7 @@ import random
 import server/scenarios { becomes_true, heal_network, host, partition, wait }
 import ./bad_radio
 import ./main
-import ./ridge { advised_id, status_at }
+import ./ridge { advised_id, pass, status_at }
 import ./samples
 
 with scenarios
@@ -159,6 +159,22 @@ test "a neighbor that never answers, or has another key, holds nobody up and cha
     enter("di", "add 2026-09-15 osprey 2")
     expect becomes_true(7s, () => all_show(["2026-09-15 osprey 2"]))
     all_settle_on(["2026-09-15 osprey 2"])
+  })
+}
+
+test "a neighbor that's back after an hour is heard from in 30 seconds, or in 45 if it's one of two" {
+  set_time_limit(120s)
+  (neighbors, limit) = each<(List<Str>, Duration)>((["bo"], 30s), (["bo", "cy"], 45s))
+  scenarios.run(main.main, autostart: false, () => {
+    for name in ["bo", "cy"] { start_peer(name, []) }
+
+    start_peer("ann", neighbors)
+    wait(10s)
+    partition([host("bo")])
+    enter("bo", "add 2026-09-15 merlin 3")
+    pass(1h + 7s * each(0..6))
+    heal_network()
+    expect becomes_true(limit, () => totals_at("ann") == ["2026-09-15 merlin 3"])
   })
 }
 
