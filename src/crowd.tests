@@ -365,7 +365,7 @@ test "calls that were held up take a peer's share of the channel, however often 
     hold_channel(30m)
     host("ann").kill()
     wait(10m)
-    expect Air.time_used() - before <= 30m / 8
+    expect Air.time_used() - before <= 30m / 12
   })
 }
 

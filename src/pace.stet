@@ -47,6 +47,12 @@ spec fn Pace.is_fair(self, time: Duration) -> Bool {
   8 * min(@neighbor_count, 1_000_000_000) * call_time.micros() <= time.micros()
 }
 
+// Whether it takes at most a twelfth. Eight peers then leave a third of the channel, whoever names
+// whom, so the calls that pile up in a hold-up are worked off in twice the time that it took.
+spec fn Pace.is_sparing(self, time: Duration) -> Bool {
+  12 * min(@neighbor_count, 1_000_000_000) * call_time.micros() <= time.micros()
+}
+
 // Whether a call this often finds a neighbor that's back, within the time that README.md gives.
 spec fn Pace.is_prompt(self, time: Duration) -> Bool {
   time.micros() <= 1_000_000 * if @neighbor_count <= 2 { 22 } else { 16 * @neighbor_count }
@@ -100,6 +106,7 @@ pub fn Pace.wait(self) -> Duration {
     @is_fair(result)
   }
 
+  claim if @silence.seconds() >= 15 * max(@neighbor_count, 8) { @is_sparing(result) }
   claim result >= 200ms and @is_prompt(result)
 
   gap = @gap()
