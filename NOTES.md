@@ -49,7 +49,7 @@ None.
 - A link that only works one way needn't carry news.
 - Six devices on one slow channel swap a day's counts in 20 minutes, or in 30 with the longest names.
 - A command repeats its request for about 12 seconds before it gives up.
-- A neighbor whose last reply took over 0.8 seconds counts as slow, whether that was the link, a queue or its disk. A peer that names several compares with a slow one only as often as it calls a silent one, which README.md gives.
+- A neighbor whose last reply took over 0.8 seconds counts as slow, whether that was the link, a queue or its disk. A peer that names two compares with a slow one about every 21 seconds. One that names more does so only as often as it calls a silent one, which README.md gives.
 - A peer swaps tallies with one slow neighbor at a time. Another goes ahead meanwhile only if it answers about as quickly as it ever has, so neighbors on separate slow links whose delay varies a lot may wait for each other. For a neighbor's first six replies after a start, a smaller difference is enough to make it wait.
 - A neighbor has to be silent for 3 minutes, or lose one request 12 times over at least a minute, before the log says that it didn't answer. Only then is its name looked up again, in case its address has changed. The peer never stops trying.
 - A peer remembers where an exchange was cut off only until it's restarted. Contacts that are all too short for a probe, one comparison and one offer may never carry any news.

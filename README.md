@@ -102,13 +102,14 @@ In simulation, news reached all of them within these times. For the first two ro
 
 The times vary with who happens to call whom. Six devices usually swap a day's tallies in 12 minutes, and of 350 runs with names of 9 or 12 bytes, just one took over 20 (it took 21). With the longest names they usually take 17 minutes, and took up to 25.
 
-Eight devices' calls take up about three fifths of such a channel even when there's no news. If other traffic holds it up, they work off the queue by themselves. News then gets across about 20 minutes after a hold-up of 10 minutes, and 90 minutes after one of an hour. Devices that name only one or two others call them more often, so a chain of eight can take twice as long to recover.
+Eight devices' calls take up about three fifths of such a channel even when there's no news. If other traffic holds it up, they work off the queue by themselves. News then gets across about 20 minutes after a hold-up of 10 minutes, and 90 minutes after one of an hour. Allow twice as long, 40 minutes and 180, for eight in a chain or a ring, or for seven that name only the eighth.
 
 The more neighbors a peer names, the less often it calls each one that's silent or slow. So name only those that may be near.
 
 | Neighbors that a peer names | It catches up with one that comes back on a fast link within |
 |-|-|
-| 1 or 2 | 30 seconds |
+| 1 | 30 seconds |
+| 2 | 45 seconds |
 | 3 to 7 | 2 minutes |
 | 8 or more | 16 seconds for each that it names, and 5 more |
 
@@ -176,7 +177,8 @@ The rules below share three gaps, which are only tested:
 - Gossip sends a request again only after a probe was answered first. While a reply is late it sends only probes, one after each wait, and it pauses between any two tries at an exchange.
 - A peer that names several neighbors spaces out its calls to one whose last reply took a second or more. Before it probes for a late reply, and after an exchange, it waits at least 10 seconds for each neighbor that it names. A call with no news should take an eighth of those 10 seconds at 1,200 bits a second, which is only tested.
 - Any peer waits that long between probes once a neighbor has been silent for 80 seconds, or for 10 for each that it names if that's more. The pause after it gives up on a silent neighbor is short, since a wait has just ended.
-- No wait or pause is longer than 22 seconds with one or two neighbors, or 16 seconds for each with more.
+- It waits at least 15 seconds for each neighbor that it names once one has been silent for 2 minutes, or for 15 seconds for each if that's more. That eight peers then work off a queue is only tested.
+- No wait or pause is longer than 22 seconds with one neighbor, or 16 seconds for each with more.
 
 ## What's only tested or checked
 - That those steps together make the peers converge: that exchanges end, and that news gets from each peer to every other. Simulated devices run the real program through partitions, power failures, wrong clocks, and a relay that loses, repeats and reorders packets. Two spans that differ could have the same 64-bit fingerprint, by a chance of about 1 in 10^19.

@@ -353,7 +353,11 @@ test "however many neighbors a peer had on a slow channel, it's soon in step wit
     Air.set(Conditions {})
     host("bo").start()
     expect is_true_within(
-      if count <= 2 { 30s } else { 2m },
+      match count {
+        1 => 30s
+        2 => 45s
+        else => 2m
+      },
       () => ["ann", "bo"].all(name => totals_at(name).has("total 451")),
     )
   })

@@ -55,17 +55,18 @@ spec fn Pace.is_sparing(self, time: Duration) -> Bool {
 
 // Whether a call this often finds a neighbor that's back, within the time that README.md gives.
 spec fn Pace.is_prompt(self, time: Duration) -> Bool {
-  time.micros() <= 1_000_000 * if @neighbor_count <= 2 { 22 } else { 16 * @neighbor_count }
+  time.micros() <= 1_000_000 * max(22, 16 * @neighbor_count)
 }
 
-// The time between calls to a neighbor that's silent, or that may share a slow channel.
+// The least time between calls to a neighbor that may share a slow channel. A peer that names just
+// two calls them sooner, since news may have to cross a chain of such peers.
 fn Pace.gap(self) -> Duration {
   claim @is_fair(result) and @is_prompt(result)
 
-  match @neighbor_count {
-    1 => 10s
-    2 => 22s - random_below(2s)
-    else => (16s - random_below(1s)) * @neighbor_count
+  if @neighbor_count == 2 {
+    22s - random_below(2s)
+  } else {
+    (16s - random_below(1s)) * @neighbor_count
   }
 }
 
@@ -111,8 +112,9 @@ pub fn Pace.wait(self) -> Duration {
 
   gap = @gap()
   least = if @may_be_crowded() { gap } else { min_wait }
-  if_slow = min(@round_trip * 5 / 4, max(max_wait_if_slow, gap))
-  if_silent = min(@silence * @neighbor_count.clamp(2, 8) / 8, gap)
+  most = max(gap, call_time * 12 * @neighbor_count)  // Probes pile up in a long queue.
+  if_slow = min(@round_trip * 5 / 4, max(max_wait_if_slow, most))
+  if_silent = min(@silence * @neighbor_count.clamp(2, 8) / 8, most)
   max(least, max(if_slow, if_silent))
 }
 
