@@ -102,6 +102,8 @@ In simulation, news reached all of them within these times. For the first two ro
 
 The times vary with who happens to call whom. Six devices usually swap a day's tallies in 12 minutes, and of 350 runs with names of 9 or 12 bytes, just one took over 20 (it took 21). With the longest names they usually take 17 minutes, and took up to 25.
 
+The table is for devices that all name each other. If each names only those on either side of it, eight swap a day's 15 tallies each within 70 minutes, in a chain or in a ring, or within 90 with the longest names. In either layout they usually take about 45 minutes, or 65 with those names.
+
 Eight devices' calls take up about three fifths of such a channel even when there's no news. If other traffic holds it up, they work off the queue by themselves. News then gets across about 20 minutes after a hold-up of 10 minutes, and 90 minutes after one of an hour. Allow twice as long, 40 minutes and 180, for eight in a chain or a ring, or for seven that name only the eighth.
 
 The more neighbors a peer names, the less often it calls each one that's silent or slow. So name only those that may be near.

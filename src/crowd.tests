@@ -569,3 +569,15 @@ test "news takes no longer than README.md says, with ordinary names and with the
     expect is_true_within(limit, () => all_show(count, ["total {total}"]))
   })
 }
+
+test "eight devices in a chain or a ring swap a day's tallies as soon as README.md says" {
+  set_time_limit(120s)
+  naming = each(Naming.both_sides, :ring)
+  (name_size, limit) = each((ordinary_name, 70m), (longest_name, 90m))
+  lineup = Lineup { name_size, shuffle_seed: each<Int?>(none, 1) }
+  with_channel(channel.slow, () => {
+    count_apart(8, days: 1, birds: 1, name_size: name_size)
+    switch_all_on(8, naming: naming, lineup: lineup)
+    expect is_true_within(limit, () => all_show(8, ["total 120"]))
+  })
+}
