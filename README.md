@@ -32,7 +32,7 @@ Only `--neighbor` and `--expect` can be given more than once. Any other option t
 
 **A correction withdraws only birds that your device has heard of.** After you restore a backup, or if two devices use your name, your count may settle on another number than the one that you gave. Let the device catch up with its neighbors, and then correct the count again.
 
-**Names that differ only in `I`, `i`, `İ` and `ı` are one name,** which is shown with `i`. A name doesn't say which language it's in, so that's the only way for both `İpek` and `Iris` to match their lower case. `kızıl` is shown as `kizil`, and observers called Sıla and Sila would share their counts, so give one of them another name. That goes for what older builds saved too. A peer that hasn't been upgraded keeps its own rules, so it may list İpek once for her entries before her upgrade, and again for those after it.
+**Names that differ only in `I`, `i`, `İ` and `ı` are one name,** which is shown with `i`. A name doesn't say which language it's in, so that's the only way for both `İpek` and `Iris` to match their lower case. `kızıl` is shown as `kizil`, and observers called Sıla and Sila would share their counts, so give one of them another name. That goes for what older builds saved too. A peer that hasn't been upgraded keeps its own rules, so it may list İpek once for her entries before her upgrade, and again for those after it, and may not show such a day as closed.
 
 Gossip has two limits:
 - A stranger can replay gossip that they overheard. That changes no count, but the peer may read its tallies and answer with up to a full packet, at whatever address the replay seems to come from.
@@ -144,7 +144,8 @@ The rules below share three gaps, which are only tested:
 **Entries** (src/state.stet, src/peer.stet, src/client.stet)
 - An entry whose id this device has saved changes nothing. It gets the first answer again, or is refused if the id was another entry's. Ids aren't gossiped, so a repeat on another device, or after you restore an earlier backup, can count twice.
 - A new sighting adds just its birds to one tally, or is refused if that would take the tally past a billion. That each start of a peer begins new tallies is only tested.
-- A new correction lowers the sum of all of its observer's tallies to just what was asked, or is refused if that would raise it. Neither kind of entry touches another observer, day or species, and a refused one changes no tally.
+- A new correction lowers the sum of all of its observer's tallies to just what was asked, or is refused if that would raise it, or if its repeat has already been told that it wasn't saved. Neither kind of entry touches another observer, day or species, and a refused one changes no tally.
+- A correction that's typed with `--id` is only looked up, which changes no tally. If nothing is saved under that id, the answer says so, with the present count. That the lookup waits for a first try that's still being saved, and that a late copy is refused from then on, are only tested.
 - The count in the answer to a new sighting or correction is that sum.
 - A peer confirms an entry or a neighbor's reports only after it has saved them.
 - A reply has its request's id, and is the answer to that request, or else says that the save failed.

@@ -136,7 +136,7 @@ pub fn State.enter(edit self, author: Author, id: EntryId, entry: Entry) -> Outc
 
   // Once an observer has been told that a correction wasn't saved, a late copy changes nothing.
   claim if is_too_late {
-    identical(self, old self) and result == :never_saved(count_before)
+    identical(self, old self) and result is :never_saved(count) and count == count_before
   }
 
   // **Amounts.** A new sighting adds just its birds, and a new correction removes just the excess.
