@@ -32,7 +32,7 @@ Only `--neighbor` and `--expect` can be given more than once. Any other option t
 
 **A correction withdraws only birds that your device has heard of.** After you restore a backup, or if two devices use your name, your count may settle on another number than the one that you gave. Let the device catch up with its neighbors, and then correct the count again.
 
-**Names that differ only in `I`, `i`, `İ` and `ı` are one name,** which is shown with `i`. A name doesn't say which language it's in, so that's the only way for both `İpek` and `Iris` to match their lower case. `kızıl` is shown as `kizil`, and observers called Sıla and Sila would share their counts, so give one of them another name. That goes for what older builds saved too. A peer that hasn't been upgraded keeps its own rules, so it may list İpek once for her entries before her upgrade, and again for those after it, and may not show such a day as closed.
+**Names that differ only in `I`, `i`, `İ` and `ı` are one name,** which is shown with `i`. An `i` with an added dot, as older builds show `İ`, is that letter too. A name doesn't say which language it's in, so that's the only way for both `İpek` and `Iris` to match their lower case. `kızıl` is shown as `kizil`, and observers called Sıla and Sila would share their counts, so give one of them another name. That goes for what older builds saved too. A peer that hasn't been upgraded keeps its own rules, so it may list İpek once for her entries before her upgrade, and again for those after it, and may not show such a day as closed.
 
 Gossip has two limits:
 - A stranger can replay gossip that they overheard. That changes no count, but the peer may read its tallies and answer with up to a full packet, at whatever address the replay seems to come from.
