@@ -4,22 +4,18 @@
 None.
 
 ## Rules that must always hold
-1. Once entries stop and packets get through, even slowly, every peer shows the same totals, and they're what the observers entered, even between devices that never met.
+1. Once entries stop and packets get through, even slowly, every peer shows the same totals, and they're what the observers entered, even between devices that never met. Upgraded devices then show the same status too, whatever any clock says.
 2. No bird is counted twice, however often a packet is repeated.
 3. An old, higher count never undoes my correction, whatever any clock says.
-4. An entry that my device confirmed is never lost, even if its battery dies.
+4. An entry that my device confirmed is never lost, even if its battery dies, and the command never tells me that it failed.
 5. What I enter after a restart always counts, and is never taken for old news.
 6. Only I can change my counts, and no count is ever below zero. Whoever has the ridge's key, or uses my device, is trusted, and that includes the name that they give as their own.
-7. My device never jams a slow link with its own packets so that no news gets across. That outranks how soon it notices that a neighbor is back.
-8. Up to eight devices on one slow channel never jam it between them, whether or not some are off, and they get out of a long queue by themselves. So rule 1 holds there too.
-9. I can correct every bird that I entered, once my device has heard of it, whichever build saved it.
+7. I can correct every bird that I entered, once my device has heard of it, whichever build saved it.
+8. Repeating an entry as the command advised never withdraws a bird that I entered after its first try.
+9. Neither my device alone nor up to eight on one channel ever jam a slow link so that no news gets across, whether or not some are off, and they get out of a long queue by themselves. That outranks how soon a device notices that a neighbor is back.
 10. An upgrade never loses a bird or counts one twice, even while some devices haven't upgraded. My closed day stays closed, unless another spelling of my name has birds that day.
-11. If my device confirmed an entry, the command never tells me that it failed.
-12. A device shows my day as closed only if it has exactly the counts that I closed it with, species by species, in whatever order packets arrive.
-13. Once entries stop and packets get through between upgraded devices, they all show the same status, whatever any clock says.
-14. Every device shows my birds under the date that my answer gave, whatever its own clock or time zone says.
-15. A written date means that date, whatever any clock says.
-16. Repeating an entry as the command advised never withdraws a bird that I entered after its first try.
+11. A device shows my day as closed only if it has exactly the counts that I closed it with, species by species, in whatever order packets arrive.
+12. A written date means that date, and every device shows my birds under the date that my answer gave, whatever any clock or time zone says.
 
 ## Other rules
 - Names that differ only in case, spacing or how an accent was typed are the same, and are shown in lower case. Any other spelling is another species. To mend one, correct its count to 0 and add it again.
@@ -38,7 +34,7 @@ None.
 - Devices with the same observer's name share that observer's counts, so a replacement device can correct the old one's once it has heard of them. If two of them correct one tally before they've met, the larger withdrawal stands.
 - A correction only lowers a count, and a higher one is refused. Missed birds are entered as a sighting.
 - A correction withdraws only birds that its device has heard of.
-- A closing is an entry, so rules 4 to 6 and 11 cover it. It changes no count, and covers my entries for that day that my device has heard of, whichever run or build saved them.
+- A closing is an entry, so rules 4 to 6 cover it. It changes no count, and covers my entries for that day that my device has heard of, whichever run or build saved them.
 - Any change to one of my counts opens that day again, even if I undo it, and so does any entry in my name that the closing didn't cover. Two closings don't add up to one. An entry that changes no count changes no status, so adding 0 birds gives me no line.
 - Any of my closings can show a day as closed. So a device that has all that an earlier one covered, and no more, shows it as closed even if a later closing arrives ahead of its entries.
 - If two devices with my name correct one tally before they've met, a closing that covers the withdrawal that stands covers the other too.
