@@ -3,13 +3,15 @@ import server/scenarios {
   CommandResult, host, kill, run_command, set_disk_fault, start, start_command,
 }
 import ./main
+import ./ridge { serve_line, start_peer }
 import ./samples
 import ./tally
 
 with scenarios
 
 fn with_peer(scene: fn()) {
-  scenarios.run(main.main, settings: samples.anns_settings, scene)
+  serve = serve_line("Ann") + " --local 8090"
+  scenarios.run(main.main, settings: serve.words().list(), scene)
 }
 
 fn hawks(arguments: Str) -> CommandResult { run_command("--local 8090 {arguments}") }
@@ -59,7 +61,7 @@ test "anyone can ask a peer for its totals, with no key and no peer of their own
 test "a peer doesn't start with a missing or short key" {
   with_peer(() => {
     key = each("", "fifteen-letters")
-    refused = host("bo").run_command("RIDGE_KEY={key} serve --observer bo --listen 0.0.0.0:7400")
+    refused = host("bo").run_command(serve_line("bo", key: key))
     expect refused.exit_code == 2 and refused.stderr.contains("RIDGE_KEY")
   })
 }
@@ -153,7 +155,7 @@ test "a name's size is that of what can be seen" {
     }
 
     expect hawks("totals").stdout == "total    0\n"
-    refused = host("bo").run_command("serve --observer '\u{200b}' --listen 0.0.0.0:7400")
+    refused = host("bo").run_command(serve_line("'\u{200b}'"))
     expect refused.exit_code == 2 and refused.stderr.contains("an observer's name")
 
     longest = "x".repeat(64)
@@ -185,8 +187,6 @@ test "a doubled option is mistyped, and the command does nothing" {
   })
 }
 
-const serve_bo = "RIDGE_KEY={samples.test_key} serve --observer bo --listen 0.0.0.0:7400"
-
 test "a peer doesn't start with a doubled option" {
   (more, option) = each(
     ("--data one --data two", "--data"),
@@ -194,7 +194,7 @@ test "a peer doesn't start with a doubled option" {
     ("--listen 0.0.0.0:7410", "--listen"),
   )
   with_peer(() => {
-    peer = host("bo").start_command("{serve_bo} {more}")
+    peer = host("bo").start_command("{serve_line("bo")} {more}")
     expect peer.wait_for_exit(10s) == 2
     expect peer.stdout() == "" and peer.stderr().contains(option)
     expect host("bo").edit_disk(disk => disk.files.is_empty())
@@ -205,7 +205,7 @@ test "--expect and --neighbor can be repeated" {
   with_peer(() => {
     expect hawks("status --day 2026-09-15 --expect bo --expect di").stdout
       == "2026-09-15  bo  0  no news\n2026-09-15  di  0  no news\n0 of 2 closed\n"
-    host("bo").start_service("{serve_bo} --neighbor server:7400 --neighbor server:7410")
+    start_peer("bo", ["server:7400", "server:7410"])
     expect host("bo").run_command("totals").exit_code == 0
   })
 }

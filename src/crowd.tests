@@ -4,7 +4,10 @@ import time
 import server/scenarios { heal_network, host, partition, wait }
 import ./channel { Air, Channel, Conditions }
 import ./main
-import ./ridge { enter, hawks, is_true_within, observer_at, pass, start_peer, status_at, totals_at }
+import ./ridge {
+  enter, Files, hawks, is_true_within, pass, start_peer, start_peer_as, stop_and_copy_files,
+  status_at, totals_at,
+}
 import ./samples
 import ./tally
 
@@ -39,6 +42,9 @@ fn Naming.links(self, device: Size, other: Size, count: Size) -> Bool {
 const ordinary_name = 9
 const longest_name = tally.max_observer_size
 
+// An observer has their device's name, filled out to at least this size.
+fn observer_at(device: Str, name_size: Size) -> Text { device.pad_end(name_size, 'x') }
+
 // The defaults are the easiest: observers such as "ann", whose devices start at once and list their
 // neighbors in one order. They then all call Ann first, and she passes everything on.
 data Lineup { name_size: Size = 0, shuffle_seed: Int? = none, between_starts: Duration = 0s }
@@ -51,7 +57,8 @@ fn switch_on(device: Size, count: Size, naming: Naming = :all, lineup: Lineup = 
   }
 
   if lineup.between_starts > 0s { wait(lineup.between_starts) }
-  start_peer(names[device], others.map(n => "air:{7500 + n}"), lineup.name_size)
+  observer = observer_at(names[device], lineup.name_size)
+  start_peer_as(names[device], observer, others.map(n => "air:{7500 + n}"))
 }
 
 fn switch_all_on(count: Size, off: Size = 0, naming: Naming = :all, lineup: Lineup = Lineup {}) {
@@ -59,21 +66,19 @@ fn switch_all_on(count: Size, off: Size = 0, naming: Naming = :all, lineup: Line
 }
 
 // Returns the files of a peer whose observer added `birds` of each species on each of these days.
-fn saved_counts(observer: Str, first_day: Int, days: Int, birds: Int) -> Map<Text, List<u8>> {
+fn saved_counts(observer: Str, first_day: Int, days: Int, birds: Int) -> Files {
   machine = "{observer}-alone"
-  host(machine)
-    .start_service("RIDGE_KEY={samples.test_key} serve --observer {observer} --listen 0.0.0.0:7400")
+  start_peer_as(machine, observer)
   for day in first_day..first_day + days {
     for hawk in hawks {
       enter(machine, "add {time.Date.from_day_number(day)} \"{hawk}\" {birds}")
     }
   }
 
-  host(machine).send_sigterm()
-  host(machine).edit_disk(disk => copy disk.files)
+  stop_and_copy_files(machine)
 }
 
-fn install(name: Str, files: Map<Text, List<u8>>) {
+fn install(name: Str, files: Files) {
   for path, contents in files { host(name).write_file(path, contents) }
 }
 
@@ -93,7 +98,7 @@ fn count_apart(count: Size, days: Int, birds: Int, name_size: Size = 0) {
 
 // Every device gets all eight observers' counts of 2026-09-15.
 fn hand_out_everyones_day(name_size: Size) {
-  var files = Map<Text, List<u8>>()
+  var files = Files()
   for name in names {
     observer = observer_at(name, name_size)
     install("{observer}-alone", files)
@@ -109,7 +114,7 @@ fn hold_channel(time: Duration) {
 }
 
 // Whether each of the first `count` devices has all of these lines in its totals.
-fn all_show(count: Size, lines: [Text]) -> Bool {
+fn all_have(count: Size, lines: [Text]) -> Bool {
   names[..count].all(name => {
     totals = totals_at(name)
     lines.all(line => totals.has(line))
@@ -118,7 +123,7 @@ fn all_show(count: Size, lines: [Text]) -> Bool {
 
 fn osprey_reaches(count: Size, limit: Duration) -> Bool {
   enter("ann", "add 2026-09-15 osprey 1")
-  is_true_within(limit, () => all_show(count, ["2026-09-15 osprey 1", "total 1351"]))
+  is_true_within(limit, () => all_have(count, ["2026-09-15 osprey 1", "total 1351"]))
 }
 
 fn easy_or_hard() -> Lineup {
@@ -139,7 +144,7 @@ test "news crosses a slow channel that five or eight devices share" {
       for hawk in hawks[..3] { enter(name, "add 2026-09-15 \"{hawk}\" 1") }
     }
 
-    expect is_true_within(for_all, () => all_show(count, [
+    expect is_true_within(for_all, () => all_have(count, [
       "2026-09-15 osprey {count + 1}",
       "2026-09-15 bald eagle {count}",
       "2026-09-15 northern harrier {count}",
@@ -169,10 +174,10 @@ fn expect_six_to_agree(limit: Duration, lineup: Lineup) {
     count_apart(6, days: 1, birds: 3, name_size: lineup.name_size)
     switch_all_on(6, lineup: lineup)
     lines = hawks.map(hawk => "2026-09-15 {hawk.lower_ascii()} 18")
-    expect is_true_within(limit, () => all_show(6, lines + ["total 270"]))
+    expect is_true_within(limit, () => all_have(6, lines + ["total 270"]))
 
     enter("ann", "correct 2026-09-15 osprey 1")
-    expect is_true_within(15m, () => all_show(6, ["2026-09-15 osprey 16", "total 268"]))
+    expect is_true_within(15m, () => all_have(6, ["2026-09-15 osprey 16", "total 268"]))
   })
 }
 
@@ -198,7 +203,7 @@ test "news crosses a slow channel while five of eight are off, and reaches one t
     expect osprey_reaches(3, 15m)
 
     switch_on(3, 8, lineup: lineup)
-    expect is_true_within(15m, () => all_show(4, ["total 1351"]))
+    expect is_true_within(15m, () => all_have(4, ["total 1351"]))
   })
 }
 
@@ -228,18 +233,18 @@ test "eight devices on fast links are quick, also when one comes back after an h
     enter("hal", "add 2026-09-15 merlin 2")
     wait(1h)
     heal_network()
-    expect is_true_within(2m, () => all_show(8, ["total 1353"]))
+    expect is_true_within(2m, () => all_have(8, ["total 1353"]))
   })
 }
 
 test "seven neighbors on links with a long delay don't have to wait for each other" {
   with_channel(Conditions { delay: 30s }, () => {
-    for name in names[1..] { start_peer(name, []) }
+    for name in names[1..] { start_peer(name) }
 
     switch_on(0, 8)
     wait(1m * each(0..4))
     enter("ann", "add 2026-09-15 osprey 3")
-    expect is_true_within(7m, () => all_show(8, ["total 3"]))
+    expect is_true_within(7m, () => all_have(8, ["total 3"]))
   })
 }
 
@@ -247,7 +252,7 @@ test "a peer with no news takes at most an eighth of the channel, whether or not
   count = each(3..=8)
   answering = each(0, 1, count - 1)
   with_channel(channel.slow, () => {
-    for name in names[1..1 + answering] { start_peer(name, []) }
+    for name in names[1..1 + answering] { start_peer(name) }
 
     switch_on(0, count)
     wait(5m)
@@ -265,7 +270,7 @@ test "eight devices that all close a day at once have all heard in 14 minutes" {
     hand_out_everyones_day(lineup.name_size)
     switch_all_on(8, lineup: lineup)
     wait(each(1s, 5m))
-    expect all_show(8, ["total 120"])
+    expect all_have(8, ["total 120"])
 
     for name in names { enter(name, "close 2026-09-15") }
 
@@ -307,7 +312,7 @@ fn expect_no_jam(crowd: Crowd) {
     expect is_true_within(limit, () => {
       // The devices never make the queue much longer than the other traffic did.
       expect Air.longest_queue() < crowd.held + 5m
-      all_show(on, lines)
+      all_have(on, lines)
     })
 
     // The queue has to go, and stay away.
@@ -357,7 +362,7 @@ test "calls that were held up take a peer's share of the channel, however often 
 ) {
   set_time_limit(120s)
   with_channel(Conditions { ..channel.slow, percent_repeated: 100, copies }, () => {
-    for name in names[1..count] { start_peer(name, []) }
+    for name in names[1..count] { start_peer(name) }
 
     switch_on(0, count)
     wait(1m)
@@ -432,7 +437,7 @@ test "eight devices' backlogs cross one slow channel, even with the longest dela
   with_channel(conditions, () => {
     count_apart(8, days, birds: 1)
     switch_all_on(8)
-    expect is_true_within(limit, () => all_show(8, ["total {8 * 15 * days}"]))
+    expect is_true_within(limit, () => all_have(8, ["total {8 * 15 * days}"]))
   })
 }
 
@@ -479,7 +484,7 @@ test "news crosses a slow channel that's only ever up for a short while" {
     enter("ann", "add 2026-09-15 osprey 1")
     conditions = Conditions { ..channel.slow, delay }
     expect is_true_within_contacts(contacts, conditions, contact, apart: 5m, () => {
-      all_show(count, ["total 1351"])
+      all_have(count, ["total 1351"])
     })
   })
 }
@@ -512,7 +517,7 @@ test "short contacts add up, on any link, whoever asks and wherever the news is"
       Conditions { bits_per_second, delay },
       contact: 45s + delay * 5,
       apart: 1m * minutes_apart,
-      () => all_show(2, ["total 1353"]),
+      () => all_have(2, ["total 1353"]),
     )
   })
 }
@@ -566,7 +571,7 @@ test "news takes no longer than README.md says, with ordinary names and with the
   (name_size, limit) = each((ordinary_name, time), (longest_name, time * 2))
   with_channel(channel.slow, () => {
     total = news.begin(count, Lineup { name_size, shuffle_seed: 1 })
-    expect is_true_within(limit, () => all_show(count, ["total {total}"]))
+    expect is_true_within(limit, () => all_have(count, ["total {total}"]))
   })
 }
 
@@ -578,6 +583,6 @@ test "eight devices in a chain or a ring swap a day's tallies as soon as README.
   with_channel(channel.slow, () => {
     count_apart(8, days: 1, birds: 1, name_size: name_size)
     switch_all_on(8, naming: naming, lineup: lineup)
-    expect is_true_within(limit, () => all_show(8, ["total 120"]))
+    expect is_true_within(limit, () => all_have(8, ["total 120"]))
   })
 }

@@ -20,7 +20,7 @@ fn set_zone(device: Str, name: Str) { host(device).write_file("/etc/localtime", 
 // Ann's zone is UTC, and her clock shows 10:00 on 2026-09-15.
 fn with_ann(scene: fn()) {
   scenarios.run(main.main, autostart: false, () => {
-    start_peer("ann", [])
+    start_peer("ann")
     wait(1s)
     set_clock("ann", "2026-09-15T10:00:00Z")
     scene()

@@ -3,40 +3,27 @@ import random
 import server/scenarios { becomes_true, heal_network, host, partition, wait }
 import ./bad_radio
 import ./main
-import ./ridge { advised_id, pass, status_at }
-import ./samples
+import ./ridge {
+  advised_id, back_up, day_lines_at, enter, pass, restore, serve_line, start_peer, start_peer_as,
+  status_at,
+}
 
 with scenarios
 
 const names: [Str] = ["ann", "bo", "cy"]
 
-fn start_peer(name: Str, neighbors: [Str], key: Str = samples.test_key) {
-  flags = neighbors.map(other => " --neighbor {other}:7400").join("")
-  host(name).start_service("RIDGE_KEY={key} serve --observer {name} --listen 0.0.0.0:7400{flags}")
-}
-
 // Ann and Cy can only reach each other through Bo, who names no neighbors of his own.
 fn with_ridge(scene: fn()) {
   scenarios.run(main.main, autostart: false, () => {
-    start_peer("bo", [])
-    start_peer("ann", ["bo"])
-    start_peer("cy", ["bo"])
+    start_peer("bo")
+    start_peer("ann", ["bo:7400"])
+    start_peer("cy", ["bo:7400"])
     wait(1s)
     scene()
   })
 }
 
-fn enter(name: Str, command: Str) { expect host(name).run_command(command).exit_code == 0 }
-
-// Returns the lines for each day and species, as in "2026-09-15 osprey 3".
-fn totals_at(name: Str) -> List<Text> {
-  result = host(name).run_command("totals")
-  expect result.exit_code == 0
-  lines = result.stdout.lines().filter(line => line.starts_with("20"))
-  lines.map(line => line.words().list().join(" "))
-}
-
-fn all_show(expected: List<Text>) -> Bool { names.all(name => totals_at(name) == expected) }
+fn all_show(expected: List<Text>) -> Bool { names.all(name => day_lines_at(name) == expected) }
 
 fn all_settle_on(expected: List<Text>) {
   wait(25s)
@@ -62,7 +49,7 @@ test "a device that comes back with an old, higher count takes the correction, w
     host("ann").move_clock(-9000h)
     enter("ann", "correct 2026-09-15 osprey 5")
     wait(25s)
-    expect totals_at("cy") == ["2026-09-15 osprey 50"]
+    expect day_lines_at("cy") == ["2026-09-15 osprey 50"]
 
     // Bo has to pass the correction on without Ann.
     heal_network()
@@ -81,8 +68,8 @@ test "entries after a power failure count, as do those before it" {
     for name in names { host(name).start() }
 
     enter("ann", "add 2026-09-15 osprey 1")
-    expect totals_at("ann") == ["2026-09-15 osprey 51"]
-      and totals_at("cy") == ["2026-09-15 osprey 50"]
+    expect day_lines_at("ann") == ["2026-09-15 osprey 51"]
+      and day_lines_at("cy") == ["2026-09-15 osprey 50"]
     heal_network()
     all_settle_on(["2026-09-15 osprey 51"])
   })
@@ -93,21 +80,14 @@ test "entries count on a device that has lost its disk, or gone back to a backup
   has_backup = each(true, false)
   with_ridge(() => {
     enter("ann", "add 2026-09-15 osprey 2")
-    host("ann").send_sigterm()
-    backup = host("ann").edit_disk(disk => copy disk.files)
-    host("ann").start()
+    backup = back_up("ann")
     enter("ann", "add 2026-09-15 osprey 48")
     all_settle_on(["2026-09-15 osprey 50"])
 
     partition([host("ann")])
-    host("ann").send_sigterm()
-    host("ann").edit_disk(disk => {
-      disk.files = if has_backup { copy backup } else { Map() }
-    })
-
-    host("ann").start()
+    restore("ann", if has_backup { backup } else { Map() })
     enter("ann", "add 2026-09-15 osprey 1")
-    expect totals_at("ann") == ["2026-09-15 osprey {if has_backup { 3 } else { 1 }}"]
+    expect day_lines_at("ann") == ["2026-09-15 osprey {if has_backup { 3 } else { 1 }}"]
 
     heal_network()
     all_settle_on(["2026-09-15 osprey 51"])
@@ -117,16 +97,12 @@ test "entries count on a device that has lost its disk, or gone back to a backup
 test "a correction withdraws only the birds that its device has heard of" {
   with_ridge(() => {
     enter("ann", "add 2026-09-15 osprey 20")
-    host("ann").send_sigterm()
-    backup = host("ann").edit_disk(disk => copy disk.files)
-    host("ann").start()
+    backup = back_up("ann")
     enter("ann", "add 2026-09-15 osprey 30")
     all_settle_on(["2026-09-15 osprey 50"])
 
     partition([host("ann")])
-    host("ann").send_sigterm()
-    host("ann").edit_disk(disk => { disk.files = copy backup })
-    host("ann").start()
+    restore("ann", backup)
     enter("ann", "correct 2026-09-15 osprey 5")
     heal_network()
     all_settle_on(["2026-09-15 osprey 35"])
@@ -153,8 +129,8 @@ test "a backlog of many packets crosses in both directions" {
 
 test "a neighbor that never answers, or has another key, holds nobody up and changes nothing" {
   with_ridge(() => {
-    start_peer("rival", ["bo"], key: "the-key-of-another-ridge")
-    start_peer("di", ["nowhere", "rival", "bo"])
+    host("rival").start_service(serve_line("rival", ["bo:7400"], key: "the-key-of-another-ridge"))
+    start_peer("di", ["nowhere:7400", "rival:7400", "bo:7400"])
     enter("rival", "add 2026-09-15 osprey 1000")
     enter("di", "add 2026-09-15 osprey 2")
     expect becomes_true(7s, () => all_show(["2026-09-15 osprey 2"]))
@@ -164,9 +140,10 @@ test "a neighbor that never answers, or has another key, holds nobody up and cha
 
 test "a neighbor that's back after an hour is heard from in 30 seconds, or in 45 if it's one of two" {
   set_time_limit(120s)
-  (neighbors, limit) = each<(List<Str>, Duration)>((["bo"], 30s), (["bo", "cy"], 45s))
+  (neighbors, limit) =
+    each<(List<Text>, Duration)>((["bo:7400"], 30s), (["bo:7400", "cy:7400"], 45s))
   scenarios.run(main.main, autostart: false, () => {
-    for name in ["bo", "cy"] { start_peer(name, []) }
+    for name in ["bo", "cy"] { start_peer(name) }
 
     start_peer("ann", neighbors)
     wait(10s)
@@ -174,7 +151,7 @@ test "a neighbor that's back after an hour is heard from in 30 seconds, or in 45
     enter("bo", "add 2026-09-15 merlin 3")
     pass(1h + 7s * each(0..6))
     heal_network()
-    expect becomes_true(limit, () => totals_at("ann") == ["2026-09-15 merlin 3"])
+    expect becomes_true(limit, () => day_lines_at("ann") == ["2026-09-15 merlin 3"])
   })
 }
 
@@ -206,8 +183,8 @@ test "all that a peer has saved reaches a neighbor that can save it, whoever has
 ) {
   set_time_limit(120s)
   scenarios.run(main.main, autostart: false, () => {
-    start_peer("ann", if asker is :bo { [] } else { ["bo"] })
-    start_peer("bo", if asker is :ann { [] } else { ["ann"] })
+    start_peer("ann", if asker is :bo { [] } else { ["bo:7400"] })
+    start_peer("bo", if asker is :ann { [] } else { ["ann:7400"] })
     var expected = enter_share("ann", holders, :both)
     wait(10s)
 
@@ -216,7 +193,7 @@ test "all that a peer has saved reaches a neighbor that can save it, whoever has
     if is_anns_disk_full { host("ann").set_disk_fault(:full) }
     heal_network()
     wait(1m)
-    expect totals_at("bo") == expected.sorted()
+    expect day_lines_at("bo") == expected.sorted()
   })
 }
 
@@ -255,11 +232,9 @@ test "random entries and power failures settle, though packets are lost, repeate
   var rng = random.new(each(0..8))
   scenarios.run(main.main, autostart: false, other_programs: _ => bad_radio.run(), () => {
     for i, name in names {
-      next = if names.get(i + 1) is some(other) { " --neighbor {other}:7500" } else { "" }
+      next: List<Text> = if names.get(i + 1) is some(other) { ["{other}:7500"] } else { [] }
       host(name).start_service("", program: "radio")
-      host(name).start_service(
-        "RIDGE_KEY={samples.test_key} serve --observer {name} --listen 127.0.0.1:7400{next}"
-      )
+      host(name).start_service(serve_line(name, next, listen: "127.0.0.1:7400"))
     }
 
     // Each observer's count of each species, as they would keep it on paper.
@@ -360,9 +335,7 @@ test "a late entry opens the day on every device, until it's closed again" {
 
 test "two devices' closings don't add up to one" {
   with_ridge(() => {
-    host("spare").start_service(
-      "RIDGE_KEY={samples.test_key} serve --observer Ann --listen 0.0.0.0:7400 --neighbor ann:7400"
-    )
+    start_peer_as("spare", "Ann", ["ann:7400"])
     partition([host("spare")])
     for (name, birds) in [("ann", 5), ("spare", 2)] {
       enter(name, "add 2026-09-15 osprey {birds}")
@@ -381,16 +354,12 @@ test "two devices' closings don't add up to one" {
 test "a day that's closed after a backup was restored opens when the later entries turn up" {
   with_ridge(() => {
     enter("ann", "add 2026-09-15 osprey 20")
-    host("ann").send_sigterm()
-    backup = host("ann").edit_disk(disk => copy disk.files)
-    host("ann").start()
+    backup = back_up("ann")
     enter("ann", "add 2026-09-15 osprey 30")
     all_settle_on_ann(50, "open")
 
     partition([host("ann")])
-    host("ann").send_sigterm()
-    host("ann").edit_disk(disk => { disk.files = copy backup })
-    host("ann").start()
+    restore("ann", backup)
     enter("ann", "close 2026-09-15")
     expect status_at("ann") == ["2026-09-15 ann 20 closed", "1 of 1 closed"]
     heal_network()

@@ -96,7 +96,7 @@ test "a backlog crosses a link on which small packets overtake large ones" {
 test "a slow neighbor doesn't hold up a fast one" {
   with_radio(ann_names: [bo_by_radio, "cy:7400"], () => {
     enter_backlog()
-    start_peer("cy", [])
+    start_peer("cy")
     Air.set(channel.slow)
     wait(1m)
     enter("ann", "add 2026-09-20 merlin 1")
@@ -342,7 +342,7 @@ test "however many neighbors a peer had on a slow channel, it's soon in step wit
   set_time_limit(120s)
   with_radio(ann_names: List.filled_by(count, n => "air:{7501 + n}"), () => {
     enter_backlog()
-    for name in ["cy", "di"] { start_peer(name, []) }
+    for name in ["cy", "di"] { start_peer(name) }
 
     Air.set(channel.slow)
     wait(1s * seconds_up)

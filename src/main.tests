@@ -5,6 +5,7 @@ import server/scenarios {
   checkpoint, kill, power_loss, send_sigterm, set_disk_fault, start, udp_connect_to, udp_listen_at,
   write_bytes,
 }
+import ./ridge { serve_line }
 import ./samples { ospreys }
 import ./spans
 import ./state { Answer, Entry }
@@ -15,8 +16,11 @@ import ./wire { Envelope, Reply, Request }
 
 with scenarios
 
+// A scene waits for port 8090, so that's the local one.
+const serve_ann = serve_line("Ann") + " --local 8090"
+
 fn with_peer(scene: fn()) {
-  scenarios.run(main, settings: samples.anns_settings, () => {
+  scenarios.run(main, settings: serve_ann.words().list(), () => {
     udp_connect_to("local", 8090)
     udp_connect_to("radio", 7400)
     scene()
@@ -291,7 +295,8 @@ fn reply_to_peer(reply: [u8]) -> Envelope {
 }
 
 test "a neighbor's reply counts only if it's signed, and answers the request" {
-  scenarios.run(main, settings: samples.anns_settings + ["--neighbor", "127.0.0.1:9000"], () => {
+  settings = serve_ann.words().list() + ["--neighbor", "127.0.0.1:9000"]
+  scenarios.run(main, settings: settings, () => {
     udp_connect_to("radio", 7400)
     udp_listen_at("neighbor", 9000)
 

@@ -8,7 +8,7 @@ with scenarios
 // Ann has 5 ospreys.
 fn with_ann(scene: fn()) {
   scenarios.run(main.main, autostart: false, () => {
-    start_peer("ann", [])
+    start_peer("ann")
     enter("ann", "add 2026-09-15 osprey 5")
     scene()
   })

@@ -20,16 +20,48 @@ pub const hawks: [Str] = [
   "Northern Goshawk",
 ]
 
-// An observer has their device's name, filled out to at least this size.
-pub fn observer_at(device: Str, name_size: Size) -> Text { device.pad_end(name_size, 'x') }
+// ## Peers
 
-pub fn start_peer(name: Str, neighbors: [Text], name_size: Size = 0) {
-  observer = observer_at(name, name_size)
+// Returns the command that starts a peer. An observer's name needs quotes if it has a space.
+pub fn serve_line(
+  observer: Str,
+  neighbors: [Text] = [],
+  listen: Str = "0.0.0.0:7400",
+  key: Str = samples.test_key,
+) -> Text {
   flags = neighbors.map(other => " --neighbor {other}").join("")
-  host(name).start_service(
-    "RIDGE_KEY={samples.test_key} serve --observer {observer} --listen 0.0.0.0:7400{flags}"
-  )
+  "RIDGE_KEY={key} serve --observer {observer} --listen {listen}{flags}"
 }
+
+// The observer has their device's name.
+pub fn start_peer(device: Str, neighbors: [Text] = []) { start_peer_as(device, device, neighbors) }
+
+pub fn start_peer_as(device: Str, observer: Str, neighbors: [Text] = []) {
+  host(device).start_service(serve_line("'{observer}'", neighbors))
+}
+
+pub type Files = Map<Text, List<u8>>
+
+pub fn stop_and_copy_files(device: Str) -> Files {
+  host(device).send_sigterm()
+  host(device).edit_disk(disk => copy disk.files)
+}
+
+// Stops the peer for a backup, and starts it again.
+pub fn back_up(device: Str) -> Files {
+  files = stop_and_copy_files(device)
+  host(device).start()
+  files
+}
+
+// Starts the peer again with just these files.
+pub fn restore(device: Str, backup: Files) {
+  host(device).send_sigterm()
+  host(device).edit_disk(disk => { disk.files = copy backup })
+  host(device).start()
+}
+
+// ## Commands
 
 pub fn enter(name: Str, command: Str) { expect host(name).run_command(command).exit_code == 0 }
 
@@ -47,6 +79,11 @@ pub fn totals_at(name: Str, options: Str = "") -> List<Text> {
   result.stdout.lines().map(line => line.words().list().join(" "))
 }
 
+// Returns just the totals' lines for each day and species.
+pub fn day_lines_at(name: Str) -> List<Text> {
+  totals_at(name).filter(line => line.starts_with("20"))
+}
+
 // Returns lines such as "2026-09-15 ann 3 open" and "0 of 1 closed".
 pub fn status_at(name: Str, options: Str = "") -> List<Text> {
   result = host(name).run_command("status {options}")
@@ -55,6 +92,8 @@ pub fn status_at(name: Str, options: Str = "") -> List<Text> {
   expect result.exit_code == if is_ready { 0 } else { 4 }
   lines
 }
+
+// ## Time
 
 // Unlike one long wait, this skips none of the peers' turns.
 pub fn pass(time: Duration) {

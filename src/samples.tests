@@ -27,15 +27,3 @@ pub fn spell(name: Str, spelling: Spelling) -> Text {
 }
 
 pub const test_key = "sixteen-or-more-bytes"
-
-// Starts Ann's peer. A scene waits for port 8090, so that's the local one.
-pub const anns_settings: [Str] = [
-  "RIDGE_KEY={test_key}",
-  "serve",
-  "--observer",
-  "Ann",
-  "--local",
-  "8090",
-  "--listen",
-  "0.0.0.0:7400",
-]

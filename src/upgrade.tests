@@ -6,7 +6,7 @@ import server/saved_state
 import server/scenarios { CommandResult, host, wait }
 import ./main
 import ./names { plain_name }
-import ./ridge { enter, start_peer, status_at, totals_at }
+import ./ridge { enter, serve_line, start_peer, start_peer_as, status_at, totals_at }
 import ./samples { spell, Spelling }
 import ./state { database, Entry, EntryKind, Outcome, State }
 import ./status
@@ -54,12 +54,6 @@ fn close_on_old_build(device: Str, observer: Str, id: Int) {
   expect host(device).run_command("'{observer}' {id}", program: "old").exit_code == 0
 }
 
-fn start_as(device: Str, observer: Str) {
-  host(device).start_service(
-    "RIDGE_KEY={samples.test_key} serve --observer '{observer}' --listen 0.0.0.0:7400"
-  )
-}
-
 fn confirmed(species: Str, birds: Int) -> CommandResult {
   CommandResult { stdout: "your count of {species} on 2026-09-15 is {birds}\n" }
 }
@@ -72,7 +66,7 @@ test "a species that was saved with two kinds of space is one count" {
   with_devices(() => {
     add_on_old_build("ann", "ann", "bald\u{a0}eagle", 40, id: 7)
     add_on_old_build("ann", "ann", "bald eagle", 3, id: 8)
-    start_peer("ann", [])
+    start_peer("ann")
     ann = host("ann")
     expect totals_at("ann") == only("bald eagle", 43)
 
@@ -94,7 +88,7 @@ test "a species that was saved with two kinds of space is one count" {
 test "an observer whose name was saved with a wide space keeps her count" {
   with_devices(() => {
     add_on_old_build("mei", "mei\u{3000}sato", "osprey", 120, id: 1)
-    start_as("mei", "Mei\u{3000}Sato")
+    start_peer_as("mei", "Mei\u{3000}Sato")
     for name in ["mei sato", "Mei\u{3000}Sato"] {
       expect totals_at("mei", "--observer '{name}'") == only("osprey", 120)
     }
@@ -110,7 +104,7 @@ test "names are the same whichever peer passed them on" {
     add_on_old_build("ann", "ann", "bald\u{a0}eagle", 40, id: 1)
     add_on_old_build("ann", "ann", "bald eagle", 3, id: 2)
     add_on_old_build("bo", "bo", "bald\u{a0}eagle", 2, id: 3)
-    start_peer("bo", [])
+    start_peer("bo")
     start_peer("ann", ["bo:7400"])
     wait(1m)
     for device in ["ann", "bo"] { expect totals_at(device) == only("bald eagle", 45) }
@@ -136,7 +130,7 @@ test "saved names lose what can't be seen, and are a question mark if that's all
       add_on_old_build("ann", "ann", species, birds, id)
     }
 
-    start_peer("ann", [])
+    start_peer("ann")
     expect totals_at("ann") == ["2026-09-15 ? 6", "2026-09-15 osprey 12", "total 18"]
     enter("ann", "correct 2026-09-15 '?' 0")
     enter("ann", "correct 2026-09-15 osprey 6")
@@ -147,7 +141,7 @@ test "saved names lose what can't be seen, and are a question mark if that's all
 test "an observer whose saved name can't be seen corrects her count as a question mark" {
   with_devices(() => {
     add_on_old_build("ann", "\u{200b}", "osprey", 5, id: 1)
-    start_as("ann", "?")
+    start_peer_as("ann", "?")
     expect totals_at("ann", "--observer '?'") == only("osprey", 5)
     expect host("ann").run_command("correct 2026-09-15 osprey 2") == confirmed("osprey", 2)
   })
@@ -156,7 +150,7 @@ test "an observer whose saved name can't be seen corrects her count as a questio
 test "a closing covers what an older build saved, however the observer's name was spelled" {
   with_devices(() => {
     add_on_old_build("mei", "mei\u{3000}sato", "bald\u{a0}eagle", 120, id: 1)
-    start_as("mei", "Mei Sato")
+    start_peer_as("mei", "Mei Sato")
     enter("mei", "add 2026-09-15 osprey 3")
     expect status_at("mei") == ["2026-09-15 mei sato 123 open", "0 of 1 closed"]
     expect host("mei").run_command("close 2026-09-15 --id 1").exit_code == 1
@@ -175,7 +169,7 @@ const buzzards: List<Text> = ["2026-09-15 kizil şahin 2", "2026-09-15 şahin 7"
 
 test "Turkish names are the same in either case" {
   with_devices(() => {
-    start_as("ipek", "İpek")
+    start_peer_as("ipek", "İpek")
     for sighting in ["şahin 5", "ŞAHİN 2", "'kızıl şahin' 1", "'KIZIL ŞAHİN' 1"] {
       enter("ipek", "add 2026-09-15 {sighting}")
     }
@@ -207,7 +201,7 @@ test "Turkish names that an older build kept apart are one, and their day stays 
     }
 
     close_on_old_build("ipek", dotted_ipek, id: 4)
-    start_as("ipek", "İpek")
+    start_peer_as("ipek", "İpek")
     start_peer("bo", ["ipek:7400"])
     wait(1m)
     for device in ["ipek", "bo"] {
@@ -235,7 +229,7 @@ test "a closed day opens only if another spelling of its observer's name has bir
     add_on_old_build("ipek", dotted_ipek, "osprey", 5, id: 1)
     close_on_old_build("ipek", dotted_ipek, id: 2)
     add_on_old_build("ipek", each("ipek", "ıpek"), "osprey", birds, id: 3)
-    start_as("ipek", "İpek")
+    start_peer_as("ipek", "İpek")
     expect status_at("ipek") == lines
   })
 }
@@ -293,10 +287,8 @@ fn old_radio() -> u8 {
 test "an older peer swaps counts with those that close their days, and can close its own later" {
   scenarios.run(main.main, autostart: false, other_programs: _ => old_radio(), () => {
     radio = host("bo").start_command("", program: "old")
-    old_peer = host("bo").start_command(
-      "RIDGE_KEY={samples.test_key} serve --observer bo --listen 127.0.0.1:7500"
-        + " --neighbor ann:7400 --neighbor cy:7400"
-    )
+    old_peer =
+      host("bo").start_command(serve_line("bo", ["ann:7400", "cy:7400"], listen: "127.0.0.1:7500"))
     start_peer("ann", ["bo:7400", "cy:7400"])
     start_peer("cy", ["ann:7400", "bo:7400"])
     enter("ann", "add 2026-09-15 osprey 5")
