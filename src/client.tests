@@ -1,31 +1,22 @@
 // These tests type commands on a simulated device that runs the real peer.
-import server/scenarios {
-  CommandResult, host, kill, run_command, set_disk_fault, start, start_command,
+import server/scenarios { CommandResult, host }
+import ./ridge {
+  advised_id, closed_with, confirmed, hawks, only_ann, reopened, serve_line, start_peer, with_ann,
 }
-import ./main
-import ./ridge { serve_line, start_peer }
 import ./samples
 import ./tally
 
 with scenarios
 
-fn with_peer(scene: fn()) {
-  serve = serve_line("Ann") + " --local 8090"
-  scenarios.run(main.main, settings: serve.words().list(), scene)
-}
-
-fn hawks(arguments: Str) -> CommandResult { run_command("--local 8090 {arguments}") }
-
 test "entries show in the totals, by day and by species" {
-  with_peer(() => {
+  with_ann(() => {
     expect hawks("totals").stdout == "total    0\n"
-    expect hawks("add 2026-09-16 osprey 12").stdout == "your count of osprey on 2026-09-16 is 12\n"
+    expect hawks("add 2026-09-16 osprey 12") == confirmed("osprey", 12, day: "2026-09-16")
     for entry in ["add 2026-09-15 OSPREY 3", "add 2026-09-16 merlin 4", "add 2026-09-16 merlni 1"] {
       expect hawks(entry).exit_code == 0
     }
 
-    expect hawks("correct 2026-09-16 merlni 0").stdout
-      == "your count of merlni on 2026-09-16 is 0\n"
+    expect hawks("correct 2026-09-16 merlni 0") == confirmed("merlni", 0, day: "2026-09-16")
     expect hawks("totals").stdout == """
       2026-09-15  osprey   3
       2026-09-16  merlin   4
@@ -42,7 +33,7 @@ test "entries show in the totals, by day and by species" {
 }
 
 test "totals that take several packets are all printed" {
-  with_peer(() => {
+  with_ann(() => {
     for n in 1..=30 { expect hawks("add 2026-09-15 hawk-{n} {n}").exit_code == 0 }
 
     lines = copy hawks("totals").stdout
@@ -51,15 +42,27 @@ test "totals that take several packets are all printed" {
 }
 
 test "anyone can ask a peer for its totals, with no key and no peer of their own" {
-  with_peer(() => {
+  with_ann(() => {
     expect hawks("add 2026-09-15 osprey 3").exit_code == 0
-    expect host("visitor").run_command("RIDGE_KEY= totals --from server:7400").stdout
+    expect host("visitor").run_command("RIDGE_KEY= totals --from ann:7400").stdout
       == "2026-09-15  osprey  3\ntotal               3\n"
   })
 }
 
+test "every command reaches the peer at the port that --local gives" {
+  with_ann(() => {
+    host("ann").start_service("{serve_line("bo", listen: "0.0.0.0:7410")} --local 7411 --data bo")
+    expect hawks("--local 7411 add 2026-09-15 osprey 3") == confirmed("osprey", 3)
+    expect hawks("--local 7411 correct 2026-09-15 osprey 2") == confirmed("osprey", 2)
+    expect hawks("--local 7411 close 2026-09-15") == closed_with(2)
+    expect hawks("--local 7411 totals").stdout == "2026-09-15  osprey  2\ntotal               2\n"
+    expect hawks("--local 7411 status").stdout == "2026-09-15  bo  2  closed\n1 of 1 closed\n"
+    expect hawks("status").stdout == "0 of 0 closed\n"
+  })
+}
+
 test "a peer doesn't start with a missing or short key" {
-  with_peer(() => {
+  with_ann(() => {
     key = each("", "fifteen-letters")
     refused = host("bo").run_command(serve_line("bo", key: key))
     expect refused.exit_code == 2 and refused.stderr.contains("RIDGE_KEY")
@@ -67,7 +70,7 @@ test "a peer doesn't start with a missing or short key" {
 }
 
 test "a bad entry is refused, and changes nothing" {
-  with_peer(() => {
+  with_ann(() => {
     expect hawks("add 2026-09-15 osprey 3").exit_code == 0
     for bad in ["2026-02-30 osprey 1", "2026-09-15 osprey -1", "2026-09-15 {"x".repeat(65)} 1"] {
       expect hawks("add {bad}").exit_code == 2
@@ -80,25 +83,23 @@ test "a bad entry is refused, and changes nothing" {
 }
 
 test "an entry that isn't confirmed can be repeated by its id, and counts once" {
-  with_peer(() => {
+  with_ann(() => {
     is_down = each(true, false)
-    if is_down { kill() } else { set_disk_fault(:full) }
+    if is_down { host("ann").kill() } else { host("ann").set_disk_fault(:full) }
     lost = hawks("add 2026-09-15 osprey 3")
     expect lost.exit_code == 3
-    if is_down { start([]) } else { set_disk_fault(:ok) }
+    if is_down { host("ann").start() } else { host("ann").set_disk_fault(:ok) }
 
-    (_, advice) = lost.stderr.cut_text("--id ")
-    (id, _) = (advice else "").cut(',')
     for _ in 0..2 {
-      expect hawks("add 2026-09-15 osprey 3 --id {id}").stdout.ends_with(" is 3\n")
+      expect hawks("add 2026-09-15 osprey 3 {advised_id(lost.stderr)}").stdout.ends_with(" is 3\n")
     }
   })
 }
 
 test "a confirmed entry succeeds though its output is lost, and is confirmed on standard error" {
-  with_peer(() => {
+  with_ann(() => {
     for (verb, birds) in [("add", 5), ("correct", 3)] {
-      command = start_command("--local 8090 {verb} 2026-09-15 osprey {birds}")
+      command = host("ann").start_command("{verb} 2026-09-15 osprey {birds}")
       command.close_output()
       expect command.wait_for_exit(20s) == 0
       expect command.stderr() == "your count of osprey on 2026-09-15 is {birds}\n"
@@ -109,8 +110,8 @@ test "a confirmed entry succeeds though its output is lost, and is confirmed on 
 }
 
 test "a command gives up after about 12 seconds" {
-  with_peer(() => {
-    kill()
+  with_ann(() => {
+    host("ann").kill()
     began = scenarios.now()
     expect hawks(each("totals", "status", "close 2026-09-15", "add 2026-09-15 osprey 3")).exit_code
       == 3
@@ -120,7 +121,7 @@ test "a command gives up after about 12 seconds" {
 
 test "a name is the same whichever kind of space is in it" {
   space = each("\u{a0}", "\u{2009}", "\u{202f}", "\u{3000}", " \u{a0}")
-  with_peer(() => {
+  with_ann(() => {
     expect hawks("add 2026-09-15 \"bald{space}eagle\" 50").exit_code == 0
     expect hawks("correct 2026-09-15 \"bald eagle\" 5").exit_code == 0
     expect hawks("totals").stdout == "2026-09-15  bald eagle  5\ntotal                   5\n"
@@ -128,28 +129,25 @@ test "a name is the same whichever kind of space is in it" {
 }
 
 test "characters that can't be seen are no part of a name" {
-  with_peer(() => {
-    expect hawks("add 2026-09-15 osprey 5").stdout == "your count of osprey on 2026-09-15 is 5\n"
+  with_ann(() => {
+    expect hawks("add 2026-09-15 osprey 5") == confirmed("osprey", 5)
     for (pasted, count) in [
       ("osprey\u{200b}", 12),
       ("\u{feff}osprey", 19),
       ("os\u{ad}prey", 26),
       ("osprey\u{1}", 33),
     ] {
-      expect hawks("add 2026-09-15 '{pasted}' 7").stdout
-        == "your count of osprey on 2026-09-15 is {count}\n"
+      expect hawks("add 2026-09-15 '{pasted}' 7") == confirmed("osprey", count)
     }
 
     expect hawks("totals").stdout == "2026-09-15  osprey  33\ntotal               33\n"
-    expect hawks("add 2026-09-15 'a\u{1b}[2Jb' 1").stdout
-      == "your count of a[2jb on 2026-09-15 is 1\n"
-    expect hawks("add 2026-09-15 'bald\teagle' 1").stdout
-      == "your count of bald eagle on 2026-09-15 is 1\n"
+    expect hawks("add 2026-09-15 'a\u{1b}[2Jb' 1") == confirmed("a[2jb", 1)
+    expect hawks("add 2026-09-15 'bald\teagle' 1") == confirmed("bald eagle", 1)
   })
 }
 
 test "a name's size is that of what can be seen" {
-  with_peer(() => {
+  with_ann(() => {
     for blank in ["\u{200b}", "\u{1} \u{ad}"] {
       expect hawks("add 2026-09-15 '{blank}' 1").exit_code == 2
     }
@@ -160,8 +158,7 @@ test "a name's size is that of what can be seen" {
 
     longest = "x".repeat(64)
     expect hawks("add 2026-09-15 '{longest}\u{200b}' 1").exit_code == 0
-    expect hawks("add 2026-09-15 {longest} 1").stdout
-      == "your count of {longest} on 2026-09-15 is 2\n"
+    expect hawks("add 2026-09-15 {longest} 1") == confirmed(longest, 2)
   })
 }
 
@@ -175,12 +172,12 @@ test "a doubled option is mistyped, and the command does nothing" {
     ("add 2026-09-15 osprey 1 --id 1 --id 2", "--id"),
     ("close 2026-09-15 --id=1 --id=1", "--id"),
     ("correct 2026-09-15 osprey 0 --id 1 --id 1", "--id"),
-    ("status --from server:7400 --from server:7400", "--from"),
-    ("totals --from server:7400 --from server:7400", "--from"),
-    ("--local 8090 add 2026-09-15 osprey 1", "--local"),
-    ("add 2026-09-15 osprey 1 --local 8090", "--local"),
+    ("status --from ann:7400 --from ann:7400", "--from"),
+    ("totals --from ann:7400 --from ann:7400", "--from"),
+    ("--local 7401 --local 7401 add 2026-09-15 osprey 1", "--local"),
+    ("--local 7401 add 2026-09-15 osprey 1 --local 7401", "--local"),
   )
-  with_peer(() => {
+  with_ann(() => {
     refused = hawks(command)
     expect refused.exit_code == 2 and refused.stdout == "" and refused.stderr.contains(option)
     expect hawks("status").stdout == "0 of 0 closed\n"
@@ -193,7 +190,7 @@ test "a peer doesn't start with a doubled option" {
     ("--observer bo", "--observer"),
     ("--listen 0.0.0.0:7410", "--listen"),
   )
-  with_peer(() => {
+  with_ann(() => {
     peer = host("bo").start_command("{serve_line("bo")} {more}")
     expect peer.wait_for_exit(10s) == 2
     expect peer.stdout() == "" and peer.stderr().contains(option)
@@ -202,22 +199,18 @@ test "a peer doesn't start with a doubled option" {
 }
 
 test "--expect and --neighbor can be repeated" {
-  with_peer(() => {
+  with_ann(() => {
     expect hawks("status --day 2026-09-15 --expect bo --expect di").stdout
       == "2026-09-15  bo  0  no news\n2026-09-15  di  0  no news\n0 of 2 closed\n"
-    start_peer("bo", ["server:7400", "server:7410"])
+    start_peer("bo", ["ann:7400", "ann:7410"])
     expect host("bo").run_command("totals").exit_code == 0
   })
 }
 
 // ## Closing a day
 
-fn closed_with(birds: Int) -> CommandResult {
-  CommandResult { stdout: "you closed 2026-09-15 with a count of {birds}\n" }
-}
-
 test "a closing adds up all of the day's species, and changes no total" {
-  with_peer(() => {
+  with_ann(() => {
     expect hawks("close 2026-09-15") == closed_with(0)
     expect hawks("totals").stdout == "total    0\n"
     for entry in ["2026-09-15 osprey 3", "2026-09-15 closed 120", "2026-09-14 osprey 4"] {
@@ -233,38 +226,27 @@ test "a closing adds up all of the day's species, and changes no total" {
 }
 
 test "a closing that isn't confirmed can be repeated by its id" {
-  with_peer(() => {
+  with_ann(() => {
     is_down = each(true, false)
-    if is_down { kill() } else { set_disk_fault(:full) }
+    if is_down { host("ann").kill() } else { host("ann").set_disk_fault(:full) }
     lost = hawks("close 2026-09-15 --id 7")
     expect lost.exit_code == 3 and lost.stderr.contains("--id 7,")
-    if is_down { start([]) } else { set_disk_fault(:ok) }
+    if is_down { host("ann").start() } else { host("ann").set_disk_fault(:ok) }
 
     expect hawks("close 2026-09-15 --id 7") == closed_with(0)
   })
 }
 
-fn only_ann(birds: Int, word: Str) -> CommandResult {
-  (closed, exit_code) = if word == "closed" { (1, 0) } else { (0, 4) }
-  CommandResult { stdout: "2026-09-15  ann  {birds}  {word}\n{closed} of 1 closed\n", exit_code }
-}
-
-fn osprey_count(birds: Int, stderr: Str = "") -> CommandResult {
-  CommandResult { stdout: "your count of osprey on 2026-09-15 is {birds}\n", stderr }
-}
-
-const open_again = "2026-09-15 is open again\n"
-
 test "a day stays closed until one of its counts changes, and is then open until it's closed again" {
-  with_peer(() => {
+  with_ann(() => {
     expect hawks("add 2026-09-15 'broad-winged hawk' 120").exit_code == 0
-    expect hawks("add 2026-09-15 osprey 3") == osprey_count(3)
+    expect hawks("add 2026-09-15 osprey 3") == confirmed("osprey", 3)
     expect hawks("status") == only_ann(123, "open")
     before = hawks("totals")
     expect hawks("close 2026-09-15") == closed_with(123)
     expect hawks("status") == only_ann(123, "closed")
-    kill()
-    start([])
+    host("ann").kill()
+    host("ann").start()
     expect hawks("status") == only_ann(123, "closed") and hawks("totals") == before
 
     for (entry, exit_code) in [
@@ -278,31 +260,31 @@ test "a day stays closed until one of its counts changes, and is then open until
       expect hawks("status --day 2026-09-15") == only_ann(123, "closed")
     }
 
-    expect hawks("add 2026-09-15 osprey 1") == osprey_count(4, open_again)
+    expect hawks("add 2026-09-15 osprey 1") == reopened("osprey", 4)
     expect hawks("status --day 2026-09-15") == only_ann(124, "open")
-    expect hawks("correct 2026-09-15 osprey 3") == osprey_count(3)
+    expect hawks("correct 2026-09-15 osprey 3") == confirmed("osprey", 3)
     expect hawks("status --day 2026-09-15") == only_ann(123, "open")
     expect hawks("close 2026-09-15") == closed_with(123)
     expect hawks("status --day 2026-09-15") == only_ann(123, "closed")
-    expect hawks("correct 2026-09-15 osprey 2") == osprey_count(2, open_again)
+    expect hawks("correct 2026-09-15 osprey 2") == reopened("osprey", 2)
   })
 }
 
 test "an entry says that the day is open again, though a slow disk makes it send copies" {
-  with_peer(() => {
+  with_ann(() => {
     expect hawks("close 2026-09-15") == closed_with(0)
-    set_disk_fault(:slow(each(310ms, 1s, 5s)))
-    expect hawks("add 2026-09-15 osprey 1") == osprey_count(1, open_again)
+    host("ann").set_disk_fault(:slow(each(310ms, 1s, 5s)))
+    expect hawks("add 2026-09-15 osprey 1") == reopened("osprey", 1)
   })
 }
 
 test "a repeated closing gets its first answer, and closes nothing anew" {
-  with_peer(() => {
+  with_ann(() => {
     expect hawks("add 2026-09-15 osprey 5 --id 6").exit_code == 0
     expect hawks("close 2026-09-15 --id 7") == closed_with(5)
     expect hawks("add 2026-09-15 osprey 2").exit_code == 0
-    kill()
-    start([])
+    host("ann").kill()
+    host("ann").start()
     expect hawks("close 2026-09-15 --id 7") == closed_with(5)
     for other in [
       "close 2026-09-16 --id 7",
@@ -314,7 +296,7 @@ test "a repeated closing gets its first answer, and closes nothing anew" {
 
     expect hawks("status") == only_ann(7, "open")
 
-    command = start_command("--local 8090 close 2026-09-15")
+    command = host("ann").start_command("close 2026-09-15")
     command.close_output()
     expect command.wait_for_exit(20s) == 0
     expect command.stderr() == "you closed 2026-09-15 with a count of 7\n"
@@ -323,7 +305,7 @@ test "a repeated closing gets its first answer, and closes nothing anew" {
 }
 
 test "an expected observer with no line has no news, in their place by name" {
-  with_peer(() => {
+  with_ann(() => {
     expect hawks("status") == CommandResult { stdout: "0 of 0 closed\n", exit_code: 4 }
     expect hawks("add 2026-09-15 osprey 123").exit_code == 0
     expect hawks("close 2026-09-15").exit_code == 0
@@ -349,14 +331,14 @@ test "an expected observer with no line has no news, in their place by name" {
 }
 
 test "anyone can ask for the status, and one that takes several packets is all printed" {
-  with_peer(() => {
+  with_ann(() => {
     var expected = ""
     for year in 2001..=2050 {
       expect hawks("close {year}-09-15").exit_code == 0
       expected.add("{year}-09-15  ann  0  closed\n")
     }
 
-    expect host("visitor").run_command("RIDGE_KEY= status --from server:7400")
+    expect host("visitor").run_command("RIDGE_KEY= status --from ann:7400")
       == CommandResult { stdout: "{expected}50 of 50 closed\n" }
   })
 }

@@ -1,5 +1,5 @@
 import ./names { plain_name }
-import ./samples { first_day, ospreys, spell, Spelling }
+import ./samples { first_day, ospreys, reports_of, spell, Spelling }
 import ./state { Entry, EntryKind, State }
 import ./tally { Author, Birds }
 
@@ -7,10 +7,6 @@ const ann = Author { observer: "ann", run: 1 }
 
 fn sighting(name: Str, birds: Birds) -> Entry {
   Entry { kind: :sighting, subject: Subject { day: first_day, species: name }, birds }
-}
-
-fn reports_of(state: State) -> List<Report> {
-  state.tallies.all().to_list().map(((key, tally)) => Report { key, tally })
 }
 
 expect plain_name(species) != species

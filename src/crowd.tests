@@ -5,10 +5,10 @@ import server/scenarios { heal_network, host, partition, wait }
 import ./channel { Air, Channel, Conditions }
 import ./main
 import ./ridge {
-  enter, Files, hawks, is_true_within, pass, start_peer, start_peer_as, stop_and_copy_files,
-  status_at, totals_at,
+  enter, Files, is_true_within, pass, start_peer, start_peer_as, stop_and_copy_files, status_at,
+  totals_at,
 }
-import ./samples
+import ./samples { raptors }
 import ./tally
 
 with scenarios, Air = Channel.new()
@@ -70,7 +70,7 @@ fn saved_counts(observer: Str, first_day: Int, days: Int, birds: Int) -> Files {
   machine = "{observer}-alone"
   start_peer_as(machine, observer)
   for day in first_day..first_day + days {
-    for hawk in hawks {
+    for hawk in raptors {
       enter(machine, "add {time.Date.from_day_number(day)} \"{hawk}\" {birds}")
     }
   }
@@ -141,7 +141,7 @@ test "news crosses a slow channel that five or eight devices share" {
     expect osprey_reaches(count, for_one)
 
     for name in names[..count] {
-      for hawk in hawks[..3] { enter(name, "add 2026-09-15 \"{hawk}\" 1") }
+      for hawk in raptors[..3] { enter(name, "add 2026-09-15 \"{hawk}\" 1") }
     }
 
     expect is_true_within(for_all, () => all_have(count, [
@@ -173,7 +173,7 @@ fn expect_six_to_agree(limit: Duration, lineup: Lineup) {
   with_channel(channel.slow, () => {
     count_apart(6, days: 1, birds: 3, name_size: lineup.name_size)
     switch_all_on(6, lineup: lineup)
-    lines = hawks.map(hawk => "2026-09-15 {hawk.lower_ascii()} 18")
+    lines = raptors.map(hawk => "2026-09-15 {hawk.lower_ascii()} 18")
     expect is_true_within(limit, () => all_have(6, lines + ["total 270"]))
 
     enter("ann", "correct 2026-09-15 osprey 1")
@@ -535,7 +535,7 @@ fn News.begin(self, count: Size, lineup: Lineup) -> Int {
       wait(5m)
       (observers, entries) = if self is :one_entry { (1, 1) } else { (count, 3) }
       for name in names[..observers] {
-        for hawk in hawks[..entries] { enter(name, "add 2026-09-15 \"{hawk}\" 1") }
+        for hawk in raptors[..entries] { enter(name, "add 2026-09-15 \"{hawk}\" 1") }
       }
 
       1350 + observers * entries

@@ -3,40 +3,22 @@ import file_details
 import io
 import tzdata
 import server/scenarios { becomes_true, CommandResult, host, wait }
-import ./main
-import ./ridge { start_peer, status_at, totals_at }
+import ./ridge {
+  closed_with, confirmed, hawks, reopened, set_clock, start_peer, status_at, totals_at, with_ann,
+}
 
 with scenarios
-
-fn set_clock(device: Str, to: Str) {
-  moment = time.parse(to) else panic("a test gives a valid time")
-  host(device).move_clock(moment - host(device).run_function(() => Clock.now()))
-}
 
 fn zone_file(name: Str) -> List<u8> { tzdata.tzif(name) else panic("a test names a real zone") }
 
 fn set_zone(device: Str, name: Str) { host(device).write_file("/etc/localtime", zone_file(name)) }
 
-// Ann's zone is UTC, and her clock shows 10:00 on 2026-09-15.
-fn with_ann(scene: fn()) {
-  scenarios.run(main.main, autostart: false, () => {
-    start_peer("ann")
-    wait(1s)
-    set_clock("ann", "2026-09-15T10:00:00Z")
-    scene()
-  })
-}
-
-fn hawks(arguments: Str) -> CommandResult { host("ann").run_command(arguments) }
-
-fn says(line: Str) -> CommandResult { CommandResult { stdout: "{line}\n" } }
-
 test "the words stand for dates in entries and totals" {
   with_ann(() => {
-    expect hawks("add today osprey 5") == says("your count of osprey on 2026-09-15 is 5")
-    expect hawks("add 2026-09-15 osprey 2") == says("your count of osprey on 2026-09-15 is 7")
-    expect hawks("correct TODAY osprey 6") == says("your count of osprey on 2026-09-15 is 6")
-    expect hawks("add Yesterday merlin 1") == says("your count of merlin on 2026-09-14 is 1")
+    expect hawks("add today osprey 5") == confirmed("osprey", 5)
+    expect hawks("add 2026-09-15 osprey 2") == confirmed("osprey", 7)
+    expect hawks("correct TODAY osprey 6") == confirmed("osprey", 6)
+    expect hawks("add Yesterday merlin 1") == confirmed("merlin", 1, day: "2026-09-14")
     expect totals_at("ann", "--day today") == ["2026-09-15 osprey 6", "total 6"]
     expect totals_at("ann", "--day yesterday") == ["2026-09-14 merlin 1", "total 1"]
   })
@@ -45,16 +27,13 @@ test "the words stand for dates in entries and totals" {
 test "a day that was opened again today can be closed as yesterday" {
   with_ann(() => {
     expect hawks("add today osprey 5").exit_code == 0
-    expect hawks("close today") == says("you closed 2026-09-15 with a count of 5")
+    expect hawks("close today") == closed_with(5)
     expect status_at("ann", "--day today --expect bo")
       == ["2026-09-15 ann 5 closed", "2026-09-15 bo 0 no news", "1 of 2 closed"]
-    expect hawks("add today osprey 1") == CommandResult {
-      stdout: "your count of osprey on 2026-09-15 is 6\n",
-      stderr: "2026-09-15 is open again\n",
-    }
+    expect hawks("add today osprey 1") == reopened("osprey", 6)
 
     set_clock("ann", "2026-09-16T07:00:00Z")
-    expect hawks("close yesterday") == says("you closed 2026-09-15 with a count of 6")
+    expect hawks("close yesterday") == closed_with(6)
     expect status_at("ann", "--day yesterday") == ["2026-09-15 ann 6 closed", "1 of 1 closed"]
   })
 }
@@ -99,11 +78,9 @@ test "every device shows birds under the date of their answer, whatever its own 
     wait(1s)
     set_clock("bo", "2000-01-01T12:00:00Z")
     set_zone("bo", each("UTC", "America/New_York"))
-    expect hawks("add today osprey 5") == says("your count of osprey on 2026-09-15 is 5")
-    expect host("bo").run_command("add today osprey 2")
-      == says("your count of osprey on 2000-01-01 is 2")
-    expect host("bo").run_command("add 2026-09-15 osprey 3")
-      == says("your count of osprey on 2026-09-15 is 3")
+    expect hawks("add today osprey 5") == confirmed("osprey", 5)
+    expect host("bo").run_command("add today osprey 2") == confirmed("osprey", 2, day: "2000-01-01")
+    expect host("bo").run_command("add 2026-09-15 osprey 3") == confirmed("osprey", 3)
 
     all: List<Text> = [
       "2000-01-01 osprey 2",
@@ -151,9 +128,7 @@ test "the help names both words" {
 }
 
 test "a species may be called today" {
-  with_ann(() => {
-    expect hawks("add today today 4") == says("your count of today on 2026-09-15 is 4")
-  })
+  with_ann(() => { expect hawks("add today today 4") == confirmed("today", 4) })
 }
 
 test "in an unknown time zone the words enter nothing, and a written date still works" {
@@ -167,8 +142,7 @@ test "in an unknown time zone the words enter nothing, and a written date still 
     }
 
     expect status_at("ann") == ["0 of 0 closed"]
-    expect hawks("{settings} add 2026-09-15 osprey 1")
-      == says("your count of osprey on 2026-09-15 is 1")
+    expect hawks("{settings} add 2026-09-15 osprey 1") == confirmed("osprey", 1)
     for command in commands_for("2026-09-15") {
       expect hawks("{settings} {command}").exit_code == 0
     }
@@ -195,11 +169,11 @@ test "the zone is unknown while the device's setting is a link to a missing file
     }
 
     expect status_at("ann") == ["0 of 0 closed"]
-    expect hawks("add 2026-09-15 osprey 1") == says("your count of osprey on 2026-09-15 is 1")
+    expect hawks("add 2026-09-15 osprey 1") == confirmed("osprey", 1)
     expect date_of("today", "TZ=UTC") == "2026-09-16"
 
     host("ann").write_file("{new_york}", zone_file("America/New_York"))
-    expect hawks("add today osprey 1") == says("your count of osprey on 2026-09-15 is 2")
+    expect hawks("add today osprey 1") == confirmed("osprey", 2)
 
     host("ann").run_function(() => io.remove("/etc/localtime"))
     expect date_of("today") == "2026-09-16"
@@ -246,7 +220,7 @@ test "an entry keeps its date if midnight passes before it's confirmed" {
   with_ann(() => {
     set_clock("ann", "2026-09-15T23:59:59Z")
     host("ann").set_disk_fault(:slow(3s))
-    expect hawks("add today osprey 5") == says("your count of osprey on 2026-09-15 is 5")
+    expect hawks("add today osprey 5") == confirmed("osprey", 5)
     expect totals_at("ann", "--day yesterday") == ["2026-09-15 osprey 5", "total 5"]
     expect totals_at("ann", "--day today") == ["total 0"]
   })
@@ -264,8 +238,7 @@ test "an unconfirmed entry names its date, with which it counts once after midni
     host("ann").set_disk_fault(:ok)
     wait(1m)
 
-    expect hawks("add 2026-09-15 osprey 5 --id 7")
-      == says("your count of osprey on 2026-09-15 is 5")
+    expect hawks("add 2026-09-15 osprey 5 --id 7") == confirmed("osprey", 5)
     expect totals_at("ann") == ["2026-09-15 osprey 5", "total 5"]
   })
 }
@@ -273,7 +246,7 @@ test "an unconfirmed entry names its date, with which it counts once after midni
 test "a saved entry that's repeated with its word counts once, before midnight or after" {
   with_ann(() => {
     for day in ["today", "today", "2026-09-15"] {
-      expect hawks("add {day} osprey 5 --id 7") == says("your count of osprey on 2026-09-15 is 5")
+      expect hawks("add {day} osprey 5 --id 7") == confirmed("osprey", 5)
     }
 
     set_clock("ann", "2026-09-16T00:00:00Z")
@@ -281,7 +254,7 @@ test "a saved entry that's repeated with its word counts once, before midnight o
     expect late.exit_code == 1 and late.stderr.contains("this is for 2026-09-16")
     expect hawks("add 2026-09-16 osprey 5 --id 7")
       == CommandResult { exit_code: 1, stderr: "hawks: that id belongs to a different entry\n" }
-    expect hawks("add yesterday osprey 5 --id 7") == says("your count of osprey on 2026-09-15 is 5")
+    expect hawks("add yesterday osprey 5 --id 7") == confirmed("osprey", 5)
     expect totals_at("ann") == ["2026-09-15 osprey 5", "total 5"]
   })
 }

@@ -7,6 +7,7 @@ import ./ridge {
   advised_id, back_up, day_lines_at, enter, pass, restore, serve_line, start_peer, start_peer_as,
   status_at,
 }
+import ./samples { long_species }
 
 with scenarios
 
@@ -117,7 +118,7 @@ test "a backlog of many packets crosses in both directions" {
     partition([host("ann")])
     var expected = List<Text>()
     for n in 10..70 {
-      species = "{"very-".repeat(10)}rare-hawk-{n}"
+      species = long_species(n)
       enter(if n % 3 == 0 { "cy" } else { "ann" }, "add 2026-09-15 {species} {n}")
       expected.push("2026-09-15 {species} {n}")
     }
@@ -202,7 +203,7 @@ fn enter_share(name: Str, holders: [Holder], holder: Holder) -> List<Text> {
   var lines = List<Text>()
   for n in 0..4 * holders.size {
     if holders[n / 4] != holder { continue }
-    line = "2026-09-15 {"very-".repeat(10)}rare-hawk-{10 + n} 1"
+    line = "2026-09-15 {long_species(10 + n)} 1"
     enter(name, "add {line}")
     lines.push(line)
   }
@@ -241,7 +242,7 @@ test "random entries and power failures settle, though packets are lost, repeate
     var notebook = Map<(Text, Text), Int>()
     for _ in 0..80 {
       name = names[rng.below(names.size)]
-      species = "{"very-".repeat(10)}rare-hawk-{rng.below(8)}"
+      species = long_species(rng.below(8))
       birds = rng.below(10)
       edit count = notebook.get_or_insert((name, species), 0)
       if rng.below(3) == 0 {

@@ -2,7 +2,8 @@
 import server/scenarios { host, wait }
 import ./channel { Air, Channel, Conditions }
 import ./main
-import ./ridge { enter, hawks, is_true_within, pass, start_peer, status_at, totals_at }
+import ./ridge { enter, is_true_within, pass, start_peer, status_at, totals_at }
+import ./samples { long_species, raptors }
 
 with scenarios, Air = Channel.new()
 
@@ -30,14 +31,14 @@ fn with_radio(ann_names: [Text] = [bo_by_radio], bo_names: [Text] = [], scene: f
 fn enter_backlog() {
   for name in ["ann", "bo"] {
     for day in 15..=19 {
-      for hawk in hawks { enter(name, "add 2026-09-{day} \"{hawk}\" 3") }
+      for hawk in raptors { enter(name, "add 2026-09-{day} \"{hawk}\" 3") }
     }
   }
 }
 
 fn both_show_backlog() -> Bool {
   var expected = List<Text>()
-  names = hawks.map(hawk => hawk.lower_ascii()).sorted()
+  names = raptors.map(hawk => hawk.lower_ascii()).sorted()
   for day in 15..=19 { expected.append(names.map(hawk => "2026-09-{day} {hawk} 6")) }
 
   expected.append(names.map(hawk => "all days {hawk} 30"))
@@ -135,7 +136,7 @@ test "a day of 100 species is closed only once they've all crossed, and then clo
   closed: List<Text> = ["2026-09-15 ann 100 closed", "1 of 1 closed"]
   with_radio(ann_names, bo_names, () => {
     for n in 0..100 {
-      enter("ann", "add 2026-09-15 \"{hawks[n % hawks.size]} {n}\" 1")
+      enter("ann", "add 2026-09-15 \"{raptors[n % raptors.size]} {n}\" 1")
     }
 
     enter("ann", "close 2026-09-15")
@@ -190,7 +191,7 @@ fn swap_news(day: Int, conditions: Conditions) {
   Air.set(conditions)
   var expected = List<Text>()
   for n in 10..50 {
-    line = "2026-09-{day} {"very-".repeat(10)}rare-hawk-{n} {n}"
+    line = "2026-09-{day} {long_species(n)} {n}"
     enter(if n % 2 == 0 { "ann" } else { "bo" }, "add {line}")
     expected.push(line)
   }

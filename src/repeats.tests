@@ -1,20 +1,15 @@
 // These tests repeat entries that weren't confirmed, on a simulated device that runs the real peer.
 import server/scenarios { CommandResult, host, wait }
-import ./main
-import ./ridge { advised_id, enter, start_peer, status_at, totals_at }
+import ./ridge { advised_id, confirmed, enter, hawks, only, status_at, totals_at, with_ann }
 
 with scenarios
 
-// Ann has 5 ospreys.
-fn with_ann(scene: fn()) {
-  scenarios.run(main.main, autostart: false, () => {
-    start_peer("ann")
+fn with_five_ospreys(scene: fn()) {
+  with_ann(() => {
     enter("ann", "add 2026-09-15 osprey 5")
     scene()
   })
 }
-
-fn hawks(arguments: Str) -> CommandResult { host("ann").run_command(arguments) }
 
 // Runs a command that isn't confirmed, and returns the repeat that it advises.
 fn advised_repeat(command: Str) -> Text {
@@ -24,13 +19,7 @@ fn advised_repeat(command: Str) -> Text {
   "{command} {advised_id(lost.stderr)}"
 }
 
-fn has_ospreys(birds: Int) -> Bool {
-  totals_at("ann") == ["2026-09-15 osprey {birds}", "total {birds}"]
-}
-
-fn confirmed(birds: Int) -> CommandResult {
-  CommandResult { stdout: "your count of osprey on 2026-09-15 is {birds}\n" }
-}
+fn has_ospreys(birds: Int) -> Bool { totals_at("ann") == only("osprey", birds) }
 
 fn not_saved(birds: Int) -> CommandResult {
   CommandResult {
@@ -44,7 +33,7 @@ fn not_saved(birds: Int) -> CommandResult {
 }
 
 test "the repeat of a correction that wasn't saved changes nothing, and gives the present count" {
-  with_ann(() => {
+  with_five_ospreys(() => {
     host("ann").send_sigterm()
     repeat = advised_repeat("correct 2026-09-15 osprey 3")
     host("ann").start()
@@ -59,24 +48,24 @@ test "the repeat of a correction that wasn't saved changes nothing, and gives th
 }
 
 test "the repeat of a correction that's saved late is confirmed, even while it's being saved" {
-  with_ann(() => {
+  with_five_ospreys(() => {
     slowness = each(15s, 40s)
     host("ann").set_disk_fault(:slow(slowness))
     repeat = advised_repeat("correct 2026-09-15 osprey 3")
     early = hawks(repeat)
-    expect if slowness == 15s { early == confirmed(3) } else { early.exit_code == 3 }
+    expect if slowness == 15s { early == confirmed("osprey", 3) } else { early.exit_code == 3 }
     host("ann").set_disk_fault(:ok)
     wait(1m)
 
     enter("ann", "add 2026-09-15 osprey 40")
     host("ann").send_sigterm()
     host("ann").start()
-    expect hawks(repeat) == confirmed(3) and has_ospreys(43)
+    expect hawks(repeat) == confirmed("osprey", 3) and has_ospreys(43)
   })
 }
 
 test "a repeat is refused if its id is another entry's, or if its first try was refused" {
-  with_ann(() => {
+  with_five_ospreys(() => {
     enter("ann", "add 2026-09-15 osprey 1 --id 7")
     expect hawks("correct 2026-09-15 osprey 1 --id 7")
       == CommandResult { exit_code: 1, stderr: "hawks: that id belongs to a different entry\n" }
@@ -88,12 +77,12 @@ test "a repeat is refused if its id is another entry's, or if its first try was 
 }
 
 test "a correction that wasn't saved is refused though the disk is still full, and uses up no id" {
-  with_ann(() => {
+  with_five_ospreys(() => {
     host("ann").set_disk_fault(:full)
     repeat = advised_repeat("correct 2026-09-15 osprey 3")
     expect hawks(repeat) == not_saved(5)
     host("ann").set_disk_fault(:ok)
-    expect hawks("add 2026-09-15 osprey 2 {advised_id(repeat)}") == confirmed(7)
+    expect hawks("add 2026-09-15 osprey 2 {advised_id(repeat)}") == confirmed("osprey", 7)
   })
 }
 
@@ -124,7 +113,7 @@ data Advice { repeat: Text, exit_code: Int, birds_to_come: Int = 0 }
 
 test "no repeat ever withdraws a bird, and each sighting counts once" (steps: [Step; 10]) {
   set_time_limit(120s)
-  with_ann(() => {
+  with_five_ospreys(() => {
     var count = 5, advised = List<Advice>()
     for step in steps {
       match step {

@@ -1,24 +1,8 @@
 // Steps for scenes in which several devices run the real main.
-import server/scenarios { host, wait }
+import time
+import server/scenarios { CommandResult, host, wait }
+import ./main
 import ./samples
-
-pub const hawks: [Str] = [
-  "Osprey",
-  "Bald Eagle",
-  "Northern Harrier",
-  "Sharp-shinned Hawk",
-  "Cooper's Hawk",
-  "Red-shouldered Hawk",
-  "Broad-winged Hawk",
-  "Red-tailed Hawk",
-  "Golden Eagle",
-  "American Kestrel",
-  "Merlin",
-  "Peregrine Falcon",
-  "Turkey Vulture",
-  "Black Vulture",
-  "Northern Goshawk",
-]
 
 // ## Peers
 
@@ -38,6 +22,16 @@ pub fn start_peer(device: Str, neighbors: [Text] = []) { start_peer_as(device, d
 
 pub fn start_peer_as(device: Str, observer: Str, neighbors: [Text] = []) {
   host(device).start_service(serve_line("'{observer}'", neighbors))
+}
+
+// Runs a scene in which Ann's peer has started. Her zone is UTC, and it's 10:00 on 2026-09-15.
+pub fn with_ann(scene: fn()) {
+  scenarios.run(main.main, autostart: false, () => {
+    start_peer_as("ann", "Ann")
+    wait(1s)
+    set_clock("ann", "2026-09-15T10:00:00Z")
+    scene()
+  })
 }
 
 pub type Files = Map<Text, List<u8>>
@@ -62,6 +56,9 @@ pub fn restore(device: Str, backup: Files) {
 }
 
 // ## Commands
+
+// Types a command on Ann's device.
+pub fn hawks(arguments: Str) -> CommandResult { host("ann").run_command(arguments) }
 
 pub fn enter(name: Str, command: Str) { expect host(name).run_command(command).exit_code == 0 }
 
@@ -93,7 +90,39 @@ pub fn status_at(name: Str, options: Str = "") -> List<Text> {
   lines
 }
 
+// ## Answers
+
+// What `add` or `correct` prints.
+pub fn confirmed(species: Str, birds: Int, day: Str = "2026-09-15") -> CommandResult {
+  CommandResult { stdout: "your count of {species} on {day} is {birds}\n" }
+}
+
+// The same, for an entry that opens a closed day.
+pub fn reopened(species: Str, birds: Int) -> CommandResult {
+  CommandResult { ..confirmed(species, birds), stderr: "2026-09-15 is open again\n" }
+}
+
+pub fn closed_with(birds: Int) -> CommandResult {
+  CommandResult { stdout: "you closed 2026-09-15 with a count of {birds}\n" }
+}
+
+// What `status` prints if Ann has its only line, and `word` is "open" or "closed".
+pub fn only_ann(birds: Int, word: Str) -> CommandResult {
+  (closed, exit_code) = if word == "closed" { (1, 0) } else { (0, 4) }
+  CommandResult { stdout: "2026-09-15  ann  {birds}  {word}\n{closed} of 1 closed\n", exit_code }
+}
+
+// What `totals_at` returns if there's just one species.
+pub fn only(species: Str, birds: Int) -> List<Text> {
+  ["2026-09-15 {species} {birds}", "total {birds}"]
+}
+
 // ## Time
+
+pub fn set_clock(device: Str, to: Str) {
+  moment = time.parse(to) else panic("a test gives a valid time")
+  host(device).move_clock(moment - host(device).run_function(() => Clock.now()))
+}
 
 // Unlike one long wait, this skips none of the peers' turns.
 pub fn pass(time: Duration) {

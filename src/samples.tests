@@ -1,9 +1,31 @@
 // Values that several modules' tests use.
 import time
-import ./tally { Subject }
+import ./state { State }
+import ./tally { Report, Subject }
 
 pub const first_day = time.Date { year: 2026, month: 9, day: 15 }.day_number()
 pub const ospreys = Subject { day: first_day, species: "osprey" }
+
+pub const raptors: [Str] = [
+  "Osprey",
+  "Bald Eagle",
+  "Northern Harrier",
+  "Sharp-shinned Hawk",
+  "Cooper's Hawk",
+  "Red-shouldered Hawk",
+  "Broad-winged Hawk",
+  "Red-tailed Hawk",
+  "Golden Eagle",
+  "American Kestrel",
+  "Merlin",
+  "Peregrine Falcon",
+  "Turkey Vulture",
+  "Black Vulture",
+  "Northern Goshawk",
+]
+
+// A packet holds only about a dozen tallies with such names.
+pub fn long_species(number: Int) -> Text { "{"very-".repeat(10)}rare-hawk-{number}" }
 
 // What comes before a name, between its words and after it.
 const spellings: [(Str, Str, Str)] = [
@@ -27,3 +49,7 @@ pub fn spell(name: Str, spelling: Spelling) -> Text {
 }
 
 pub const test_key = "sixteen-or-more-bytes"
+
+pub fn reports_of(state: State) -> List<Report> {
+  state.tallies.all().to_list().map(((key, tally)) => Report { key, tally })
+}

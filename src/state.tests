@@ -1,4 +1,4 @@
-import ./samples { ospreys }
+import ./samples { ospreys, reports_of }
 
 const anns_key: TallyKey = (ospreys, "ann", 1)
 
@@ -49,10 +49,6 @@ test "each observer's count follows their own entries, over any runs" (steps: Li
   }
 }
 
-fn State.reports(self) -> List<Report> {
-  @tallies.all().to_list().map(((key, tally)) => Report { key, tally })
-}
-
 test "a device that lost its disk, or went back to a backup, still counts and corrects" {
   first_run = Author { observer: "ann", run: 2 }
   second_run = Author { observer: "ann", run: each(1, 3) }
@@ -60,17 +56,17 @@ test "a device that lost its disk, or went back to a backup, still counts and co
   _ = device.enter(first_run, 1, Entry { kind: :sighting, subject: ospreys, birds: 2 })
   backup = copy device
   _ = device.enter(first_run, 2, Entry { kind: :sighting, subject: ospreys, birds: 48 })
-  ridge.merge(device.reports())
+  ridge.merge(reports_of(device))
 
   device = if each(true, false) { backup } else { State.new() }
   _ = device.enter(second_run, 3, Entry { kind: :sighting, subject: ospreys, birds: 1 })
-  ridge.merge(device.reports())
+  ridge.merge(reports_of(device))
   expect ridge.count(ospreys, "ann") == 51
 
-  device.merge(ridge.reports())
-  stale = device.reports()
+  device.merge(reports_of(ridge))
+  stale = reports_of(device)
   _ = device.enter(second_run, 4, Entry { kind: :correction, subject: ospreys, birds: 7 })
-  ridge.merge(device.reports())
+  ridge.merge(reports_of(device))
   ridge.merge(stale)
   expect ridge.count(ospreys, "ann") == 7
 }

@@ -3,11 +3,14 @@ import net
 import tasks
 import unicode
 import server/saved_state
-import server/scenarios { CommandResult, host, wait }
+import server/scenarios { host, wait }
 import ./main
 import ./names { plain_name }
-import ./ridge { enter, serve_line, start_peer, start_peer_as, status_at, totals_at }
-import ./samples { spell, Spelling }
+import ./ridge {
+  closed_with, confirmed, enter, only, reopened, serve_line, start_peer, start_peer_as, status_at,
+  totals_at,
+}
+import ./samples { reports_of, spell, Spelling }
 import ./state { database, Entry, EntryKind, Outcome, State }
 import ./status
 import ./tally { Author, Report, Species, Subject }
@@ -52,14 +55,6 @@ fn add_on_old_build(device: Str, observer: Str, species: Str, birds: Int, id: In
 
 fn close_on_old_build(device: Str, observer: Str, id: Int) {
   expect host(device).run_command("'{observer}' {id}", program: "old").exit_code == 0
-}
-
-fn confirmed(species: Str, birds: Int) -> CommandResult {
-  CommandResult { stdout: "your count of {species} on 2026-09-15 is {birds}\n" }
-}
-
-fn only(species: Str, birds: Int) -> List<Text> {
-  ["2026-09-15 {species} {birds}", "total {birds}"]
 }
 
 test "a species that was saved with two kinds of space is one count" {
@@ -154,12 +149,11 @@ test "a closing covers what an older build saved, however the observer's name wa
     enter("mei", "add 2026-09-15 osprey 3")
     expect status_at("mei") == ["2026-09-15 mei sato 123 open", "0 of 1 closed"]
     expect host("mei").run_command("close 2026-09-15 --id 1").exit_code == 1
-    expect host("mei").run_command("close 2026-09-15").stdout
-      == "you closed 2026-09-15 with a count of 123\n"
+    expect host("mei").run_command("close 2026-09-15") == closed_with(123)
     expect status_at("mei") == ["2026-09-15 mei sato 123 closed", "1 of 1 closed"]
 
-    expect host("mei").run_command("correct 2026-09-15 'bald eagle' 100").stderr
-      == "2026-09-15 is open again\n"
+    expect host("mei").run_command("correct 2026-09-15 'bald eagle' 100")
+      == reopened("bald eagle", 100)
   })
 }
 
@@ -210,8 +204,7 @@ test "Turkish names that an older build kept apart are one, and their day stays 
     }
 
     expect host("ipek").run_command("add 2026-09-15 ŞAHİN 5 --id 0") == confirmed("şahin", 5)
-    expect host("ipek").run_command("correct 2026-09-15 şahin 1")
-      == CommandResult { ..confirmed("şahin", 1), stderr: "2026-09-15 is open again\n" }
+    expect host("ipek").run_command("correct 2026-09-15 şahin 1") == reopened("şahin", 1)
     wait(1m)
     for device in ["ipek", "bo"] {
       expect totals_at(device) == ["2026-09-15 kizil şahin 2", "2026-09-15 şahin 1", "total 3"]
@@ -308,8 +301,7 @@ test "an older peer swaps counts with those that close their days, and can close
     old_peer.signal(:term)
     expect radio.wait_for_exit(10s) == 0 and old_peer.wait_for_exit(10s) == 0
     start_peer("bo", ["ann:7400", "cy:7400"])
-    expect host("bo").run_command("close 2026-09-15").stdout
-      == "you closed 2026-09-15 with a count of 2\n"
+    expect host("bo").run_command("close 2026-09-15") == closed_with(2)
     wait(2m)
     for device in ["ann", "bo", "cy"] {
       expect status_at(device, "--from bo:7400").has("2 of 2 closed")
@@ -342,10 +334,6 @@ fn Step.enter_on(self, edit state: State, id: Int) -> Outcome {
   subject = Subject { day: samples.first_day, species }
   entry = Entry { kind: @kind, subject, birds: @birds }
   state.enter(Author { observer, run: 2 * @device + @run }, id, entry)
-}
-
-fn reports_of(state: State) -> List<Report> {
-  state.tallies.all().to_list().map(((key, tally)) => Report { key, tally })
 }
 
 test "counts follow their observers' entries, however names were spelled and wherever they were saved" (
