@@ -2,6 +2,7 @@
 // which they were sent.
 import net
 import tasks
+import ./relay
 
 const header_size = 28  // IP's and UDP's
 
@@ -63,49 +64,26 @@ pub fn Channel.book(edit self, now: MonotonicTime, size: Int) -> (Duration, Cond
 
 fn happens(percent: Int) -> Bool { Random.below(100) < percent }
 
-fn transmit(packet: [u8], deliver: concurrent fn()) {
-  (until_sent, conditions) = Air.book(Clock.monotonic(), packet.size) else return
-  if happens(conditions.percent_lost) { return }
+// Puts the packet on the air.
+fn transmit(packet: [u8]) -> List<Duration> {
+  (until_sent, conditions) = Air.book(Clock.monotonic(), packet.size) else return []
+  if happens(conditions.percent_lost) { return [] }
 
-  tasks.each_index(if happens(conditions.percent_repeated) { conditions.copies } else { 1 }, _ => {
+  List.filled_by(if happens(conditions.percent_repeated) { conditions.copies } else { 1 }, _ => {
     jitter = 1ms * Random.below(conditions.jitter.ms() + 1)
     delay = if packet.size <= conditions.express_size { 0s } else { conditions.delay + jitter }
-    if tasks.sleep(until_sent + delay) is :woke { deliver() }
+    until_sent + delay
   })
-}
-
-data Datagram { sender: net.Peer, packet: List<u8> }
-
-fn receive(socket: net.Socket) -> Datagram? {
-  var packet = List<u8>()
-  :ok(_, sender) = Udp.receive(socket, edit packet, 65_536) else return none
-  Datagram { sender, packet }
-}
-
-fn carry(front: net.Socket, request: Datagram, to: Host) {
-  transmit(request.packet, () => {
-    :ok(back) = Udp.connect(to, 7400) else return
-    _ = Udp.write(back, request.packet)
-    reply = tasks.limit_waits(1m, () => receive(back)) else return
-    transmit(reply.packet, () => { _ = Udp.reply(front, request.sender, reply.packet) })
-  })
-}
-
-fn relay(offset: Int, to: Host) {
-  port = net.Port.of(7500 + offset) else panic("there are too many devices")
-  :ok(front) = Udp.listen("0.0.0.0", port) else panic("the channel's port is taken")
-  tasks.workers<Datagram>(
-    max_tasks: tasks.unlimited,
-    () => if receive(front) is some(request) { :ok(request) } else { :done },
-    request => carry(front, request, to),
-  )
 }
 
 // Port 7500 leads to the first of these devices, 7501 to the second, and so on.
 pub fn run(devices: [Host]) -> u8 {
   _ = tasks.race(
     () => Signal.wait_for_term(),
-    () => tasks.each_index(devices.size, i => relay(i, devices[i])),
+    () => tasks.each_index(devices.size, i => {
+      port = net.Port.of(7500 + i) else panic("there are too many devices")
+      relay.run(port, devices[i], 7400, transmit)
+    }),
   )
   0
 }

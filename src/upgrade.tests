@@ -1,11 +1,11 @@
 // These tests start the real main on folders in which an older build saved names by its own rules.
-import net
 import tasks
 import unicode
 import server/saved_state
 import server/scenarios { host, wait }
 import ./main
 import ./names { plain_name }
+import ./relay
 import ./ridge {
   closed_with, confirmed, enter, only, reopened, serve_line, start_peer, start_peer_as, status_at,
   totals_at,
@@ -254,26 +254,17 @@ test "an expected observer is found in an older peer's status" {
 fn is_known_to_old_peer(packet: [u8]) -> Bool {
   envelope = wire.decode(packet) else wire.decode(packet[..packet.size - 32])
   envelope is some(Envelope { message, .. })
-    and message is :request(:enter(_) | :totals(_) | :compare(_, _) | :offer(_))
-}
-
-fn carry_to_old_peer(front: net.Socket) {
-  loop {
-    var request = List<u8>(), reply = List<u8>()
-    :ok(_, sender) = Udp.receive(front, edit request, wire.max_packet_size) else return
-    if not is_known_to_old_peer(request) { continue }
-
-    :ok(back) = Udp.connect("127.0.0.1", 7500) else return
-    _ = Udp.write(back, request)
-    _ = tasks.limit_waits(1s, () => Udp.receive(back, edit reply, wire.max_packet_size))
-    if not reply.is_empty() { _ = Udp.reply(front, sender, reply) }
-  }
+    and message is :request(:enter(_) | :totals(_) | :compare(_, _) | :offer(_)) | :reply(_)
 }
 
 // Stands in front of a peer at port 7500, and drops the requests that an older one can't read.
 fn old_radio() -> u8 {
-  :ok(front) = Udp.listen("0.0.0.0", 7400) else panic("the port is taken")
-  _ = tasks.race(() => Signal.wait_for_term(), () => carry_to_old_peer(front))
+  _ = tasks.race(
+    () => Signal.wait_for_term(),
+    () => relay.run(7400, "127.0.0.1", 7500, packet => {
+      if is_known_to_old_peer(packet) { [0s] } else { [] }
+    }),
+  )
   0
 }
 
