@@ -1,7 +1,8 @@
 // These tests type commands on a simulated device that runs the real peer.
 import server/scenarios { CommandResult, host }
 import ./ridge {
-  advised_id, closed_with, confirmed, hawks, only_ann, reopened, serve_line, start_peer, with_ann,
+  advised_id, closed_with, confirmed, hawks, only, only_ann, refused, reopened, serve_line,
+  start_peer, status_at, totals_at, with_ann,
 }
 import ./samples
 import ./tally
@@ -64,8 +65,8 @@ test "every command reaches the peer at the port that --local gives" {
 test "a peer doesn't start with a missing or short key" {
   with_ann(() => {
     key = each("", "fifteen-letters")
-    refused = host("bo").run_command(serve_line("bo", key: key))
-    expect refused.exit_code == 2 and refused.stderr.contains("RIDGE_KEY")
+    result = host("bo").run_command(serve_line("bo", key: key))
+    expect result.exit_code == 2 and result.stderr.contains("RIDGE_KEY")
   })
 }
 
@@ -79,6 +80,40 @@ test "a bad entry is refused, and changes nothing" {
     raised = hawks("correct 2026-09-15 osprey 4")
     expect raised.exit_code == 1 and raised.stderr.contains("your count is 3")
     expect hawks("totals").stdout == "2026-09-15  osprey  3\ntotal               3\n"
+  })
+}
+
+test "a correction of a misspelled species changes nothing, and a misspelled observer has no birds" {
+  with_ann(() => {
+    ridge.enter("ann", "add 2026-09-15 osprey 5")
+    ridge.enter("ann", "close 2026-09-15")
+    expect hawks("correct 2026-09-15 ospery 0") == confirmed("ospery", 0)
+    expect hawks("correct 2026-09-15 ospery 3")
+      == refused(["your count is 0, and a correction can only lower it"])
+    expect totals_at("ann") == only("osprey", 5) and hawks("status") == only_ann(5, "closed")
+    expect totals_at("ann", "--observer anne") == ["total 0"]
+  })
+}
+
+test "a day that's corrected to nothing leaves the totals, but stays in the status" {
+  with_ann(() => {
+    ridge.enter("ann", "add 2026-09-15 osprey 5")
+    ridge.enter("ann", "add 2026-09-16 merlin 2")
+    ridge.enter("ann", "correct 2026-09-16 merlin 0")
+    expect totals_at("ann") == only("osprey", 5)
+    expect status_at("ann") == ["2026-09-15 ann 5 open", "2026-09-16 ann 0 open", "0 of 2 closed"]
+  })
+}
+
+test "a count can pass a billion only after a restart" {
+  with_ann(() => {
+    ridge.enter("ann", "add 2026-09-15 osprey 1000000000")
+    expect hawks("add 2026-09-15 osprey 1") == refused(["that would make your count too large"])
+    expect hawks("add 2026-09-15 osprey 1000000001").exit_code == 2
+    host("ann").send_sigterm()
+    host("ann").start()
+    expect hawks("add 2026-09-15 osprey 1") == confirmed("osprey", 1_000_000_001)
+    expect hawks("correct 2026-09-15 osprey 2") == confirmed("osprey", 2)
   })
 }
 
@@ -119,6 +154,21 @@ test "a command gives up after about 12 seconds" {
   })
 }
 
+test "names are shown with their case folded, and another apostrophe makes another species" {
+  with_ann(() => {
+    for sighting in ["Weißstorch 1", "WEISSSTORCH 2", `"Cooper's Hawk" 4`, `"Cooper’s Hawk" 8`] {
+      ridge.enter("ann", "add 2026-09-15 {sighting}")
+    }
+
+    expect totals_at("ann") == [
+      "2026-09-15 cooper's hawk 4",
+      "2026-09-15 cooper’s hawk 8",
+      "2026-09-15 weissstorch 3",
+      "total 15",
+    ]
+  })
+}
+
 test "a name is the same whichever kind of space is in it" {
   space = each("\u{a0}", "\u{2009}", "\u{202f}", "\u{3000}", " \u{a0}")
   with_ann(() => {
@@ -153,8 +203,8 @@ test "a name's size is that of what can be seen" {
     }
 
     expect hawks("totals").stdout == "total    0\n"
-    refused = host("bo").run_command(serve_line("'\u{200b}'"))
-    expect refused.exit_code == 2 and refused.stderr.contains("an observer's name")
+    result = host("bo").run_command(serve_line("'\u{200b}'"))
+    expect result.exit_code == 2 and result.stderr.contains("an observer's name")
 
     longest = "x".repeat(64)
     expect hawks("add 2026-09-15 '{longest}\u{200b}' 1").exit_code == 0
@@ -178,8 +228,8 @@ test "a doubled option is mistyped, and the command does nothing" {
     ("--local 7401 add 2026-09-15 osprey 1 --local 7401", "--local"),
   )
   with_ann(() => {
-    refused = hawks(command)
-    expect refused.exit_code == 2 and refused.stdout == "" and refused.stderr.contains(option)
+    result = hawks(command)
+    expect result.exit_code == 2 and result.stdout == "" and result.stderr.contains(option)
     expect hawks("status").stdout == "0 of 0 closed\n"
   })
 }

@@ -4,8 +4,8 @@ import server/scenarios { becomes_true, heal_network, host, partition, wait }
 import ./bad_radio
 import ./main
 import ./ridge {
-  advised_id, back_up, day_lines_at, enter, pass, restore, serve_line, start_peer, start_peer_as,
-  status_at,
+  advised_id, back_up, day_lines_at, enter, only, pass, restore, serve_line, start_peer,
+  start_peer_as, status_at, totals_at,
 }
 import ./samples { long_species }
 
@@ -365,5 +365,25 @@ test "a day that's closed after a backup was restored opens when the later entri
     expect status_at("ann") == ["2026-09-15 ann 20 closed", "1 of 1 closed"]
     heal_network()
     all_settle_on_ann(50, "open")
+  })
+}
+
+test "if two devices with one name both correct a tally, only the larger withdrawal's closing stands" {
+  (closer, word) = each(("first", "open"), ("second", "closed"))
+  scenarios.run(main.main, autostart: false, () => {
+    start_peer_as("first", "Sıla")
+    start_peer_as("second", "Sila", ["first:7400"])
+    enter("first", "add 2026-09-15 osprey 10")
+    wait(25s)
+    partition([host("first")])
+    enter("first", "correct 2026-09-15 osprey 7")
+    enter("second", "correct 2026-09-15 osprey 4")
+    enter(closer, "close 2026-09-15")
+    heal_network()
+    wait(25s)
+    for device in ["first", "second"] {
+      expect totals_at(device) == only("osprey", 4)
+      expect status_at(device)[0] == "2026-09-15 sila 4 {word}"
+    }
   })
 }

@@ -1,6 +1,9 @@
 // These tests repeat entries that weren't confirmed, on a simulated device that runs the real peer.
 import server/scenarios { CommandResult, host, wait }
-import ./ridge { advised_id, confirmed, enter, hawks, only, status_at, totals_at, with_ann }
+import ./ridge {
+  advised_id, closed_with, confirmed, enter, hawks, only, only_ann, refused, status_at, totals_at,
+  with_ann,
+}
 
 with scenarios
 
@@ -21,15 +24,13 @@ fn advised_repeat(command: Str) -> Text {
 
 fn has_ospreys(birds: Int) -> Bool { totals_at("ann") == only("osprey", birds) }
 
-fn not_saved(birds: Int) -> CommandResult {
-  CommandResult {
-    exit_code: 1,
-    stderr: """
-      hawks: the correction wasn't saved, and your count is {birds}
-      hawks: if that's too high, correct it again without --id
+const id_in_use = "that id belongs to a different entry"
 
-      """,
-  }
+fn not_saved(birds: Int) -> CommandResult {
+  refused([
+    "the correction wasn't saved, and your count is {birds}",
+    "if that's too high, correct it again without --id",
+  ])
 }
 
 test "the repeat of a correction that wasn't saved changes nothing, and gives the present count" {
@@ -67,8 +68,7 @@ test "the repeat of a correction that's saved late is confirmed, even while it's
 test "a repeat is refused if its id is another entry's, or if its first try was refused" {
   with_five_ospreys(() => {
     enter("ann", "add 2026-09-15 osprey 1 --id 7")
-    expect hawks("correct 2026-09-15 osprey 1 --id 7")
-      == CommandResult { exit_code: 1, stderr: "hawks: that id belongs to a different entry\n" }
+    expect hawks("correct 2026-09-15 osprey 1 --id 7") == refused([id_in_use])
 
     repeat = Trouble.disk_is_slow.during("correct 2026-09-15 osprey 9")
     enter("ann", "add 2026-09-15 osprey 40")
@@ -83,6 +83,39 @@ test "a correction that wasn't saved is refused though the disk is still full, a
     expect hawks(repeat) == not_saved(5)
     host("ann").set_disk_fault(:ok)
     expect hawks("add 2026-09-15 osprey 2 {advised_id(repeat)}") == confirmed("osprey", 7)
+  })
+}
+
+test "an id that no correction was saved under can close the day, and is then the closing's" {
+  with_five_ospreys(() => {
+    expect hawks("correct today osprey 3 --id 9") == refused([
+      "this is for 2026-09-15, so to repeat an earlier day's, write its date",
+      "the correction wasn't saved, and your count is 5",
+      "if that's too high, correct it again without --id",
+    ])
+    expect hawks("close today --id 9") == closed_with(5)
+    host("ann").send_sigterm()
+    host("ann").start()
+    expect hawks("correct 2026-09-15 osprey 3 --id 9") == refused([id_in_use])
+    expect hawks("status") == only_ann(5, "closed")
+  })
+}
+
+test "an entry that gets no answer says how to repeat it" {
+  (verb, rest, promise) = each(
+    ("add", "osprey 3", "and it will count just once"),
+    ("correct", "osprey 3", "to find out if it was saved"),
+    ("close", "", "and it will count just once"),
+  )
+  (day, reminder) =
+    each(("2026-09-15", ""), ("today", "hawks: when you repeat it, write its day as 2026-09-15\n"))
+  with_ann(() => {
+    host("ann").kill()
+    expect hawks("{verb} {day} {rest} --id 7") == CommandResult {
+      exit_code: 3,
+      stderr: "hawks: the peer didn't answer, so this entry may or may not be saved\n{reminder}"
+        + "hawks: repeat the command with --id 7, {promise}\n",
+    }
   })
 }
 

@@ -106,6 +106,10 @@ pub fn closed_with(birds: Int) -> CommandResult {
   CommandResult { stdout: "you closed 2026-09-15 with a count of {birds}\n" }
 }
 
+pub fn refused(lines: [Str]) -> CommandResult {
+  CommandResult { exit_code: 1, stderr: lines.map(line => "hawks: {line}\n").join("") }
+}
+
 // What `status` prints if Ann has its only line, and `word` is "open" or "closed".
 pub fn only_ann(birds: Int, word: Str) -> CommandResult {
   (closed, exit_code) = if word == "closed" { (1, 0) } else { (0, 4) }
