@@ -1,3 +1,5 @@
+import codec
+import ./samples { ospreys }
 import ./state { State }
 import ./tally { Subject, Tally, TallyKey }
 
@@ -6,6 +8,49 @@ const signature_size = 32
 test "every envelope reads back the same" (envelope: Envelope) {
   packet = encode(envelope)
   expect decode(packet) == envelope
+}
+
+// A case is written as a hash of its name, so one that's renamed has to keep its old name with
+// `as`.
+test "entries, gossip and their replies have the bytes that older builds read" {
+  sighting = Entry { kind: :sighting, subject: ospreys, birds: 3 }
+  correction = Entry { ..sighting, kind: :correction }
+  report = Report { key: (ospreys, "ann", 1), tally: Tally { seen: 5, withdrawn: 2 } }
+  known: List<(Message, Str)> = [
+    (
+      :request(:enter(sighting)),
+      "c11837c1f03c83f00f503b537703c0725d824e73b2c5466f737072657919e750",
+    ),
+    (
+      :request(:enter(correction)),
+      "c11837c1f03c83f00f503b537703c0553e824e73b2c5466f737072657919e750",
+    ),
+    (
+      :request(:recall(correction)),
+      "c11837c131e783f00f503b537703c0553e824e73b2c5466f737072657919e750",
+    ),
+    (:request(:close(ospreys.day)), "c11837c1e81c19e750"),
+    (
+      :request(:compare(spans.Span { after: report.key }, 9)),
+      "c11837c2a95d82f535a766e063824e73b2c5466f737072657919e75043616e6e0109",
+    ),
+    (
+      :request(:offer([report])),
+      "c11837c10408a102997d79a08296612f96020563824e73b2c5466f737072657919e75043616e6e01",
+    ),
+    (:reply(:entered(:counted(3))), "c1b43fc1095dc1c95c03"),
+    (:reply(:entered(:count_is_lower(3))), "c1b43fc1095dc123d103"),
+    (:reply(:entered(:too_many)), "c1b43fc1095dc0e58b"),
+    (:reply(:entered(:id_in_use)), "c1b43fc1095dc0fce8"),
+    (:reply(:entered(:never_saved(3))), "c1b43fc1095dc1add403"),
+    (:reply(:reopened(:counted(3))), "c1b43fc1a376c1c95c03"),
+    (:reply(:compared(:same)), "c1b43fc17db9c03787"),
+    (:reply(:accepted), "c1b43fc0802a"),
+    (:reply(:not_saved), "c1b43fc06c5c"),
+  ]
+  for (message, hex) in known {
+    expect codec.hex(encode(Envelope { id: 7, message })) == "4d43473182162cd85d{hex}07"
+  }
 }
 
 test "any bytes can be decoded without a panic" (envelope: Envelope, at: u16, byte: u8) {
