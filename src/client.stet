@@ -11,12 +11,12 @@ import ./totals { Query, Total }
 import ./wire { Request }
 
 // What an observer enters. A correction that's repeated by its id is only recalled.
-pub type Change = count(Entry) | recall(Entry) | close(time.DayNumber)
+pub type Change = count(Entry) | confirm_or_abandon(Entry) | close(time.DayNumber)
 
 fn Change.request(self) -> Request {
   match self {
     :count(entry) => :enter(entry)
-    :recall(entry) => :recall(entry)
+    :confirm_or_abandon(entry) => :confirm_or_abandon(entry)
     :close(day) => :close(day)
   }
 }
@@ -24,25 +24,28 @@ fn Change.request(self) -> Request {
 // The date that an answer gives.
 pub fn Change.date(self) -> time.Date {
   // It's the day that `send_entry` sends.
-  claim if self is :count(entry) | :recall(entry) { result.day_number() == entry.subject.day }
+  claim if self is :count(entry) | :confirm_or_abandon(entry) {
+    result.day_number() == entry.subject.day
+  }
+
   claim if self is :close(day) { result.day_number() == day }
 
   time.Date.from_day_number(match self {
-    :count(entry) | :recall(entry) => entry.subject.day
+    :count(entry) | :confirm_or_abandon(entry) => entry.subject.day
     :close(day) => day
   })
 }
 
 fn Change.confirmation(self, birds: Int) -> Text {
   match self {
-    :count(entry) | :recall(entry) =>
+    :count(entry) | :confirm_or_abandon(entry) =>
       "your count of {entry.subject.species} on {@date()} is {birds}"
     :close(_) => "you closed {@date()} with a count of {birds}"
   }
 }
 
 fn Change.is_correction(self) -> Bool {
-  self is :count(entry) | :recall(entry) and entry.kind is :correction
+  self is :count(entry) | :confirm_or_abandon(entry) and entry.kind is :correction
 }
 
 // A word such as `today` means another date after midnight, so its entry is repeated by the date.
@@ -66,7 +69,7 @@ pub fn enter(peer: Link, id: EntryId, change: Change, is_day_a_word: Bool) -> u8
     return io.report(3, "hawks: repeat the command with --id {id}, and it will count just once")
   }
 
-  if is_day_a_word and outcome is :id_in_use | :never_saved(_) {
+  if is_day_a_word and outcome is :id_in_use | :abandoned(_) {
     Log.line("hawks: this is for {change.date()}, so to repeat an earlier day's, write its date")
   }
 
@@ -82,7 +85,7 @@ pub fn enter(peer: Link, id: EntryId, change: Change, is_day_a_word: Bool) -> u8
     }
     :too_many => io.report(1, "hawks: that would make your count too large")
     :id_in_use => io.report(1, "hawks: that id belongs to a different entry")
-    :never_saved(birds) => {
+    :abandoned(birds) => {
       Log.line("hawks: the correction wasn't saved, and your count is {birds}")
       io.report(1, "hawks: if that's too high, correct it again without --id")
     }
@@ -90,13 +93,19 @@ pub fn enter(peer: Link, id: EntryId, change: Change, is_day_a_word: Bool) -> u8
 }
 
 fn send_entry(peer: Link, id: EntryId, change: Change) -> Answer {
-  claim before Link.ask_with_id(_, _, request) { change is not :recall(_) or request is :recall(_) }
+  claim before Link.ask_with_id(_, _, request) {
+    change is not :confirm_or_abandon(_) or request is :confirm_or_abandon(_)
+  }
+
   claim if succeeds {
     match change {
       :count(entry) =>
         last Link.ask_with_id(_, id, :enter(entry)) returned reply and reply.answer() == result
-      :recall(entry) =>
-        last Link.ask_with_id(_, id, :recall(entry)) returned reply and reply.answer() == result
+      :confirm_or_abandon(entry) => last Link.ask_with_id(
+        _,
+        id,
+        :confirm_or_abandon(entry),
+      ) returned reply and reply.answer() == result
       :close(day) =>
         last Link.ask_with_id(_, id, :close(day)) returned reply and reply.answer() == result
     }

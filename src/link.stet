@@ -23,7 +23,7 @@ const patience = 3m
 pub table Failure | message: Str {
   unreachable     | "there's no route to the peer"
   no_answer       | "the peer didn't answer"
-  not_saved       | "the peer couldn't write to its disk"
+  maybe_saved     | "the peer couldn't write to its disk"
   wrong_reply     | "the peer's reply made no sense"
 }
 
@@ -51,7 +51,7 @@ pub fn Link.ask_with_id(self, id: Int, request: Request) -> Reply {
 
     @send(id, request)
     (_, reply) = @reply_within(wait, [id]) else continue
-    return unless_not_saved(reply)
+    return unless_maybe_saved(reply)
   }
 
   fail Failure.no_answer
@@ -68,8 +68,8 @@ pub fn Link.ask_patiently(self, request: Request, edit pace: Pace) -> Reply {
 
   id = new_id()
   for grace in grace_times {
-    if @ask_once(id, request, edit pace) is some(reply) { return unless_not_saved(reply) }
-    if @reply_within(grace, [id]) is some((_, reply)) { return unless_not_saved(reply) }
+    if @ask_once(id, request, edit pace) is some(reply) { return unless_maybe_saved(reply) }
+    if @reply_within(grace, [id]) is some((_, reply)) { return unless_maybe_saved(reply) }
   }
 
   fail Failure.no_answer
@@ -117,8 +117,8 @@ fn Link.ask_once(self, id: Int, request: Request, edit pace: Pace) -> Reply? {
   }
 }
 
-fn unless_not_saved(take reply: Reply) -> Reply {
-  if reply is :not_saved { fail Failure.not_saved }
+fn unless_maybe_saved(take reply: Reply) -> Reply {
+  if reply is :maybe_saved { fail Failure.maybe_saved }
   reply
 }
 

@@ -161,7 +161,12 @@ fn run() -> u8 {
     }
     :correct(day, species, birds, options) => {
       entry = Entry { kind: :correction, subject: subject_of(day, species), birds }
-      enter(if options.id is none { :count(entry) } else { :recall(entry) }, day, options, local)
+      enter(
+        if options.id is none { :count(entry) } else { :confirm_or_abandon(entry) },
+        day,
+        options,
+        local,
+      )
     }
     :close(day, options) => enter(:close(day.date().day_number()), day, options, local)
     :totals(options) => show_totals(options, local)

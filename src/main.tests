@@ -110,23 +110,23 @@ test "a late copy of a correction doesn't undo newer sightings, even if it was r
   })
 }
 
-fn recall(birds: Birds) -> Request {
-  :recall(Entry { kind: :correction, subject: ospreys, birds })
+fn repeated_correction(birds: Birds) -> Request {
+  :confirm_or_abandon(Entry { kind: :correction, subject: ospreys, birds })
 }
 
 test "a late copy of a correction is refused, once its observer has been told that it wasn't saved" {
   with_peer(() => {
     expect send("local", 1, sighting(5)) == :entered(:counted(5))
-    expect send("local", 2, recall(3)) == :entered(:never_saved(5))
+    expect send("local", 2, repeated_correction(3)) == :entered(:abandoned(5))
     expect send("local", 3, sighting(40)) == :entered(:counted(45))
-    expect send("local", 2, correction(3)) == :entered(:never_saved(45))
-    expect send("local", 2, recall(3)) == :entered(:never_saved(45))
+    expect send("local", 2, correction(3)) == :entered(:abandoned(45))
+    expect send("local", 2, repeated_correction(3)) == :entered(:abandoned(45))
   })
 }
 
 // The true answer to the repeat of a correction from 5 to 3.
 fn answer_with(total: Int) -> Reply {
-  :entered(if total == 3 { :counted(3) } else { :never_saved(5) })
+  :entered(if total == 3 { :counted(3) } else { :abandoned(5) })
 }
 
 test "if a correction and its repeat arrive together, the repeat's answer is true" {
@@ -134,7 +134,7 @@ test "if a correction and its repeat arrive together, the repeat's answer is tru
     expect send("local", 1, sighting(5)) == :entered(:counted(5))
     for i in 0..2 { udp_connect_to("line-{i}", 8090) }
 
-    requests: List<Request> = [recall(3), correction(3)]
+    requests: List<Request> = [repeated_correction(3), correction(3)]
     first = each(0, 1)
     replies = simulate(only: [], () => tasks.map_index(2, i => {
       send("line-{i}", 2, requests[(first + i) % 2])
@@ -149,7 +149,7 @@ test "whatever fails while a correction is saved, its repeat's answer outlasts a
     expect send("local", 1, sighting(5)) == :entered(:counted(5))
     _ = simulate(() => send("local", 2, correction(3)))
     udp_connect_to("retry", 8090)
-    told = send("retry", 2, recall(3))
+    told = send("retry", 2, repeated_correction(3))
     if each(true, false) { power_loss() } else { kill() }
     start([])
     expect told == answer_with(ridge_total())
@@ -159,7 +159,7 @@ test "whatever fails while a correction is saved, its repeat's answer outlasts a
 test "a sighting that can't be saved is neither confirmed nor shown" {
   with_peer(() => {
     set_disk_fault(:full)
-    expect send("local", 1, sighting(3)) == :not_saved
+    expect send("local", 1, sighting(3)) == :maybe_saved
     expect send("local", 2, :totals(Query {})) == :totals(Page { totals: [], has_more: false })
 
     set_disk_fault(:ok)
@@ -222,7 +222,7 @@ test "a closing and a sighting that arrive together leave the day closed only if
 test "a packet that isn't a request gets no reply" {
   with_peer(() => {
     request = wire.encode(Envelope { id: 1, message: :request(sighting(1)) })
-    reply = wire.encode(Envelope { id: 1, message: :reply(:not_saved) })
+    reply = wire.encode(Envelope { id: 1, message: :reply(:maybe_saved) })
     for packet in [reply, copy request[..request.size - 1], request + [0], copy "hello".bytes] {
       expect write_bytes("local", packet, 1s).bytes().is_empty()
     }
@@ -273,8 +273,8 @@ test "gossip is ignored without the right signature, and entries are ignored on 
     expect is_ignored("radio", signed(request_packet(sighting(1))))
     expect is_ignored("radio", request_packet(:close(ospreys.day)))
     expect is_ignored("radio", signed(request_packet(:close(ospreys.day))))
-    expect is_ignored("radio", request_packet(recall(1)))
-    expect is_ignored("radio", signed(request_packet(recall(1))))
+    expect is_ignored("radio", request_packet(repeated_correction(1)))
+    expect is_ignored("radio", signed(request_packet(repeated_correction(1))))
     expect ridge_total() == 0
   })
 }

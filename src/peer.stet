@@ -80,7 +80,7 @@ fn reply_for(caller: Caller, packet: [u8]) -> List<u8>? {
   claim before wire.encode(sent) { wire.decode(packet) is some(asked) and sent.id == asked.id }
   claim before wire.encode(sent) {
     (last answer returned some(reply) and sent.message == :reply(reply))
-      or (answer failed and sent.message == :reply(:not_saved))
+      or (answer failed and sent.message == :reply(:maybe_saved))
   }
 
   // Only a request is answered. Two peers that answered each other's replies would never stop.
@@ -90,7 +90,7 @@ fn reply_for(caller: Caller, packet: [u8]) -> List<u8>? {
 
   reply = answer(caller, id, request) catch e {
     Log.line("can't save a change: {e}")
-    Reply.not_saved
+    Reply.maybe_saved
   }
 
   wire.encode(Envelope { id, message: :reply(try reply) })
@@ -112,8 +112,8 @@ fn answer(caller: Caller, id: Int, request: Request) -> Reply? {
       :close(day) => {
         last state.save_closing(author, id, day) returned saved and saved == told.outcome
       }
-      :recall(entry) => {
-        last state.recall_entry(author, id, entry) returned saved and saved == told.outcome
+      :confirm_or_abandon(entry) => {
+        last state.confirm_or_abandon(author, id, entry) returned saved and saved == told.outcome
       }
       else => false
     }
@@ -125,8 +125,8 @@ fn answer(caller: Caller, id: Int, request: Request) -> Reply? {
 
   claim state.save_entry.calls.size + state.save_closing.calls.size <= 1
 
-  // **Repeats.** Asking how an entry went saves nothing.
-  claim if request is :recall(_) {
+  // **Repeats.** A correction's repeat saves nothing.
+  claim if request is :confirm_or_abandon(_) {
     state.save_entry never called
       and state.save_closing never called
       and state.save_reports never called
@@ -154,12 +154,13 @@ fn answer(caller: Caller, id: Int, request: Request) -> Reply? {
       if has_reopened { :reopened(outcome) } else { :entered(outcome) }
     }
     (:observer(author), :close(day)) => :entered(state.save_closing(author, id, day))
-    (:observer(author), :recall(entry)) => :entered(state.recall_entry(author, id, entry))
+    (:observer(author), :confirm_or_abandon(entry)) =>
+      :entered(state.confirm_or_abandon(author, id, entry))
     (:neighbor, :compare(span, theirs)) => :compared(spans.compare(database.state(), span, theirs))
     (:neighbor, :offer(reports)) => {
       state.save_reports(reports)
       :accepted
     }
-    (_, :enter(_) | :close(_) | :recall(_) | :compare(_, _) | :offer(_)) => none
+    (_, :enter(_) | :close(_) | :confirm_or_abandon(_) | :compare(_, _) | :offer(_)) => none
   }
 }

@@ -1,4 +1,5 @@
 // What a peer saves, and the only ways in which that changes.
+import bytes { Bytes }
 import time
 import server/rules
 import server/saved_state
@@ -14,8 +15,8 @@ pub type State {
   // These are kept for good, since a copy of a packet can turn up at any time.
   receipts: store.Table<EntryId, Receipt> = store.Table(),
 
-  // Corrections whose observer has been told that they weren't saved, and has gone on without them.
-  // A late copy would withdraw newer birds. None outlives the peer's socket, so nor need these.
+  // The ids of the corrections that `confirm_or_abandon` has abandoned, whose late copies are
+  // refused. No copy outlives the peer's socket, so nor need these.
   abandoned: store.Table<EntryId, Bool, store.Unsaved> = store.Table(),
 }
 
@@ -91,8 +92,11 @@ pub type Outcome =
   | counted(Int)         // with the observer's count of that day and species, or of the day closed
   | count_is_lower(Int)  // than the correction, which would have raised it
   | too_many
-  | id_in_use         // by a different entry
-  | never_saved(Int)  // with the present count. No receipt has this, so older builds can read them.
+  | id_in_use       // by a different entry
+  | abandoned(Int)  // with the present count. No receipt has this, so older builds can read them.
+
+// Packets keep the name that older builds know.
+pub Outcome is Bytes { abandoned as "never_saved" }
 
 fn Entry.is_same_as(self, other: Entry) -> Bool {
   // They may differ in how the species is spelled, and in nothing else. A closing is no spelling of
@@ -114,29 +118,29 @@ fn Receipt.answer_to(self, repeat: Entry) -> Outcome {
   if @entry.is_same_as(repeat) { @outcome } else { :id_in_use }
 }
 
-// Applies an entry the first time that its id is seen, and gives every repeat the same answer. That
-// includes a refusal, or a late copy of a refused correction could wipe out newer sightings.
+// Applies an entry, unless its id has a receipt or it's a correction that was abandoned. A refusal
+// gets a receipt too, or a late copy of a refused correction could wipe out newer sightings.
 pub fn State.enter(edit self, author: Author, id: EntryId, entry: Entry) -> Outcome {
-  spec is_too_late = (old @receipts).row(id) is none
+  spec is_abandoned = (old @receipts).row(id) is none
     and entry.kind is :correction
     and (old @abandoned).row(id) is not none
-  spec is_new = (old @receipts).row(id) is none and not is_too_late
+  spec is_new = (old @receipts).row(id) is none and not is_abandoned
   spec this_runs = (entry.subject, author.observer, author.run)
   spec subject = subject_meant(entry.subject)
   spec observer = observer_meant(author.observer)
   spec count_before = (old self).birds(subject, observer)
 
   // **Repeats.** An id is remembered with its answer. A repeat gets that, and changes nothing.
-  claim is_too_late or @receipts.row(id) is not none
+  claim is_abandoned or @receipts.row(id) is not none
   claim if is_new { @receipts.row(id) == Receipt { entry, outcome: result } }
   claim if (old @receipts).row(id) is some(first) {
     identical(self, old self)
       and result == if first.entry.is_same_as(entry) { first.outcome } else { Outcome.id_in_use }
   }
 
-  // Once an observer has been told that a correction wasn't saved, a late copy changes nothing.
-  claim if is_too_late {
-    identical(self, old self) and result is :never_saved(count) and count == count_before
+  // A late copy of an abandoned correction changes nothing.
+  claim if is_abandoned {
+    identical(self, old self) and result is :abandoned(count) and count == count_before
   }
 
   // **Amounts.** A new sighting adds just its birds, and a new correction removes just the excess.
@@ -181,7 +185,7 @@ pub fn State.enter(edit self, author: Author, id: EntryId, entry: Entry) -> Outc
   claim @includes(old self)
 
   if @receipts.get(id) is some(receipt) { return receipt.answer_to(entry) }
-  if entry.kind is :correction and @abandoned.has(id) { return @never_saved(author, entry) }
+  if entry.kind is :correction and @abandoned.has(id) { return @abandoned_outcome(author, entry) }
 
   outcome = match entry.kind {
     :sighting => @add_sighting(author, entry.subject, entry.birds)
@@ -194,14 +198,15 @@ pub fn State.enter(edit self, author: Author, id: EntryId, entry: Entry) -> Outc
   outcome
 }
 
-// Gives the answer that a repeat gets, but never applies the entry. A correction says what the
-// count should be, so to apply it any later would withdraw the birds that were added in between.
-fn State.recall(edit self, author: Author, id: EntryId, entry: Entry) -> Outcome {
+// Answers an observer who repeats a correction by its id. If the first try was saved, they get its
+// answer. Otherwise it's abandoned, and never applied: a correction says what the count should be,
+// so to apply it any later would withdraw the birds that were added in between.
+fn State.confirm_or_abandon(edit self, author: Author, id: EntryId, entry: Entry) -> Outcome {
   claim identical(@tallies, old @tallies) and identical(@receipts, old @receipts)
   claim if @receipts.row(id) is some(first) {
     result == if first.entry.is_same_as(entry) { first.outcome } else { Outcome.id_in_use }
   } else {
-    result is :never_saved(count)
+    result is :abandoned(count)
       and count == @birds(subject_meant(entry.subject), observer_meant(author.observer))
       and @abandoned.row(id) is not none
   }
@@ -209,11 +214,11 @@ fn State.recall(edit self, author: Author, id: EntryId, entry: Entry) -> Outcome
   if @receipts.get(id) is some(receipt) { return receipt.answer_to(entry) }
 
   @abandoned.put(id, true)
-  @never_saved(author, entry)
+  @abandoned_outcome(author, entry)
 }
 
-fn State.never_saved(self, author: Author, entry: Entry) -> Outcome {
-  :never_saved(@count(plain_subject(entry.subject), plain_observer(author.observer)))
+fn State.abandoned_outcome(self, author: Author, entry: Entry) -> Outcome {
+  :abandoned(@count(plain_subject(entry.subject), plain_observer(author.observer)))
 }
 
 fn State.add_sighting(edit self, author: Author, subject: Subject, birds: Birds) -> Outcome {
@@ -522,11 +527,14 @@ pub fn save_closing(author: Author, id: EntryId, day: time.DayNumber) -> Outcome
 }
 
 // This saves nothing, but waits its turn like the others, since the entry may still be being saved.
-pub fn recall_entry(author: Author, id: EntryId, entry: Entry) -> Outcome {
-  claim if succeeds { State.recall(_, author, id, entry) returned result }
+pub fn confirm_or_abandon(author: Author, id: EntryId, entry: Entry) -> Outcome {
+  claim if succeeds {
+    State.confirm_or_abandon(_, author, id, entry) returned result
+  }
+
   claim State.enter never called and State.close never called and State.merge never called
 
-  database.change(rules.no_caller(), (state, _) => state.recall(author, id, entry))
+  database.change(rules.no_caller(), (state, _) => state.confirm_or_abandon(author, id, entry))
 }
 
 pub fn save_reports(reports: [Report]) {

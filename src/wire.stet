@@ -19,7 +19,10 @@ pub type Request =
   | compare(spans.Span, spans.Fingerprint)
   | offer(List<Report>)
   | close(time.DayNumber)
-  | recall(Entry)  // Asks how an entry went, and never applies it.
+  | confirm_or_abandon(Entry)  // Repeats a correction, which is never applied this way.
+
+// Packets keep the names that older builds know.
+Request is Bytes { confirm_or_abandon as "recall" }
 
 // An offer of nothing is small, and so is its reply. It also waits its turn at the neighbor's disk,
 // so it doesn't overtake an offer that's being saved. Each probe is sent once, with an id of its
@@ -32,11 +35,13 @@ pub type Reply =
   | status(status.Page)
   | compared(spans.Comparison)
   | accepted
-  | not_saved  // The disk failed or is full. The change may have been saved all the same.
+  | maybe_saved  // The disk failed or is full.
 
   // In place of `entered`, for the entry that opened a closed day. An older command can't read
   // this, so it repeats its request, and a repeat gets `entered`.
   | reopened(Outcome)
+
+Reply is Bytes { maybe_saved as "not_saved" }
 
 pub fn Reply.answer(self) -> Answer? {
   claim (result is not none) == (self is :entered(_) | :reopened(_))

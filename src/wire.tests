@@ -26,7 +26,7 @@ test "entries, gossip and their replies have the bytes that older builds read" {
       "c11837c1f03c83f00f503b537703c0553e824e73b2c5466f737072657919e750",
     ),
     (
-      :request(:recall(correction)),
+      :request(:confirm_or_abandon(correction)),
       "c11837c131e783f00f503b537703c0553e824e73b2c5466f737072657919e750",
     ),
     (:request(:close(ospreys.day)), "c11837c1e81c19e750"),
@@ -42,11 +42,11 @@ test "entries, gossip and their replies have the bytes that older builds read" {
     (:reply(:entered(:count_is_lower(3))), "c1b43fc1095dc123d103"),
     (:reply(:entered(:too_many)), "c1b43fc1095dc0e58b"),
     (:reply(:entered(:id_in_use)), "c1b43fc1095dc0fce8"),
-    (:reply(:entered(:never_saved(3))), "c1b43fc1095dc1add403"),
+    (:reply(:entered(:abandoned(3))), "c1b43fc1095dc1add403"),
     (:reply(:reopened(:counted(3))), "c1b43fc1a376c1c95c03"),
     (:reply(:compared(:same)), "c1b43fc17db9c03787"),
     (:reply(:accepted), "c1b43fc0802a"),
-    (:reply(:not_saved), "c1b43fc06c5c"),
+    (:reply(:maybe_saved), "c1b43fc06c5c"),
   ]
   for (message, hex) in known {
     expect codec.hex(encode(Envelope { id: 7, message })) == "4d43473182162cd85d{hex}07"
