@@ -2,116 +2,44 @@
 import io
 import time
 import unicode
+import ./advice
 import ./link { Failure, Link }
 import ./names { plain_observer, plain_subject }
-import ./state { Answer, Entry, EntryId }
+import ./state { Answer, EntryId }
 import ./status { Line, LineKey }
+import ./submission { Submission }
 import ./tally { Species }
 import ./totals { Query, Total }
-import ./wire { Request }
 
-// What an observer enters. A correction that's repeated by its id is only recalled.
-pub type Change = count(Entry) | confirm_or_abandon(Entry) | close(time.DayNumber)
+// ## Entries
 
-fn Change.request(self) -> Request {
-  match self {
-    :count(entry) => :enter(entry)
-    :confirm_or_abandon(entry) => :confirm_or_abandon(entry)
-    :close(day) => :close(day)
-  }
-}
-
-// The date that an answer gives.
-pub fn Change.date(self) -> time.Date {
-  // It's the day that `send_entry` sends.
-  claim if self is :count(entry) | :confirm_or_abandon(entry) {
-    result.day_number() == entry.subject.day
-  }
-
-  claim if self is :close(day) { result.day_number() == day }
-
-  time.Date.from_day_number(match self {
-    :count(entry) | :confirm_or_abandon(entry) => entry.subject.day
-    :close(day) => day
-  })
-}
-
-fn Change.confirmation(self, birds: Int) -> Text {
-  match self {
-    :count(entry) | :confirm_or_abandon(entry) =>
-      "your count of {entry.subject.species} on {@date()} is {birds}"
-    :close(_) => "you closed {@date()} with a count of {birds}"
-  }
-}
-
-fn Change.is_correction(self) -> Bool {
-  self is :count(entry) | :confirm_or_abandon(entry) and entry.kind is :correction
-}
-
-// A word such as `today` means another date after midnight, so its entry is repeated by the date.
-pub fn enter(peer: Link, id: EntryId, change: Change, is_day_a_word: Bool) -> u8 {
+pub fn submit(peer: Link, submission: Submission) -> u8 {
   // **Exit codes.** It's 0 just when the peer confirmed the entry, or the observer would repeat it.
   claim succeeds
     and (result == 0) == (last send_entry returned told and told.outcome is :counted(_))
   claim (result == 3) == (send_entry failed)
-  claim send_entry(_, id, change) called
 
-  Answer { outcome, has_reopened } = send_entry(peer, id, change) catch e {
-    Log.line("hawks: {e}, so this entry may or may not be saved")
-    if is_day_a_word {
-      Log.line("hawks: when you repeat it, write its day as {change.date()}")
-    }
+  // It's sent as it was typed, and so under any id that was given.
+  claim send_entry(_, _, submission) called
+  claim before send_entry(_, id, _) { submission.typed_id is none or submission.typed_id == id }
 
-    if change.is_correction() {
-      return io.report(3, "hawks: repeat the command with --id {id}, to find out if it was saved")
-    }
-
-    return io.report(3, "hawks: repeat the command with --id {id}, and it will count just once")
+  id = submission.typed_id else link.new_id()
+  answer = send_entry(peer, id, submission) catch e {
+    advice.on_failure(submission, id, e)
+    return 3
   }
 
-  if is_day_a_word and outcome is :id_in_use | :abandoned(_) {
-    Log.line("hawks: this is for {change.date()}, so to repeat an earlier day's, write its date")
-  }
-
-  match outcome {
-    :counted(birds) => {
-      confirmation = change.confirmation(birds)
-      io.write_stdout("{confirmation}\n") catch _ { io.print_error(confirmation) }
-      if has_reopened { io.print_error("{change.date()} is open again") }
-      0
-    }
-    :count_is_lower(birds) => {
-      io.report(1, "hawks: your count is {birds}, and a correction can only lower it")
-    }
-    :too_many => io.report(1, "hawks: that would make your count too large")
-    :id_in_use => io.report(1, "hawks: that id belongs to a different entry")
-    :abandoned(birds) => {
-      Log.line("hawks: the correction wasn't saved, and your count is {birds}")
-      io.report(1, "hawks: if that's too high, correct it again without --id")
-    }
-  }
+  advice.on_answer(submission, answer)
+  if answer.outcome is :counted(_) { 0 } else { 1 }
 }
 
-fn send_entry(peer: Link, id: EntryId, change: Change) -> Answer {
-  claim before Link.ask_with_id(_, _, request) {
-    change is not :confirm_or_abandon(_) or request is :confirm_or_abandon(_)
-  }
-
+fn send_entry(peer: Link, id: EntryId, submission: Submission) -> Answer {
+  claim before Link.ask_with_id(_, _, request) { request == submission.request() }
   claim if succeeds {
-    match change {
-      :count(entry) =>
-        last Link.ask_with_id(_, id, :enter(entry)) returned reply and reply.answer() == result
-      :confirm_or_abandon(entry) => last Link.ask_with_id(
-        _,
-        id,
-        :confirm_or_abandon(entry),
-      ) returned reply and reply.answer() == result
-      :close(day) =>
-        last Link.ask_with_id(_, id, :close(day)) returned reply and reply.answer() == result
-    }
+    last Link.ask_with_id(_, id, _) returned reply and reply.answer() == result
   }
 
-  peer.ask_with_id(id, change.request()).answer() else fail Failure.wrong_reply
+  peer.ask_with_id(id, submission.request()).answer() else fail Failure.wrong_reply
 }
 
 // ## Totals

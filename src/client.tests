@@ -1,7 +1,7 @@
 // These tests type commands on a simulated device that runs the real peer.
 import server/scenarios { CommandResult, host }
 import ./ridge {
-  advised_id, closed_with, confirmed, hawks, only, only_ann, refused, reopened, serve_line,
+  advised_id, closed_with, confirmed, enter, hawks, only, only_ann, refused, reopened, serve_line,
   start_peer, status_at, totals_at, with_ann,
 }
 import ./samples
@@ -85,8 +85,8 @@ test "a bad entry is refused, and changes nothing" {
 
 test "a correction of a misspelled species changes nothing, and a misspelled observer has no birds" {
   with_ann(() => {
-    ridge.enter("ann", "add 2026-09-15 osprey 5")
-    ridge.enter("ann", "close 2026-09-15")
+    enter("ann", "add 2026-09-15 osprey 5")
+    enter("ann", "close 2026-09-15")
     expect hawks("correct 2026-09-15 ospery 0") == confirmed("ospery", 0)
     expect hawks("correct 2026-09-15 ospery 3")
       == refused(["your count is 0, and a correction can only lower it"])
@@ -97,9 +97,9 @@ test "a correction of a misspelled species changes nothing, and a misspelled obs
 
 test "a day that's corrected to nothing leaves the totals, but stays in the status" {
   with_ann(() => {
-    ridge.enter("ann", "add 2026-09-15 osprey 5")
-    ridge.enter("ann", "add 2026-09-16 merlin 2")
-    ridge.enter("ann", "correct 2026-09-16 merlin 0")
+    enter("ann", "add 2026-09-15 osprey 5")
+    enter("ann", "add 2026-09-16 merlin 2")
+    enter("ann", "correct 2026-09-16 merlin 0")
     expect totals_at("ann") == only("osprey", 5)
     expect status_at("ann") == ["2026-09-15 ann 5 open", "2026-09-16 ann 0 open", "0 of 2 closed"]
   })
@@ -107,7 +107,7 @@ test "a day that's corrected to nothing leaves the totals, but stays in the stat
 
 test "a count can pass a billion only after a restart" {
   with_ann(() => {
-    ridge.enter("ann", "add 2026-09-15 osprey 1000000000")
+    enter("ann", "add 2026-09-15 osprey 1000000000")
     expect hawks("add 2026-09-15 osprey 1") == refused(["that would make your count too large"])
     expect hawks("add 2026-09-15 osprey 1000000001").exit_code == 2
     host("ann").send_sigterm()
@@ -157,7 +157,7 @@ test "a command gives up after about 12 seconds" {
 test "names are shown with their case folded, and another apostrophe makes another species" {
   with_ann(() => {
     for sighting in ["Weißstorch 1", "WEISSSTORCH 2", `"Cooper's Hawk" 4`, `"Cooper’s Hawk" 8`] {
-      ridge.enter("ann", "add 2026-09-15 {sighting}")
+      enter("ann", "add 2026-09-15 {sighting}")
     }
 
     expect totals_at("ann") == [

@@ -29,6 +29,8 @@ pub Day is FromText {
   }
 }
 
+pub fn Day.is_word(self) -> Bool { self is not :written(_) }
+
 // A command asks just once, since midnight may pass while it runs.
 pub fn Day.date(self) -> time.Date {
   // A written date means that date, and needs no clock or time zone.

@@ -15,9 +15,10 @@ import ./link
 import ./names { plain_name }
 import ./peer
 import ./ridge_key { RidgeKey }
-import ./state { database, Entry, EntryId, EntryKind }
+import ./state { database, EntryId }
 import ./status
-import ./tally { Author, Birds, Observer, Species, Subject }
+import ./submission { Action, Submission }
+import ./tally { Author, Birds, Observer, Species }
 import ./totals { Query }
 import ./wire
 
@@ -74,10 +75,9 @@ fn observer_named(typed: Str) -> Observer {
     else fail cli.invalid("hawks", "an observer's name takes 1 to {tally.max_observer_size} bytes")
 }
 
-fn subject_of(day: Day, typed: Str) -> Subject {
-  species = Species.of(plain_name(typed))
+fn species_named(typed: Str) -> Species {
+  Species.of(plain_name(typed))
     else fail cli.invalid("hawks", "a species' name takes 1 to {tally.max_species_size} bytes")
-  Subject { day: day.date().day_number(), species }
 }
 
 fn run_peer(options: ServeOptions, local_port: net.Port, author: Author, key: RidgeKey) -> u8 {
@@ -107,13 +107,18 @@ fn serve(options: ServeOptions, local: net.Port) -> u8 {
   }
 }
 
-fn enter(change: client.Change, day: Day, options: EntryOptions, local: net.Port) -> u8 {
+fn submit(take action: Action, day: Day, options: EntryOptions, local: net.Port) -> u8 {
   // Any other way to print changes the exit code, or ends the program, if its output is lost.
   claim never uses Console except [io.write_stdout]
   claim never uses Stdout except [io.write_stdout]
 
-  id = options.id else link.new_id()
-  client.enter(link.open("127.0.0.1", local), id, change, is_day_a_word: day is not :written(_))
+  // Any id that was typed goes with it, which keeps a correction's repeat from being applied.
+  claim before client.submit(_, submission) {
+    submission.action == old action and submission.typed_id == options.id
+  }
+
+  submission = Submission { action, typed_day: day, date: day.date(), typed_id: options.id }
+  client.submit(link.open("127.0.0.1", local), submission)
 }
 
 fn link_to(from: settings.Peer?, local: net.Port) -> link.Link {
@@ -143,32 +148,18 @@ fn show_status(options: StatusOptions, local: net.Port) -> u8 {
 fn run() -> u8 {
   // A command finds its date just once, and sends no entry without it or for another.
   claim Day.date.calls.size <= 1
-  claim before client.enter(_, _, change, _) {
-    last Day.date returned date and change.date() == date
-  }
-
-  // A correction that's typed with an id is never sent to be applied.
-  claim before enter(change, _, options, _) {
-    options.id is none or change is not :count(entry) or entry.kind is :sighting
+  claim before client.submit(_, submission) {
+    last Day.date returned date and submission.date == date
   }
 
   Options { local, command } = cli.read<Options>("hawks", reject_repeats: true)
   match command {
     :serve(options) => serve(options, local)
-    :add(day, species, birds, options) => {
-      entry = Entry { kind: :sighting, subject: subject_of(day, species), birds }
-      enter(:count(entry), day, options, local)
-    }
-    :correct(day, species, birds, options) => {
-      entry = Entry { kind: :correction, subject: subject_of(day, species), birds }
-      enter(
-        if options.id is none { :count(entry) } else { :confirm_or_abandon(entry) },
-        day,
-        options,
-        local,
-      )
-    }
-    :close(day, options) => enter(:close(day.date().day_number()), day, options, local)
+    :add(day, species, birds, options) =>
+      submit(:add(species_named(species), birds), day, options, local)
+    :correct(day, species, birds, options) =>
+      submit(:correct(species_named(species), birds), day, options, local)
+    :close(day, options) => submit(:close, day, options, local)
     :totals(options) => show_totals(options, local)
     :status(options) => show_status(options, local)
   }
