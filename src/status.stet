@@ -1,9 +1,8 @@
 // Says whose days are closed, a packet's worth at a time.
 import time
-import ./closing
 import ./key_order
 import ./names { observer_meant, plain_observer }
-import ./state { is_on, State }
+import ./state { has_matching_closing, is_closing, is_on, State }
 import ./tally { Observer, Tally, TallyKey }
 
 pub const page_size = 20
@@ -27,13 +26,13 @@ spec fn Query.asks_for(self, key: LineKey) -> Bool {
 // Whether the observer has added birds that day, or closed it.
 spec fn is_listed(state: State, key: LineKey) -> Bool {
   any row in state.tallies.entries() {
-    is_on(row.0, key.day, key.observer) and (row.1.seen > 0 or closing.is_closing(row.0.0))
+    is_on(row.0, key.day, key.observer) and (row.1.seen > 0 or is_closing(row.0.0))
   }
 }
 
 spec fn Line.is_true_of(self, state: State) -> Bool {
   @birds == state.birds_on(@key.day, @key.observer)
-    and @is_closed == state.has_closed(@key.day, @key.observer)
+    and @is_closed == state.counts_as_closed(@key.day, @key.observer)
 }
 
 // Whether the line is on this page, or can be on a later one.
@@ -196,6 +195,6 @@ fn line_of(state: ProofOnly<State>, key: LineKey, own: [(TallyKey, Tally)]) -> L
   claim (result is not none) == is_listed(state, key)
   claim if result is some(line) { line.key == key and line.is_true_of(state) }
 
-  if not own.any(row => row.1.seen > 0 or closing.is_closing(row.0.0)) { return none }
-  Line { key, birds: own.sum(row => row.1.count()), is_closed: closing.is_closed(own) }
+  if not own.any(row => row.1.seen > 0 or is_closing(row.0.0)) { return none }
+  Line { key, birds: own.sum(row => row.1.count()), is_closed: has_matching_closing(own) }
 }

@@ -1,7 +1,5 @@
-import ./names { plain_name }
-import ./samples { first_day, ospreys, reports_of, spell, Spelling }
-import ./state { Entry, EntryKind, State }
-import ./tally { Author, Birds }
+import ../names { plain_name }
+import ../samples { first_day, ospreys, reports_of, spell, Spelling }
 
 const ann = Author { observer: "ann", run: 1 }
 
@@ -9,7 +7,7 @@ fn sighting(name: Str, birds: Birds) -> Entry {
   Entry { kind: :sighting, subject: Subject { day: first_day, species: name }, birds }
 }
 
-expect plain_name(species) != species
+expect plain_name(closing_species) != closing_species
 
 // If this changed, an upgrade would open every day that had been closed.
 test "a digest is the same in every build" {
@@ -20,7 +18,7 @@ test "a digest is the same in every build" {
 
 test "a closing's id isn't that of a sighting whose species looks like it, nor the other way round" {
   var state = State.new()
-  lookalike = sighting(plain_name(species), 0)
+  lookalike = sighting(plain_name(closing_species), 0)
   expect state.close(ann, 1, first_day) == :counted(0)
   expect state.enter(ann, 1, lookalike) == :id_in_use
   expect state.enter(ann, 2, lookalike) == :counted(0)
