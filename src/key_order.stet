@@ -1,18 +1,18 @@
 // Lemmas which say that the store narrows a walk by the same order of keys that `<` has.
 import server/store
-import ./tally { Subject, TallyKey }
+import ./tally { Subject, subject_of, TallyKey }
 
 pub spec fn bound(prefix: store.Prefix<TallyKey>) -> store.Prefix<TallyKey> { prefix }
 
 pub proof fn around_subject(subject: Subject) {
-  claim every key: TallyKey { bound(subject).follows(key) == (key.0 < subject) }
-  claim every key: TallyKey { bound(subject).covers(key) == (key.0 == subject) }
+  claim every key: TallyKey { bound(subject).follows(key) == (subject_of(key) < subject) }
+  claim every key: TallyKey { bound(subject).covers(key) == (subject_of(key) == subject) }
 
-  prove every key: TallyKey { bound(subject).follows(key) == (key.0 < subject) } by {
-    prove if key.0 < subject { bound(subject).follows(key) }
-    prove if key.0 == subject { not bound(subject).follows(key) }
-    prove if subject < key.0 { not bound(subject).follows(key) }
-    prove key.0 < subject or key.0 == subject or subject < key.0
+  prove every key: TallyKey { bound(subject).follows(key) == (subject_of(key) < subject) } by {
+    prove if subject_of(key) < subject { bound(subject).follows(key) }
+    prove if subject_of(key) == subject { not bound(subject).follows(key) }
+    prove if subject < subject_of(key) { not bound(subject).follows(key) }
+    prove subject_of(key) < subject or subject_of(key) == subject or subject < subject_of(key)
   }
 }
 
@@ -36,11 +36,13 @@ proof fn part_by_part(edge: TallyKey, key: TallyKey) {
   claim bound(edge).follows(key) == (key < edge)
 
   follows = bound(edge).follows(key)
-  prove if key.0 < edge.0 { follows }
-  prove if edge.0 < key.0 { not follows }
-  prove if edge.0 == key.0 and key.1 < edge.1 { follows }
-  prove if edge.0 == key.0 and edge.1 < key.1 { not follows }
-  prove if edge.0 == key.0 and edge.1 == key.1 { follows == (key.2 < edge.2) }
-  prove key.0 < edge.0 or key.0 == edge.0 or edge.0 < key.0
-  prove key.1 < edge.1 or key.1 == edge.1 or edge.1 < key.1
+  (subject, observer, run) = key
+  (edge_subject, edge_observer, edge_run) = edge
+  prove if subject < edge_subject { follows }
+  prove if edge_subject < subject { not follows }
+  prove if edge_subject == subject and observer < edge_observer { follows }
+  prove if edge_subject == subject and edge_observer < observer { not follows }
+  prove if edge_subject == subject and edge_observer == observer { follows == (run < edge_run) }
+  prove subject < edge_subject or subject == edge_subject or edge_subject < subject
+  prove observer < edge_observer or observer == edge_observer or edge_observer < observer
 }

@@ -79,7 +79,7 @@ pub fn fingerprint(state: State, span: Span) -> Fingerprint {
   // It takes in the key and both numbers of every tally in the span, and nothing else.
   claim result
     == state.tallies.entries()
-      .sum(row => if span.has(row.0) { hash_of(row.0, row.1) } else { 0 })
+      .sum(((key, tally)) => if span.has(key) { hash_of(key, tally) } else { 0 })
       .floor_mod(1 << 64)
 
   var sum: Fingerprint = 0
@@ -233,8 +233,11 @@ pub fn differing_parts(state: State, span: Span, parts: [Part]) -> List<Span> {
 
 // The sum of the hashes that a walk has passed, if these rows are left.
 spec fn hashes_read(state: State, span: Span, left: SpecMap<TallyKey, Tally>) -> Int {
-  state.tallies.entries()
-    .sum(row => if span.has(row.0) and not left.has(row.0) { hash_of(row.0, row.1) } else { 0 })
+  state.tallies.entries().sum(((key, tally)) => if span.has(key) and not left.has(key) {
+    hash_of(key, tally)
+  } else {
+    0
+  })
 }
 
 proof fn read_one_more(state: State, span: Span, left: SpecMap<TallyKey, Tally>, key: TallyKey) {

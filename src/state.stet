@@ -8,7 +8,10 @@ import server/saved_state
 import server/store
 import ./key_order
 import ./names { observer_meant, plain_observer, plain_subject, subject_meant }
-import ./tally { Author, Birds, Observer, Report, Run, Subject, Tally, TallyKey }
+import ./tally {
+  Author, Birds, by_key, day_of, Digest, key_of, Observer, observer_of, Report, Row,
+  run_or_digest_of, Subject, subject_of, Tally, tally_of, TallyKey,
+}
 
 part state/lookups, state/entries, state/closings, state/merging, state/saving
 
@@ -31,8 +34,8 @@ pub data TallyIndexes { respelled: store.Index<Subject> }
 
 pub TallyIndexes is store.Indexes<TallyKey, Tally> {
   fn add_keys(edit self, key: TallyKey, _tally: Tally) {
-    subject = plain_subject(key.0)
-    if subject != key.0 { @respelled.add(subject) }
+    subject = plain_subject(subject_of(key))
+    if subject != subject_of(key) { @respelled.add(subject) }
   }
 }
 

@@ -3,7 +3,7 @@ import time
 import ./key_order
 import ./names { observer_meant, plain_observer }
 import ./state { has_matching_closing, is_closing, is_on, State }
-import ./tally { Observer, Tally, TallyKey }
+import ./tally { by_key, day_of, key_of, Observer, observer_of, Row, subject_of }
 
 pub const page_size = 20
 
@@ -24,9 +24,9 @@ spec fn Query.asks_for(self, key: LineKey) -> Bool {
 }
 
 // Whether the observer has added birds that day, or closed it.
-spec fn is_listed(state: State, key: LineKey) -> Bool {
-  any row in state.tallies.entries() {
-    is_on(row.0, key.day, key.observer) and (row.1.seen > 0 or is_closing(row.0.0))
+spec fn is_listed(state: State, line: LineKey) -> Bool {
+  any (key, tally) in state.tallies.entries() {
+    is_on(key, line.day, line.observer) and (tally.seen > 0 or is_closing(subject_of(key)))
   }
 }
 
@@ -102,9 +102,9 @@ pub fn page(state: State, query: Query) -> Page {
 // Returns the first day with a tally, from `start` on.
 fn first_day_from(state: State, start: time.DayNumber?) -> time.DayNumber? {
   claim if result is some(day) and start is some(least) { least <= day }
-  claim every row in state.tallies.entries() {
-    if start is not some(least) or least <= row.0.0.day {
-      result is some(day) and day <= row.0.0.day
+  claim every (key, _) in state.tallies.entries() {
+    if start is not some(least) or least <= day_of(key) {
+      result is some(day) and day <= day_of(key)
     }
   }
 
@@ -114,8 +114,7 @@ fn first_day_from(state: State, start: time.DayNumber?) -> time.DayNumber? {
     rows = rows.from(tally.first_subject_on(day))
   }
 
-  (subject, _, _) = try rows.limit(1).keys().first()
-  subject.day
+  day_of(try rows.limit(1).keys().first())
 }
 
 // Has a line for each observer who added birds that day, or closed it.
@@ -131,14 +130,14 @@ fn lines_on(state: State, day: time.DayNumber) -> List<Line> {
   claim result.strictly_sorted((a, b) => a.key < b.key)
 
   rows = state.tallies_on(day)
-  prove rows.strictly_sorted((a, b) => a.0 < b.0)
+  prove rows.strictly_sorted(by_key)
   groups = by_observer(rows)
   var observers = groups.keys()
   observers.sort()
   prove observers.strictly_sorted((a, b) => a < b)
-  prove every row in rows { observers.has(observer_meant(row.0.1)) }
-  prove every row in state.tallies.entries() {
-    if row.0.0.day == day { observers.has(observer_meant(row.0.1)) }
+  prove every (key, _) in rows { observers.has(observer_meant(observer_of(key))) }
+  prove every (key, _) in state.tallies.entries() {
+    if day_of(key) == day { observers.has(observer_meant(observer_of(key))) }
   }
 
   var lines = List<Line>()
@@ -160,41 +159,48 @@ fn lines_on(state: State, day: time.DayNumber) -> List<Line> {
     invariant lines.strictly_sorted((a, b) => a.key < b.key)
 
     own = groups.get(observer) else panic("each observer has a group")
-    spec wanted = state.tallies.entries().filter(row => is_on(row.0, day, observer))
-    prove own == rows.filter(row => observer_meant(row.0.1) == observer)
+    spec wanted = state.tallies.entries().filter(((key, _)) => is_on(key, day, observer))
+    prove own == rows.filter(((key, _)) => observer_meant(observer_of(key)) == observer)
     prove every row in own { wanted.has(row) }
     prove every row in wanted { own.has(row) }
-    proof same_members_sorted(own, wanted, (a, b) => a.0 < b.0)
+    proof same_members_sorted(own, wanted, by_key)
     if line_of(proof_only(state), LineKey { day, observer }, own) is some(line) { lines.push(line) }
   }
 
   lines
 }
 
-fn by_observer(rows: [(TallyKey, Tally)]) -> Map<Observer, List<(TallyKey, Tally)>> {
-  claim every row in rows { result.has(observer_meant(row.0.1)) }
+fn by_observer(rows: [Row]) -> Map<Observer, List<Row>> {
+  claim every (key, _) in rows { result.has(observer_meant(observer_of(key))) }
   claim every name: Observer {
-    (result.get(name) else []) == rows.filter(row => observer_meant(row.0.1) == name)
+    (result.get(name) else [])
+      == rows.filter(((key, _)) => observer_meant(observer_of(key)) == name)
   }
 
-  var groups = Map<Observer, List<(TallyKey, Tally)>>()
+  var groups = Map<Observer, List<Row>>()
   for done, row in rows {
-    invariant every each in rows[..done] { groups.has(observer_meant(each.0.1)) }
+    invariant every (key, _) in rows[..done] { groups.has(observer_meant(observer_of(key))) }
     invariant every name: Observer {
-      (groups.get(name) else []) == rows[..done].filter(each => observer_meant(each.0.1) == name)
+      (groups.get(name) else [])
+        == rows[..done].filter(((key, _)) => observer_meant(observer_of(key)) == name)
     }
 
-    groups.get_or_insert(plain_observer(row.0.1), []).push(row)
+    groups.get_or_insert(plain_observer(observer_of(key_of(row))), []).push(row)
   }
 
   groups
 }
 
-fn line_of(state: ProofOnly<State>, key: LineKey, own: [(TallyKey, Tally)]) -> Line? {
-  proved require own == state.tallies.entries().filter(row => is_on(row.0, key.day, key.observer))
-  claim (result is not none) == is_listed(state, key)
-  claim if result is some(line) { line.key == key and line.is_true_of(state) }
+fn line_of(state: ProofOnly<State>, whose: LineKey, own: [Row]) -> Line? {
+  proved require own
+    == state.tallies.entries().filter(((key, _)) => is_on(key, whose.day, whose.observer))
+  claim (result is not none) == is_listed(state, whose)
+  claim if result is some(line) { line.key == whose and line.is_true_of(state) }
 
-  if not own.any(row => row.1.seen > 0 or is_closing(row.0.0)) { return none }
-  Line { key, birds: own.sum(row => row.1.count()), is_closed: has_matching_closing(own) }
+  if not own.any(((key, tally)) => tally.seen > 0 or is_closing(subject_of(key))) { return none }
+  Line {
+    key: whose,
+    birds: own.sum(((_, tally)) => tally.count()),
+    is_closed: has_matching_closing(own),
+  }
 }

@@ -34,12 +34,31 @@ pub fn first_subject_on(day: time.DayNumber) -> Subject {
   Subject { day, species: "\0" }
 }
 
-// The order of the parts keeps the tallies that add up to one total next to each other.
-pub type TallyKey = (Subject, Observer, Run)
+// A checksum of the tallies that a closing covers (see state/closings.stet).
+pub type Digest = Int
+
+// A closing is saved as a tally too, and its key has a Digest where any other has a Run.
+pub type RunOrDigest = Int
+
+// The order of the parts keeps the tallies that add up to one total next to each other. It has to
+// stay a tuple, since a record would have other bytes on disk, in packets and in digests.
+pub type TallyKey = (Subject, Observer, RunOrDigest)
+
+// These give a key's names as they were saved, which needn't be plain.
+pub fn subject_of(key: TallyKey) -> read Subject { key.0 }
+pub fn observer_of(key: TallyKey) -> read Observer { key.1 }
+pub fn day_of(key: TallyKey) -> time.DayNumber { key.0.day }
+pub fn run_or_digest_of(key: TallyKey) -> RunOrDigest { key.2 }
 
 // A correction adds to `withdrawn`, so neither number ever falls. That's how a newer report is told
 // from an older one, with no clock.
 pub data Tally { seen: Birds = 0, withdrawn: Birds = 0 } where withdrawn <= seen
+
+pub type Row = (TallyKey, Tally)
+
+pub fn key_of(row: Row) -> read TallyKey { row.0 }
+pub fn tally_of(row: Row) -> Tally { row.1 }
+pub fn by_key(first: Row, second: Row) -> Bool { key_of(first) < key_of(second) }
 
 pub fn Tally.count(self) -> Birds { @seen - @withdrawn }
 

@@ -4,7 +4,7 @@ import server/store
 import ./key_order
 import ./names { observer_meant, plain_observer, plain_subject, subject_meant }
 import ./state { is_about, State }
-import ./tally { Observer, Subject, Tally, TallyKey }
+import ./tally { Observer, Subject, subject_of, Tally, TallyKey }
 
 pub const page_size = 12
 
@@ -30,7 +30,7 @@ spec fn Query.has_begun_at(self, subject: Subject) -> Bool {
 fn rows_between(state: State, query: Query, end: Subject?) -> store.Iter<TallyKey, Tally> {
   claim every key: TallyKey {
     result.plan.rows.get(key)
-      == if query.has_begun_at(key.0) and is_before(key.0, end) {
+      == if query.has_begun_at(subject_of(key)) and is_before(subject_of(key), end) {
         state.tallies.row(key)
       } else {
         none
@@ -73,7 +73,7 @@ fn first_respelled(state: State, query: Query) -> Subject? {
   }
 
   key = try rows.limit(1).keys().first()
-  subject = plain_subject(key.0)
+  subject = plain_subject(subject_of(key))
   if query.day is none or query.day == subject.day { subject } else { none }
 }
 
@@ -85,9 +85,9 @@ spec fn is_before(subject: Subject, end: Subject?) -> Bool {
 spec fn is_plain_until(state: State, query: Query, end: Subject?) -> Bool {
   every key: TallyKey {
     if state.tallies.row(key) is not none
-        and query.asks_for(subject_meant(key.0))
-        and is_before(subject_meant(key.0), end) {
-      subject_meant(key.0) == key.0
+        and query.asks_for(subject_meant(subject_of(key)))
+        and is_before(subject_meant(subject_of(key)), end) {
+      subject_meant(subject_of(key)) == subject_of(key)
     }
   }
 }
@@ -114,8 +114,8 @@ pub fn page(state: State, query: Query) -> Page {
   claim every total in result.totals { query.asks_for(total.subject) }
   claim is_in_order(result.totals)
   claim every key: TallyKey {
-    if state.tallies.row(key) is not none and query.asks_for(subject_meant(key.0)) {
-      result.reaches(subject_meant(key.0))
+    if state.tallies.row(key) is not none and query.asks_for(subject_meant(subject_of(key))) {
+      result.reaches(subject_meant(subject_of(key)))
     }
   }
 
@@ -129,9 +129,9 @@ pub fn page(state: State, query: Query) -> Page {
     invariant totals.size <= page_size and is_in_order(totals)
 
     invariant every key: TallyKey {
-      if state.tallies.row(key) is not none and query.asks_for(subject_meant(key.0)) {
-        rest.asks_for(subject_meant(key.0))
-          or totals.any(total => total.subject == subject_meant(key.0))
+      if state.tallies.row(key) is not none and query.asks_for(subject_meant(subject_of(key))) {
+        rest.asks_for(subject_meant(subject_of(key)))
+          or totals.any(total => total.subject == subject_meant(subject_of(key)))
       }
     }
 
@@ -158,9 +158,9 @@ fn walk(state: State, query: Query, end: Subject?, room: Int) -> Page {
   claim is_in_order(result.totals)
   claim every key: TallyKey {
     if state.tallies.row(key) is not none
-        and query.asks_for(subject_meant(key.0))
-        and is_before(subject_meant(key.0), end) {
-      result.reaches(key.0)
+        and query.asks_for(subject_meant(subject_of(key)))
+        and is_before(subject_meant(subject_of(key)), end) {
+      result.reaches(subject_of(key))
     }
   }
 
@@ -181,23 +181,23 @@ fn walk(state: State, query: Query, end: Subject?, room: Int) -> Page {
 
     invariant every key: TallyKey {
       if left.has(key) {
-        every total in totals { total.subject <= key.0 }
+        every total in totals { total.subject <= subject_of(key) }
       }
     }
 
     invariant every total in totals {
-      every row in state.tallies.entries() {
-        (subject_meant(row.0.0) == total.subject) == (row.0.0 == total.subject)
+      every (key, _) in state.tallies.entries() {
+        (subject_meant(subject_of(key)) == total.subject) == (subject_of(key) == total.subject)
       }
     }
 
     invariant every key: TallyKey {
       if state.tallies.row(key) is not none
-          and query.asks_for(key.0)
-          and is_before(key.0, end)
-          and subject_meant(key.0) == key.0
+          and query.asks_for(subject_of(key))
+          and is_before(subject_of(key), end)
+          and subject_meant(subject_of(key)) == subject_of(key)
           and not left.has(key) {
-        totals.any(total => total.subject == key.0)
+        totals.any(total => total.subject == subject_of(key))
       }
     }
 
@@ -237,11 +237,12 @@ spec fn birds_read(
   subject: Subject,
   observer: Observer?,
 ) -> Int {
-  state.tallies.entries().sum(row => if is_about(row.0, subject, observer) and not left.has(row.0) {
-    row.1.count()
-  } else {
-    0
-  })
+  state.tallies.entries()
+    .sum(((key, tally)) => if is_about(key, subject, observer) and not left.has(key) {
+      tally.count()
+    } else {
+      0
+    })
 }
 
 proof fn read_one_more(
@@ -265,14 +266,14 @@ proof fn read_all_or_none(
   observer: Observer?,
 ) {
   about birds_read(state, left, subject, observer)
-  claim if every row in state.tallies.entries() {
-    subject_meant(row.0.0) != subject or not left.has(row.0)
+  claim if every (key, _) in state.tallies.entries() {
+    subject_meant(subject_of(key)) != subject or not left.has(key)
   } {
     birds_read(state, left, subject, observer) == state.birds(subject, observer)
   }
 
-  claim if every row in state.tallies.entries() {
-    subject_meant(row.0.0) != subject or left.has(row.0)
+  claim if every (key, _) in state.tallies.entries() {
+    subject_meant(subject_of(key)) != subject or left.has(key)
   } {
     birds_read(state, left, subject, observer) == 0
   }
@@ -285,8 +286,8 @@ proof fn all_read(
   observer: Observer?,
 ) {
   require every total in totals {
-    every row in state.tallies.entries() {
-      subject_meant(row.0.0) != total.subject or not left.has(row.0)
+    every (key, _) in state.tallies.entries() {
+      subject_meant(subject_of(key)) != total.subject or not left.has(key)
     }
   }
 

@@ -34,8 +34,8 @@ spec fn hash_of(key: TallyKey, tally: Tally) -> Int {
 }
 
 // Takes all of one observer's tallies for one day.
-fn digest(own: [(TallyKey, Tally)]) -> Run {
-  claim result == own.sum(row => hash_of(row.0, row.1)).floor_mod(1 << 63)
+fn digest(own: [Row]) -> Digest {
+  claim result == own.sum(((key, tally)) => hash_of(key, tally)).floor_mod(1 << 63)
 
   var sum: u64 = 0
   for (key, tally) in own { sum +%= hash(key, tally) }
@@ -49,7 +49,8 @@ spec fn State.digest_on(self, day: time.DayNumber, observer: Observer) -> Int {
 }
 
 spec fn State.hashes_on(self, day: time.DayNumber, observer: Observer) -> Int {
-  @tallies.entries().sum(row => if is_on(row.0, day, observer) { hash_of(row.0, row.1) } else { 0 })
+  @tallies.entries()
+    .sum(((key, tally)) => if is_on(key, day, observer) { hash_of(key, tally) } else { 0 })
 }
 
 // ## Whether a day is closed
@@ -57,8 +58,10 @@ spec fn State.hashes_on(self, day: time.DayNumber, observer: Observer) -> Int {
 // The rule, for claims: one of the observer's closings of the day was made with just the tallies
 // that are here. The two functions below work it out.
 pub spec fn State.counts_as_closed(self, day: time.DayNumber, observer: Observer) -> Bool {
-  any row in @tallies.entries() {
-    is_on(row.0, day, observer) and is_closing(row.0.0) and row.0.2 == @digest_on(day, observer)
+  any (key, _) in @tallies.entries() {
+    is_on(key, day, observer)
+      and is_closing(subject_of(key))
+      and run_or_digest_of(key) == @digest_on(day, observer)
   }
 }
 
@@ -67,14 +70,14 @@ pub fn State.is_closed(self, day: time.DayNumber, observer: Observer) -> Bool {
 
   // Most entries come before any closing, and needn't read the whole day.
   closings = @tallies.all().under(closing_subject(day)).keys()
-  closings.any(key => plain_observer(key.1) == observer)
+  closings.any(key => plain_observer(observer_of(key)) == observer)
     and has_matching_closing(@own_tallies_on(day, observer))
 }
 
 // For a caller that already has all of one observer's tallies and closings of one day.
-pub fn has_matching_closing(own: [(TallyKey, Tally)]) -> Bool {
+pub fn has_matching_closing(own: [Row]) -> Bool {
   current = digest(own)
-  own.any(row => is_closing(row.0.0) and row.0.2 == current)
+  own.any(((key, _)) => is_closing(subject_of(key)) and run_or_digest_of(key) == current)
 }
 
 // ## Closing a day, and opening it again
@@ -113,8 +116,8 @@ pub fn State.close(edit self, author: Author, id: EntryId, day: time.DayNumber) 
   claim every key: TallyKey {
     @tallies.row(key) == (old @tallies).row(key)
       or (is_on(key, day, observer)
-        and is_closing(key.0)
-        and key.2 == (old self).digest_on(day, observer))
+        and is_closing(subject_of(key))
+        and run_or_digest_of(key) == (old self).digest_on(day, observer))
   }
 
   entry = closing_entry(day)
@@ -124,14 +127,14 @@ pub fn State.close(edit self, author: Author, id: EntryId, day: time.DayNumber) 
 
   own = @own_tallies_on(day, plain_observer(author.observer))
   key: TallyKey = (entry.subject, author.observer, digest(own))
-  prove key.2 == @digest_on(day, observer)
+  prove run_or_digest_of(key) == @digest_on(day, observer)
   prove hash_of(key, Tally {}) == 0
   if not @tallies.has(key) { @tallies.insert(key, Tally {}) }
   prove @hashes_on(day, observer) == (old self).hashes_on(day, observer)
   prove @tallies.entries().has((key, @tally(key)))
   prove @counts_as_closed(day, observer)
 
-  outcome: Outcome = :counted(own.sum(row => row.1.count()))
+  outcome: Outcome = :counted(own.sum(((_, tally)) => tally.count()))
   @receipts.insert(id, Receipt { entry, outcome })
   outcome
 }

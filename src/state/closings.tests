@@ -85,7 +85,9 @@ data Device { state: State = State.new(), heard_of: List<Closing> = [] }
 
 fn Device.closing_now(self, day: time.DayNumber, observer: Str) -> Closing {
   covered = reports_of(@state).filter(report => {
-    report.key.0.day == day and plain_name(report.key.1) == observer and report.tally != Tally {}
+    day_of(report.key) == day
+      and plain_name(observer_of(report.key)) == observer
+      and report.tally != Tally {}
   })
 
   Closing { day, observer, covered }

@@ -177,10 +177,10 @@ fn State.correct(edit self, observer: Observer, subject: Subject, birds: Birds) 
   own = @tallies_about(subject, observer)
   var excess = count - birds
   for done, (key, tally) in own {
-    invariant 0 <= excess <= own[done..].sum(row => row.1.count())
+    invariant 0 <= excess <= own[done..].sum(((_, later)) => later.count())
     invariant @birds_gained_since(old self) == birds - count + excess
     invariant @birds(subject, observer) == birds + excess
-    invariant every i in done..own.size { @tallies.row(own[i].0) == own[i].1 }
+    invariant every i in done..own.size { @tallies.row(key_of(own[i])) == tally_of(own[i]) }
 
     withdrawn = min(excess, tally.count())
     if withdrawn > 0 { @tallies.put(key, tally.minus(withdrawn)) }
