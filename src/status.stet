@@ -2,7 +2,7 @@
 import time
 import ./key_order
 import ./names { observer_meant, plain_observer }
-import ./state { has_matching_closing, is_closing, is_on, State }
+import ./state { found_just, has_matching_closing, is_closing, is_on, State }
 import ./tally { by_key, day_of, key_of, Observer, observer_of, Row, subject_of }
 
 pub const page_size = 20
@@ -159,11 +159,8 @@ fn lines_on(state: State, day: time.DayNumber) -> List<Line> {
     invariant lines.strictly_sorted((a, b) => a.key < b.key)
 
     own = groups.get(observer) else panic("each observer has a group")
-    spec wanted = state.tallies.entries().filter(((key, _)) => is_on(key, day, observer))
     prove own == rows.filter(((key, _)) => observer_meant(observer_of(key)) == observer)
-    prove every row in own { wanted.has(row) }
-    prove every row in wanted { own.has(row) }
-    proof same_members_sorted(own, wanted, by_key)
+    proof found_just(state, own, key => is_on(key, day, observer))
     if line_of(proof_only(state), LineKey { day, observer }, own) is some(line) { lines.push(line) }
   }
 
@@ -198,9 +195,13 @@ fn line_of(state: ProofOnly<State>, whose: LineKey, own: [Row]) -> Line? {
   claim if result is some(line) { line.key == whose and line.is_true_of(state) }
 
   if not own.any(((key, tally)) => tally.seen > 0 or is_closing(subject_of(key))) { return none }
-  Line {
-    key: whose,
-    birds: own.sum(((_, tally)) => tally.count()),
-    is_closed: has_matching_closing(own),
-  }
+
+  birds = own.sum(((_, tally)) => tally.count())
+  is_closed = has_matching_closing(own)
+
+  // Without these steps, the proof takes a minute.
+  prove birds == state.birds_on(whose.day, whose.observer)
+  prove if is_closed { state.counts_as_closed(whose.day, whose.observer) }
+  prove if state.counts_as_closed(whose.day, whose.observer) { is_closed }
+  Line { key: whose, birds, is_closed }
 }

@@ -26,17 +26,7 @@ fn State.tallies_about(self, subject: Subject, observer: Observer?) -> List<Row>
 
   rows = @spellings_of(subject)
     .filter(((key, _)) => observer is none or observer == plain_observer(observer_of(key)))
-  spec wanted = @tallies.entries().filter(((key, _)) => is_about(key, subject, observer))
-
-  // Both lists are in the order of their keys, and have the same rows.
-  prove every (key, tally) in rows {
-    is_about(key, subject, observer) and @tallies.row(key) == tally
-  }
-
-  prove every row in rows { @tallies.entries().has(row) }
-  prove every row in rows { wanted.has(row) }
-  prove every row in wanted { rows.has(row) }
-  proof same_members_sorted(rows, wanted, by_key)
+  proof found_just(self, rows, key => is_about(key, subject, observer))
   rows
 }
 
@@ -98,11 +88,11 @@ pub spec fn State.birds_on(self, day: time.DayNumber, observer: Observer) -> Int
 fn State.own_tallies_on(self, day: time.DayNumber, observer: Observer) -> List<Row> {
   claim result == @tallies.entries().filter(((key, _)) => is_on(key, day, observer))
 
-  rows = @tallies_on(day).filter(((key, _)) => plain_observer(observer_of(key)) == observer)
-  spec wanted = @tallies.entries().filter(((key, _)) => is_on(key, day, observer))
-  prove every row in rows { wanted.has(row) }
-  prove every row in wanted { rows.has(row) }
-  proof same_members_sorted(rows, wanted, by_key)
+  everyones = @tallies_on(day)
+  prove everyones.strictly_sorted(by_key)
+  rows = everyones.filter(((key, _)) => plain_observer(observer_of(key)) == observer)
+  prove rows.strictly_sorted(by_key)
+  proof found_just(self, rows, key => is_on(key, day, observer))
   rows
 }
 
@@ -118,11 +108,28 @@ pub fn State.tallies_on(self, day: time.DayNumber) -> List<Row> {
   }
 
   rows = walk.to_list()
-  spec wanted = @tallies.entries().filter(((key, _)) => day_of(key) == day)
-  prove every (key, tally) in rows { day_of(key) == day and @tallies.row(key) == tally }
-  prove every row in rows { @tallies.entries().has(row) }
-  prove every row in rows { wanted.has(row) }
-  prove every row in wanted { rows.has(row) }
-  proof same_members_sorted(rows, wanted, by_key)
+  proof found_just(self, rows, key => day_of(key) == day)
   rows
+}
+
+// ## For the proofs
+
+// A lookup that finds each wanted row and no other, in the order of their keys, gives the same list
+// as a filter of the whole table.
+pub proof fn found_just(state: State, found: [Row], is_wanted: fn(TallyKey) -> Bool) {
+  require found.strictly_sorted(by_key)
+  require every (key, tally) in found { is_wanted(key) and state.tallies.row(key) == tally }
+  require every row in state.tallies.entries() {
+    if is_wanted(key_of(row)) { found.has(row) }
+  }
+
+  claim found == state.tallies.entries().filter(((key, _)) => is_wanted(key))
+
+  wanted = state.tallies.entries().filter(((key, _)) => is_wanted(key))
+  prove state.tallies.entries().strictly_sorted(by_key)
+  prove wanted.strictly_sorted(by_key)
+  prove every row in found { state.tallies.entries().has(row) }
+  prove every row in found { wanted.has(row) }
+  prove every row in wanted { found.has(row) }
+  same_members_sorted(found, wanted, by_key)
 }
