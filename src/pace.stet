@@ -3,14 +3,23 @@
 
 const min_wait = 200ms
 
-// This limits how long it takes to notice that a slow link is back, unless the gap is longer.
-const max_wait_if_slow = 20s
+// A slow reply is worth waiting this long for, even if the gap is shorter. It still leaves time
+// to catch up within 30 seconds with a lone neighbor that's back.
+const slow_reply_allowance = 20s
 
 // A small packet takes about this long at 1,200 bits a second.
 const small_packet_time = 600ms
 
 // A call and its reply take at most this long on the air at that rate, if there's no news.
 const call_time = 1250ms
+
+// If calls are this far apart for each neighbor that a peer names, they take an eighth of the
+// channel (10 s, see `is_fair`) or a twelfth (15 s, see `is_sparing`).
+const fair_spacing = call_time * 8
+const sparing_spacing = call_time * 12
+
+// A gap adds up to this much for each neighbor at random, so that peers don't fall into step.
+const gap_spread = 1s
 
 // No round trip at 1,200 bits a second is as short as this.
 const max_fast_trip = 800ms
@@ -40,8 +49,8 @@ pub fn Pace.new(neighbor_count: Size) -> Pace {
 
 fn random_below(limit: Duration) -> Duration { 1ms * Random.below(limit.ms()) }
 
-// Whether a call to each neighbor this often takes at most an eighth of the channel. A queue then
-// shrinks even while it's so long that eight peers all take each other for silent.
+// Whether a call to each neighbor this often takes at most an eighth of the channel. Eight peers'
+// calls then fit, but may leave no room to work off a queue. That takes `is_sparing`.
 spec fn Pace.is_fair(self, time: Duration) -> Bool {
   // The longest Duration is too short for a count that no command line could hold.
   8 * min(@neighbor_count, 1_000_000_000) * call_time.micros() <= time.micros()
@@ -58,15 +67,16 @@ spec fn Pace.is_prompt(self, time: Duration) -> Bool {
   time.micros() <= 1_000_000 * max(22, 16 * @neighbor_count)
 }
 
-// The least time between calls to a neighbor that may share a slow channel. A peer that names just
-// two calls them sooner, since news may have to cross a chain of such peers.
+// The least time between calls to a neighbor that may share a slow channel. It's sparing, at 15 to
+// 16 s for each neighbor. But a peer that names two is likely to be a link in a chain, where news
+// waits for a gap at every link, so its gap is only fair, at 20 to 22 s for both.
 fn Pace.gap(self) -> Duration {
   claim @is_fair(result) and @is_prompt(result)
 
   if @neighbor_count == 2 {
-    22s - random_below(2s)
+    (fair_spacing + gap_spread) * 2 - random_below(gap_spread * 2)
   } else {
-    (16s - random_below(1s)) * @neighbor_count
+    (sparing_spacing + gap_spread - random_below(gap_spread)) * @neighbor_count
   }
 }
 
@@ -100,8 +110,7 @@ pub fn Pace.pause(self) -> Duration {
   min_pause + random_below(max_pause - min_pause)
 }
 
-// How long to wait for a reply before sending a probe. On a fast link a silence mostly means lost
-// packets, so the wait grows gently with it, but less so the more neighbors there are to probe.
+// How long to wait for a reply before sending a probe.
 pub fn Pace.wait(self) -> Duration {
   claim if @may_be_crowded() or @silence.seconds() >= 10 * max(@neighbor_count, 8) {
     @is_fair(result)
@@ -111,11 +120,33 @@ pub fn Pace.wait(self) -> Duration {
   claim result >= 200ms and @is_prompt(result)
 
   gap = @gap()
-  least = if @may_be_crowded() { gap } else { min_wait }
-  most = max(gap, call_time * 12 * @neighbor_count)  // Probes pile up in a long queue.
-  if_slow = min(@round_trip * 5 / 4, max(max_wait_if_slow, most))
-  if_silent = min(@silence * @neighbor_count.clamp(2, 8) / 8, most)
-  max(least, max(if_slow, if_silent))
+
+  // Start from what the link suggests. Each limit that follows overrules those before it.
+  var time = max(@time_for_reply(), @backoff())
+
+  // The longest wait is a gap, or for two neighbors a sparing one, since probes pile up in a queue.
+  time = min(time, max(gap, sparing_spacing * @neighbor_count))
+
+  // A slow reply gets its allowance. Only a lone neighbor's gap is shorter than that.
+  time = max(time, min(@time_for_reply(), slow_reply_allowance))
+
+  // The shortest wait is a gap too, if others may need the channel.
+  max(time, if @may_be_crowded() { gap } else { min_wait })
+}
+
+// A quarter more than recent replies have taken, so that an ordinary one isn't taken for late.
+fn Pace.time_for_reply(self) -> Duration { @round_trip * 5 / 4 }
+
+// On a fast link a silence mostly means lost packets, so the wait is only a share of the silence so
+// far. The more neighbors there are to probe, the larger the share.
+fn Pace.backoff(self) -> Duration {
+  eighths = match @neighbor_count {
+    0..=2 => 2
+    3..=7 => @neighbor_count
+    else => 8
+  }
+
+  @silence * eighths / 8
 }
 
 pub fn Pace.note_timeout(edit self, waited: Duration) {
