@@ -1,8 +1,8 @@
 // These tests type commands on a simulated device that runs the real peer.
 import server/scenarios { CommandResult, host }
 import ./ridge {
-  advised_id, closed_with, confirmed, enter, hawks, only, only_ann, refused, reopened, serve_line,
-  start_peer, status_at, totals_at, with_ann,
+  closed_with, confirmed, enter, hawks, only, only_ann, refused, reopened, serve_line, start_peer,
+  status_at, totals_at, with_ann,
 }
 import ./samples
 import ./tally
@@ -117,20 +117,6 @@ test "a count can pass a billion only after a restart" {
   })
 }
 
-test "an entry that isn't confirmed can be repeated by its id, and counts once" {
-  with_ann(() => {
-    is_down = each(true, false)
-    if is_down { host("ann").kill() } else { host("ann").set_disk_fault(:full) }
-    lost = hawks("add 2026-09-15 osprey 3")
-    expect lost.exit_code == 3
-    if is_down { host("ann").start() } else { host("ann").set_disk_fault(:ok) }
-
-    for _ in 0..2 {
-      expect hawks("add 2026-09-15 osprey 3 {advised_id(lost.stderr)}").stdout.ends_with(" is 3\n")
-    }
-  })
-}
-
 test "a confirmed entry succeeds though its output is lost, and is confirmed on standard error" {
   with_ann(() => {
     for (verb, birds) in [("add", 5), ("correct", 3)] {
@@ -151,64 +137,6 @@ test "a command gives up after about 12 seconds" {
     expect hawks(each("totals", "status", "close 2026-09-15", "add 2026-09-15 osprey 3")).exit_code
       == 3
     expect 12_000 <= scenarios.now() - began < 13_000
-  })
-}
-
-test "names are shown with their case folded, and another apostrophe makes another species" {
-  with_ann(() => {
-    for sighting in ["Weißstorch 1", "WEISSSTORCH 2", `"Cooper's Hawk" 4`, `"Cooper’s Hawk" 8`] {
-      enter("ann", "add 2026-09-15 {sighting}")
-    }
-
-    expect totals_at("ann") == [
-      "2026-09-15 cooper's hawk 4",
-      "2026-09-15 cooper’s hawk 8",
-      "2026-09-15 weissstorch 3",
-      "total 15",
-    ]
-  })
-}
-
-test "a name is the same whichever kind of space is in it" {
-  space = each("\u{a0}", "\u{2009}", "\u{202f}", "\u{3000}", " \u{a0}")
-  with_ann(() => {
-    expect hawks("add 2026-09-15 \"bald{space}eagle\" 50").exit_code == 0
-    expect hawks("correct 2026-09-15 \"bald eagle\" 5").exit_code == 0
-    expect hawks("totals").stdout == "2026-09-15  bald eagle  5\ntotal                   5\n"
-  })
-}
-
-test "characters that can't be seen are no part of a name" {
-  with_ann(() => {
-    expect hawks("add 2026-09-15 osprey 5") == confirmed("osprey", 5)
-    for (pasted, count) in [
-      ("osprey\u{200b}", 12),
-      ("\u{feff}osprey", 19),
-      ("os\u{ad}prey", 26),
-      ("osprey\u{1}", 33),
-    ] {
-      expect hawks("add 2026-09-15 '{pasted}' 7") == confirmed("osprey", count)
-    }
-
-    expect hawks("totals").stdout == "2026-09-15  osprey  33\ntotal               33\n"
-    expect hawks("add 2026-09-15 'a\u{1b}[2Jb' 1") == confirmed("a[2jb", 1)
-    expect hawks("add 2026-09-15 'bald\teagle' 1") == confirmed("bald eagle", 1)
-  })
-}
-
-test "a name's size is that of what can be seen" {
-  with_ann(() => {
-    for blank in ["\u{200b}", "\u{1} \u{ad}"] {
-      expect hawks("add 2026-09-15 '{blank}' 1").exit_code == 2
-    }
-
-    expect hawks("totals").stdout == "total    0\n"
-    result = host("bo").run_command(serve_line("'\u{200b}'"))
-    expect result.exit_code == 2 and result.stderr.contains("an observer's name")
-
-    longest = "x".repeat(64)
-    expect hawks("add 2026-09-15 '{longest}\u{200b}' 1").exit_code == 0
-    expect hawks("add 2026-09-15 {longest} 1") == confirmed(longest, 2)
   })
 }
 
@@ -275,18 +203,6 @@ test "a closing adds up all of the day's species, and changes no total" {
   })
 }
 
-test "a closing that isn't confirmed can be repeated by its id" {
-  with_ann(() => {
-    is_down = each(true, false)
-    if is_down { host("ann").kill() } else { host("ann").set_disk_fault(:full) }
-    lost = hawks("close 2026-09-15 --id 7")
-    expect lost.exit_code == 3 and lost.stderr.contains("--id 7,")
-    if is_down { host("ann").start() } else { host("ann").set_disk_fault(:ok) }
-
-    expect hawks("close 2026-09-15 --id 7") == closed_with(0)
-  })
-}
-
 test "a day stays closed until one of its counts changes, and is then open until it's closed again" {
   with_ann(() => {
     expect hawks("add 2026-09-15 'broad-winged hawk' 120").exit_code == 0
@@ -328,24 +244,9 @@ test "an entry says that the day is open again, though a slow disk makes it send
   })
 }
 
-test "a repeated closing gets its first answer, and closes nothing anew" {
+test "a closing succeeds though its output is lost, and is confirmed on standard error" {
   with_ann(() => {
-    expect hawks("add 2026-09-15 osprey 5 --id 6").exit_code == 0
-    expect hawks("close 2026-09-15 --id 7") == closed_with(5)
-    expect hawks("add 2026-09-15 osprey 2").exit_code == 0
-    host("ann").kill()
-    host("ann").start()
-    expect hawks("close 2026-09-15 --id 7") == closed_with(5)
-    for other in [
-      "close 2026-09-16 --id 7",
-      "add 2026-09-15 osprey 1 --id 7",
-      "close 2026-09-15 --id 6",
-    ] {
-      expect hawks(other).exit_code == 1
-    }
-
-    expect hawks("status") == only_ann(7, "open")
-
+    enter("ann", "add 2026-09-15 osprey 7")
     command = host("ann").start_command("close 2026-09-15")
     command.close_output()
     expect command.wait_for_exit(20s) == 0

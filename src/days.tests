@@ -2,7 +2,7 @@
 import file_details
 import io
 import tzdata
-import server/scenarios { becomes_true, CommandResult, host, wait }
+import server/scenarios { becomes_true, host, wait }
 import ./ridge {
   closed_with, confirmed, hawks, reopened, set_clock, start_peer, status_at, totals_at, with_ann,
 }
@@ -223,39 +223,6 @@ test "an entry keeps its date if midnight passes before it's confirmed" {
     expect hawks("add today osprey 5") == confirmed("osprey", 5)
     expect totals_at("ann", "--day yesterday") == ["2026-09-15 osprey 5", "total 5"]
     expect totals_at("ann", "--day today") == ["total 0"]
-  })
-}
-
-test "an unconfirmed entry names its date, with which it counts once after midnight" {
-  with_ann(() => {
-    set_clock("ann", "2026-09-15T23:59:55Z")
-
-    // A slow disk saves the entry after the command has given up, and a full one doesn't save it.
-    host("ann").set_disk_fault(each(:slow(15s), :full))
-    lost = hawks("add today osprey 5 --id 7")
-    expect lost.exit_code == 3 and lost.stderr.contains("--id 7,")
-    expect lost.stderr.contains("write its day as 2026-09-15")
-    host("ann").set_disk_fault(:ok)
-    wait(1m)
-
-    expect hawks("add 2026-09-15 osprey 5 --id 7") == confirmed("osprey", 5)
-    expect totals_at("ann") == ["2026-09-15 osprey 5", "total 5"]
-  })
-}
-
-test "a saved entry that's repeated with its word counts once, before midnight or after" {
-  with_ann(() => {
-    for day in ["today", "today", "2026-09-15"] {
-      expect hawks("add {day} osprey 5 --id 7") == confirmed("osprey", 5)
-    }
-
-    set_clock("ann", "2026-09-16T00:00:00Z")
-    late = hawks("add today osprey 5 --id 7")
-    expect late.exit_code == 1 and late.stderr.contains("this is for 2026-09-16")
-    expect hawks("add 2026-09-16 osprey 5 --id 7")
-      == CommandResult { exit_code: 1, stderr: "hawks: that id belongs to a different entry\n" }
-    expect hawks("add yesterday osprey 5 --id 7") == confirmed("osprey", 5)
-    expect totals_at("ann") == ["2026-09-15 osprey 5", "total 5"]
   })
 }
 

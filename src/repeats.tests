@@ -1,8 +1,8 @@
-// These tests repeat entries that weren't confirmed, on a simulated device that runs the real peer.
+// These tests repeat entries by `--id`, on a simulated device that runs the real peer.
 import server/scenarios { CommandResult, host, wait }
 import ./ridge {
-  advised_id, closed_with, confirmed, enter, hawks, only, only_ann, refused, status_at, totals_at,
-  with_ann,
+  advised_id, closed_with, confirmed, enter, hawks, only, only_ann, refused, set_clock, status_at,
+  totals_at, with_ann,
 }
 
 with scenarios
@@ -32,6 +32,75 @@ fn not_saved(birds: Int) -> CommandResult {
     "if that's too high, correct it again without --id",
   ])
 }
+
+test "an entry that gets no answer says how to repeat it" {
+  (verb, rest, promise) = each(
+    ("add", "osprey 3", "and it will count just once"),
+    ("correct", "osprey 3", "to find out if it was saved"),
+    ("close", "", "and it will count just once"),
+  )
+  (day, reminder) =
+    each(("2026-09-15", ""), ("today", "hawks: when you repeat it, write its day as 2026-09-15\n"))
+  with_ann(() => {
+    host("ann").kill()
+    expect hawks("{verb} {day} {rest} --id 7") == CommandResult {
+      exit_code: 3,
+      stderr: "hawks: the peer didn't answer, so this entry may or may not be saved\n{reminder}"
+        + "hawks: repeat the command with --id 7, {promise}\n",
+    }
+  })
+}
+
+// ## Sightings and closings
+
+test "an entry that isn't confirmed can be repeated by its id, and counts once" {
+  with_ann(() => {
+    is_down = each(true, false)
+    if is_down { host("ann").kill() } else { host("ann").set_disk_fault(:full) }
+    lost = hawks("add 2026-09-15 osprey 3")
+    expect lost.exit_code == 3
+    if is_down { host("ann").start() } else { host("ann").set_disk_fault(:ok) }
+
+    for _ in 0..2 {
+      expect hawks("add 2026-09-15 osprey 3 {advised_id(lost.stderr)}").stdout.ends_with(" is 3\n")
+    }
+  })
+}
+
+test "a closing that isn't confirmed can be repeated by its id" {
+  with_ann(() => {
+    is_down = each(true, false)
+    if is_down { host("ann").kill() } else { host("ann").set_disk_fault(:full) }
+    lost = hawks("close 2026-09-15 --id 7")
+    expect lost.exit_code == 3 and lost.stderr.contains("--id 7,")
+    if is_down { host("ann").start() } else { host("ann").set_disk_fault(:ok) }
+
+    expect hawks("close 2026-09-15 --id 7") == closed_with(0)
+  })
+}
+
+test "a repeated closing gets its first answer, and closes nothing anew" {
+  with_ann(() => {
+    expect hawks("add 2026-09-15 osprey 5 --id 6").exit_code == 0
+    expect hawks("close 2026-09-15 --id 7") == closed_with(5)
+    expect hawks("add 2026-09-15 osprey 2").exit_code == 0
+    host("ann").kill()
+    host("ann").start()
+    expect hawks("close 2026-09-15 --id 7") == closed_with(5)
+    for other in [
+      "close 2026-09-16 --id 7",
+      "add 2026-09-15 osprey 1 --id 7",
+      "close 2026-09-15 --id 6",
+    ] {
+      expect hawks(other).exit_code == 1
+    }
+
+    expect hawks("status") == only_ann(7, "open")
+    expect hawks("close 2026-09-15") == closed_with(7) and hawks("status") == only_ann(7, "closed")
+  })
+}
+
+// ## Corrections
 
 test "the repeat of a correction that wasn't saved changes nothing, and gives the present count" {
   with_five_ospreys(() => {
@@ -101,21 +170,37 @@ test "an id that no correction was saved under can close the day, and is then th
   })
 }
 
-test "an entry that gets no answer says how to repeat it" {
-  (verb, rest, promise) = each(
-    ("add", "osprey 3", "and it will count just once"),
-    ("correct", "osprey 3", "to find out if it was saved"),
-    ("close", "", "and it will count just once"),
-  )
-  (day, reminder) =
-    each(("2026-09-15", ""), ("today", "hawks: when you repeat it, write its day as 2026-09-15\n"))
+// ## Days that were typed as words
+
+test "an unconfirmed entry names its date, with which it counts once after midnight" {
   with_ann(() => {
-    host("ann").kill()
-    expect hawks("{verb} {day} {rest} --id 7") == CommandResult {
-      exit_code: 3,
-      stderr: "hawks: the peer didn't answer, so this entry may or may not be saved\n{reminder}"
-        + "hawks: repeat the command with --id 7, {promise}\n",
+    set_clock("ann", "2026-09-15T23:59:55Z")
+
+    // A slow disk saves the entry after the command has given up, and a full one doesn't save it.
+    host("ann").set_disk_fault(each(:slow(15s), :full))
+    lost = hawks("add today osprey 5 --id 7")
+    expect lost.exit_code == 3 and lost.stderr.contains("--id 7,")
+    expect lost.stderr.contains("write its day as 2026-09-15")
+    host("ann").set_disk_fault(:ok)
+    wait(1m)
+
+    expect hawks("add 2026-09-15 osprey 5 --id 7") == confirmed("osprey", 5)
+    expect totals_at("ann") == ["2026-09-15 osprey 5", "total 5"]
+  })
+}
+
+test "a saved entry that's repeated with its word counts once, before midnight or after" {
+  with_ann(() => {
+    for day in ["today", "today", "2026-09-15"] {
+      expect hawks("add {day} osprey 5 --id 7") == confirmed("osprey", 5)
     }
+
+    set_clock("ann", "2026-09-16T00:00:00Z")
+    late = hawks("add today osprey 5 --id 7")
+    expect late.exit_code == 1 and late.stderr.contains("this is for 2026-09-16")
+    expect hawks("add 2026-09-16 osprey 5 --id 7") == refused([id_in_use])
+    expect hawks("add yesterday osprey 5 --id 7") == confirmed("osprey", 5)
+    expect totals_at("ann") == ["2026-09-15 osprey 5", "total 5"]
   })
 }
 

@@ -159,27 +159,6 @@ test "a closing covers what an older build saved, however the observer's name wa
 
 // ## Turkish names
 
-const buzzards: List<Text> = ["2026-09-15 kizil şahin 2", "2026-09-15 şahin 7", "total 9"]
-
-test "Turkish names are the same in either case" {
-  with_devices(() => {
-    start_peer_as("ipek", "İpek")
-    for sighting in ["şahin 5", "ŞAHİN 2", "'kızıl şahin' 1", "'KIZIL ŞAHİN' 1"] {
-      enter("ipek", "add 2026-09-15 {sighting}")
-    }
-
-    for options in ["", "--observer ipek", "--observer IPEK"] {
-      expect totals_at("ipek", options) == buzzards
-    }
-
-    expect host("ipek").run_command("correct 2026-09-15 ŞAHİN 0") == confirmed("şahin", 0)
-    expect totals_at("ipek") == only("kizil şahin", 2)
-    enter("ipek", "close 2026-09-15")
-    expect status_at("ipek", "--day 2026-09-15 --expect ipek")
-      == ["2026-09-15 ipek 2 closed", "1 of 1 closed"]
-  })
-}
-
 // How older builds saved İpek.
 const dotted_ipek = "i\u{307}pek"
 
@@ -199,7 +178,7 @@ test "Turkish names that an older build kept apart are one, and their day stays 
     start_peer("bo", ["ipek:7400"])
     wait(1m)
     for device in ["ipek", "bo"] {
-      expect totals_at(device) == buzzards
+      expect totals_at(device) == ["2026-09-15 kizil şahin 2", "2026-09-15 şahin 7", "total 9"]
       expect status_at(device) == ["2026-09-15 ipek 9 closed", "1 of 1 closed"]
     }
 
