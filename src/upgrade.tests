@@ -1,66 +1,22 @@
-// These tests start the real main on folders in which an older build saved names by its own rules.
-import tasks
-import unicode
-import server/saved_state
+// These tests run the real main on what older builds saved, and beside peers that still run them.
 import server/scenarios { host, wait }
-import ./main
 import ./names { plain_name }
-import ./relay
+import ./older_build { name_as_saved, with_devices, WordBreaks }
 import ./ridge {
   closed_with, confirmed, enter, only, reopened, serve_line, start_peer, start_peer_as, status_at,
   totals_at,
 }
 import ./samples { reports_of, spell, Spelling }
-import ./state { database, Entry, EntryKind, Outcome, State }
-import ./status
-import ./tally { Author, Report, Species, Subject }
+import ./state { Entry, EntryKind, Outcome, State }
+import ./tally { Author, Species, Subject }
 import ./totals { Query }
-import ./wire { Envelope }
 
 with scenarios
 
-fn save_as_given() {
-  arguments = Env.args()
-  [observer, id, ..] = arguments else panic("an entry has an observer and an id")
-  author = Author { observer: "{observer}", run: 1 }
-  entry_id = id.to_int() else panic("an id is a number")
-  if arguments is [_, _, species, birds] {
-    subject = Subject { day: samples.first_day, species: "{species}" }
-    count = birds.to_int() else panic("birds is a number")
-    _ = state.save_entry(author, entry_id, Entry { kind: :sighting, subject, birds: count })
-  } else {
-    _ = state.save_closing(author, entry_id, samples.first_day)
-  }
-}
-
-// Stands in for an older build, by saving one sighting or closing with its names as they're given.
-fn old_build() -> u8 {
-  {
-    with saved_state.Store = database.open_in("data") { save_as_given() }
-  } catch e {
-    panic("the old build couldn't save: {e}")
-  }
-
-  0
-}
-
-fn with_devices(scene: fn()) {
-  scenarios.run(main.main, autostart: false, other_programs: _ => old_build(), scene)
-}
-
-fn add_on_old_build(device: Str, observer: Str, species: Str, birds: Int, id: Int) {
-  saved = host(device).run_command("'{observer}' {id} '{species}' {birds}", program: "old")
-  expect saved.exit_code == 0
-}
-
-fn close_on_old_build(device: Str, observer: Str, id: Int) {
-  expect host(device).run_command("'{observer}' {id}", program: "old").exit_code == 0
-}
-
 test "a species that was saved with two kinds of space is one count" {
   with_devices(() => {
-    add_on_old_build("ann", "ann", "bald\u{a0}eagle", 40, id: 7)
-    add_on_old_build("ann", "ann", "bald eagle", 3, id: 8)
+    older_build.add("ann", "ann", "bald\u{a0}eagle", 40, id: 7)
+    older_build.add("ann", "ann", "bald eagle", 3, id: 8)
     start_peer("ann")
     ann = host("ann")
     expect totals_at("ann") == only("bald eagle", 43)
@@ -82,7 +38,7 @@ test "a species that was saved with two kinds of space is one count" {
 
 test "an observer whose name was saved with a wide space keeps her count" {
   with_devices(() => {
-    add_on_old_build("mei", "mei\u{3000}sato", "osprey", 120, id: 1)
+    older_build.add("mei", "mei\u{3000}sato", "osprey", 120, id: 1)
     start_peer_as("mei", "Mei\u{3000}Sato")
     for name in ["mei sato", "Mei\u{3000}Sato"] {
       expect totals_at("mei", "--observer '{name}'") == only("osprey", 120)
@@ -96,9 +52,9 @@ test "an observer whose name was saved with a wide space keeps her count" {
 
 test "names are the same whichever peer passed them on" {
   with_devices(() => {
-    add_on_old_build("ann", "ann", "bald\u{a0}eagle", 40, id: 1)
-    add_on_old_build("ann", "ann", "bald eagle", 3, id: 2)
-    add_on_old_build("bo", "bo", "bald\u{a0}eagle", 2, id: 3)
+    older_build.add("ann", "ann", "bald\u{a0}eagle", 40, id: 1)
+    older_build.add("ann", "ann", "bald eagle", 3, id: 2)
+    older_build.add("bo", "bo", "bald\u{a0}eagle", 2, id: 3)
     start_peer("bo")
     start_peer("ann", ["bo:7400"])
     wait(1m)
@@ -122,7 +78,7 @@ test "saved names lose what can't be seen, and are a question mark if that's all
       ("\u{200b}", 2),
       ("\u{1}", 4),
     ] {
-      add_on_old_build("ann", "ann", species, birds, id)
+      older_build.add("ann", "ann", species, birds, id)
     }
 
     start_peer("ann")
@@ -135,7 +91,7 @@ test "saved names lose what can't be seen, and are a question mark if that's all
 
 test "an observer whose saved name can't be seen corrects her count as a question mark" {
   with_devices(() => {
-    add_on_old_build("ann", "\u{200b}", "osprey", 5, id: 1)
+    older_build.add("ann", "\u{200b}", "osprey", 5, id: 1)
     start_peer_as("ann", "?")
     expect totals_at("ann", "--observer '?'") == only("osprey", 5)
     expect host("ann").run_command("correct 2026-09-15 osprey 2") == confirmed("osprey", 2)
@@ -144,7 +100,7 @@ test "an observer whose saved name can't be seen corrects her count as a questio
 
 test "a closing covers what an older build saved, however the observer's name was spelled" {
   with_devices(() => {
-    add_on_old_build("mei", "mei\u{3000}sato", "bald\u{a0}eagle", 120, id: 1)
+    older_build.add("mei", "mei\u{3000}sato", "bald\u{a0}eagle", 120, id: 1)
     start_peer_as("mei", "Mei Sato")
     enter("mei", "add 2026-09-15 osprey 3")
     expect status_at("mei") == ["2026-09-15 mei sato 123 open", "0 of 1 closed"]
@@ -170,10 +126,10 @@ test "Turkish names that an older build kept apart are one, and their day stays 
       ("kızıl şahin", 1),
       ("kizil şahi\u{307}n", 1),
     ] {
-      add_on_old_build("ipek", dotted_ipek, species, birds, id)
+      older_build.add("ipek", dotted_ipek, species, birds, id)
     }
 
-    close_on_old_build("ipek", dotted_ipek, id: 4)
+    older_build.close("ipek", dotted_ipek, id: 4)
     start_peer_as("ipek", "İpek")
     start_peer("bo", ["ipek:7400"])
     wait(1m)
@@ -198,29 +154,17 @@ test "a closed day opens only if another spelling of its observer's name has bir
     (2, ["2026-09-15 ipek 7 open", "0 of 1 closed"]),
   )
   with_devices(() => {
-    add_on_old_build("ipek", dotted_ipek, "osprey", 5, id: 1)
-    close_on_old_build("ipek", dotted_ipek, id: 2)
-    add_on_old_build("ipek", each("ipek", "ıpek"), "osprey", birds, id: 3)
+    older_build.add("ipek", dotted_ipek, "osprey", 5, id: 1)
+    older_build.close("ipek", dotted_ipek, id: 2)
+    older_build.add("ipek", each("ipek", "ıpek"), "osprey", birds, id: 3)
     start_peer_as("ipek", "İpek")
     expect status_at("ipek") == lines
   })
 }
 
-// Stands in for an older peer, which answers for the status by its own names.
-fn old_status() -> u8 {
-  :ok(socket) = Udp.listen("0.0.0.0", 7400) else panic("the port is taken")
-  var request = List<u8>()
-  :ok(_, sender) = Udp.receive(socket, edit request, wire.max_packet_size) else return 1
-  id = wire.decode(request)?.id else return 1
-  key = status.LineKey { day: samples.first_day, observer: dotted_ipek }
-  page = status.Page { lines: [status.Line { key, birds: 9, is_closed: true }], has_more: false }
-  _ = Udp.reply(socket, sender, wire.encode(Envelope { id, message: :reply(:status(page)) }))
-  0
-}
-
 test "an expected observer is found in an older peer's status" {
-  scenarios.run(main.main, autostart: false, other_programs: _ => old_status(), () => {
-    old_peer = host("bo").start_command("", program: "old")
+  with_devices(() => {
+    old_peer = older_build.start_status_peer("bo", dotted_ipek)
     expect status_at("ann", "--day 2026-09-15 --from bo:7400 --expect {each("İpek", "ipek")}")
       == ["2026-09-15 ipek 9 closed", "1 of 1 closed"]
     expect old_peer.wait_for_exit(1s) == 0
@@ -228,28 +172,10 @@ test "an expected observer is found in an older peer's status" {
 }
 
 // ## A peer from before closings
-// slow/older_build.sh does this with the real one.
-
-fn is_known_to_old_peer(packet: [u8]) -> Bool {
-  envelope = wire.decode(packet) else wire.decode(packet[..packet.size - 32])
-  envelope is some(Envelope { message, .. })
-    and message is :request(:enter(_) | :totals(_) | :compare(_, _) | :offer(_)) | :reply(_)
-}
-
-// Stands in front of a peer at port 7500, and drops the requests that an older one can't read.
-fn old_radio() -> u8 {
-  _ = tasks.race(
-    () => Signal.wait_for_term(),
-    () => relay.run(7400, "127.0.0.1", 7500, packet => {
-      if is_known_to_old_peer(packet) { [0s] } else { [] }
-    }),
-  )
-  0
-}
 
 test "an older peer swaps counts with those that close their days, and can close its own later" {
-  scenarios.run(main.main, autostart: false, other_programs: _ => old_radio(), () => {
-    radio = host("bo").start_command("", program: "old")
+  with_devices(() => {
+    radio = older_build.start_filter("bo")
     old_peer =
       host("bo").start_command(serve_line("bo", ["ann:7400", "cy:7400"], listen: "127.0.0.1:7500"))
     start_peer("ann", ["bo:7400", "cy:7400"])
@@ -370,14 +296,8 @@ const pieces: [Str] = [
 
 type Piece = Int where 0 <= it < pieces.size
 
-// Returns the name as the builds before and after the review saved it.
-fn as_saved(typed: Str, is_before_review: Bool) -> Text {
-  key = unicode.name_key(typed)
-  (if is_before_review { key.words().list() } else { unicode.words(key) }).join(" ")
-}
-
-fn check_old_sighting(typed: Str, is_before_review: Bool) {
-  species = Species.of(as_saved(typed, is_before_review)) else return
+fn check_old_sighting(typed: Str, breaks: WordBreaks) {
+  species = Species.of(name_as_saved(typed, breaks)) else return
   var state = State.new()
   ann = Author { observer: "ann", run: 1 }
   saved = Entry { kind: :sighting, subject: Subject { day: samples.first_day, species }, birds: 5 }
@@ -397,17 +317,17 @@ fn check_old_sighting(typed: Str, is_before_review: Bool) {
 
 test "any old sighting can be repeated as it was typed, and corrected as it's shown" (
   typed: List<Piece>,
-  is_before_review: Bool,
+  breaks: WordBreaks,
 ) {
   name = typed.first_items(6).map(at => pieces[at]).join("")
-  check_old_sighting(name, is_before_review)
-  check_old_sighting("x".repeat(max(64 - name.size, 0)) + name, is_before_review)
+  check_old_sighting(name, breaks)
+  check_old_sighting("x".repeat(max(64 - name.size, 0)) + name, breaks)
 }
 
 test "so can one whose name grows past the limit, or whose accents change places" {
   grows = "ǖ\u{1}\u{323}"
   check_old_sighting(
     each("x".repeat(59) + grows, grows + "x".repeat(57) + " x", "ᾳ\u{200b}\u{301}"),
-    each(true, false),
+    each(WordBreaks.all),
   )
 }
