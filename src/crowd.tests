@@ -1,7 +1,8 @@
-// These tests run the real main on up to eight devices, which share one radio channel.
+// These tests run the real main on many devices, which share one radio channel.
 import random
 import time
 import server/scenarios { heal_network, host, partition, wait }
+import ./backlog { both_show_backlog, enter_backlog, with_radio }
 import ./channel { Air, Channel, Conditions }
 import ./main
 import ./ridge {
@@ -285,6 +286,86 @@ test "eight devices that all close a day at once have all heard in 14 minutes" {
   })
 }
 
+// ## A backlog among many neighbors
+
+type Absent = Int where 0 <= it <= 30
+
+test "a peer doesn't jam the channel by calling neighbors that are out of range" (
+  absent: Absent,
+  has_run_a_while: Bool,
+) {
+  set_time_limit(120s)
+  with_radio(ann_names: List.filled_by(1 + absent, n => "air:{7501 + n}"), () => {
+    enter_backlog()
+    Air.set(Conditions { ..channel.slow, percent_lost: 100 })
+    if has_run_a_while { wait(10m) }
+
+    Air.set(channel.slow)
+    expect is_true_within(10m, both_show_backlog)
+    expect Air.longest_queue() < 2m
+  })
+}
+
+test "a peer with ten neighbors catches up with one that comes back in 16 seconds for each" {
+  with_radio(ann_names: List.filled_by(10, n => "air:{7501 + n}"), () => {
+    enter_backlog()
+    wait(5m + 11s * each(0..15))
+    Air.set(Conditions {})
+    expect is_true_within(16s * 10 + 5s, both_show_backlog)
+  })
+}
+
+type Neighbors = Int where 1 <= it <= 7
+type MinutesDown = Int where 2 <= it <= 10
+
+// Only Bo comes back, so the calls to the others go unanswered.
+test "however many neighbors a peer had on a slow channel, it's soon in step with one that's back" (
+  count: Neighbors,
+  seconds_up: u8,
+  seconds_down: u8,
+  minutes_down: MinutesDown,
+) {
+  set_time_limit(120s)
+  with_radio(ann_names: List.filled_by(count, n => "air:{7501 + n}"), () => {
+    enter_backlog()
+    for name in ["cy", "di"] { start_peer(name) }
+
+    Air.set(channel.slow)
+    wait(1s * seconds_up)
+    for name in ["bo", "cy", "di"] { host(name).kill() }
+
+    pass(1m * minutes_down + 1s * seconds_down)
+    enter("ann", "add 2026-09-20 merlin 1")
+    Air.set(Conditions {})
+    host("bo").start()
+    expect is_true_within(
+      match count {
+        1 => 30s
+        2 => 45s
+        else => 2m
+      },
+      () => ["ann", "bo"].all(name => totals_at(name).has("total 451")),
+    )
+  })
+}
+
+fn all_of_four_but(device: Int) -> List<Text> {
+  [0, 1, 2, 3].filter(n => n != device).map(n => "air:{7500 + n}")
+}
+
+test "four peers that all name each other agree over one slow channel" {
+  with_radio(ann_names: all_of_four_but(0), bo_names: all_of_four_but(1), () => {
+    enter_backlog()
+    start_peer("cy", all_of_four_but(2))
+    start_peer("di", all_of_four_but(3))
+    Air.set(Conditions { ..channel.slow, percent_lost: each(0, 20) })
+    expect is_true_within(
+      1h,
+      () => ["ann", "bo", "cy", "di"].all(name => totals_at(name).has("total 450")),
+    )
+  })
+}
+
 // ## Any crowd
 
 data Crowd {
@@ -380,39 +461,34 @@ test "a crowd gets out of a long queue on the slowest channel, whoever names who
   expect_no_jam(Crowd { count, naming, lineup: easy_or_hard() })
 }
 
-test "eight devices get out of a long queue on a channel that repeats packets" {
-  set_time_limit(120s)
-  (naming, percent_repeated, copies) =
-    each((Naming.both_sides, 30, 2), (:both_sides, 100, 2), (:all, 100, 3))
-  with_channel(Conditions { ..channel.slow, percent_repeated, copies }, () => {
-    hand_out_season()
-    switch_all_on(8, naming: naming)
-    wait(5m)
-    hold_channel(10m)
-    expect osprey_reaches(8, 2h)
-  })
-}
-
-test "eight devices get out of a queue that has built up for an hour" {
-  set_time_limit(120s)
-  lineup = easy_or_hard()
-  with_channel(channel.slow, () => {
-    hand_out_season(name_size: lineup.name_size)
-    switch_all_on(8, lineup: lineup)
-    wait(5m)
-    hold_channel(1h)
-    expect osprey_reaches(8, 2h)
-  })
-}
-
-fn expect_recovery(naming: Naming, lineup: Lineup, held: Duration, limit: Duration) {
-  with_channel(channel.slow, () => {
+// Eight devices that agree are held up, and then one entry has to reach them all.
+fn expect_recovery(
+  naming: Naming,
+  lineup: Lineup,
+  held: Duration,
+  limit: Duration,
+  conditions: Conditions = channel.slow,
+) {
+  with_channel(conditions, () => {
     hand_out_season(name_size: lineup.name_size)
     switch_all_on(8, naming: naming, lineup: lineup)
     wait(5m)
     hold_channel(held)
     expect osprey_reaches(8, limit)
   })
+}
+
+test "eight devices get out of a long queue on a channel that repeats packets" {
+  set_time_limit(120s)
+  (naming, percent_repeated, copies) =
+    each((Naming.both_sides, 30, 2), (:both_sides, 100, 2), (:all, 100, 3))
+  conditions = Conditions { ..channel.slow, percent_repeated, copies }
+  expect_recovery(naming, Lineup {}, held: 10m, limit: 2h, conditions: conditions)
+}
+
+test "eight devices get out of a queue that has built up for an hour" {
+  set_time_limit(120s)
+  expect_recovery(:all, easy_or_hard(), held: 1h, limit: 2h)
 }
 
 test "eight devices recover from a hold-up as soon as README.md says, whoever names whom" {

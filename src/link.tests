@@ -1,50 +1,11 @@
-// These tests run the real main on devices that share a radio channel, which is down at first.
+// These tests run the real main on two devices with a radio link, which is down at first.
 import server/scenarios { host, wait }
+import ./backlog { ann_by_radio, bo_by_radio, both_show_backlog, enter_backlog, with_radio }
 import ./channel { Air, Channel, Conditions }
-import ./main
-import ./ridge { enter, is_true_within, pass, start_peer, status_at, totals_at }
+import ./ridge { enter, is_true_within, start_peer, status_at, totals_at }
 import ./samples { long_species, raptors }
 
 with scenarios, Air = Channel.new()
-
-const ann_by_radio = "air:7500"
-const bo_by_radio = "air:7501"
-
-// Port 7502 leads to Cy, and each later one to Di. Most tests start neither of them.
-const devices: List<Host> = List.filled_by(32, n => match n {
-  0 => "ann"
-  1 => "bo"
-  2 => "cy"
-  else => "di"
-})
-
-fn with_radio(ann_names: [Text] = [bo_by_radio], bo_names: [Text] = [], scene: fn()) {
-  scenarios.run(main.main, autostart: false, other_programs: _ => channel.run(devices), () => {
-    host("air").start_service("", program: "radio")
-    start_peer("ann", ann_names)
-    start_peer("bo", bo_names)
-    wait(1s)
-    scene()
-  })
-}
-
-fn enter_backlog() {
-  for name in ["ann", "bo"] {
-    for day in 15..=19 {
-      for hawk in raptors { enter(name, "add 2026-09-{day} \"{hawk}\" 3") }
-    }
-  }
-}
-
-fn both_show_backlog() -> Bool {
-  var expected = List<Text>()
-  names = raptors.map(hawk => hawk.lower_ascii()).sorted()
-  for day in 15..=19 { expected.append(names.map(hawk => "2026-09-{day} {hawk} 6")) }
-
-  expected.append(names.map(hawk => "all days {hawk} 30"))
-  expected.push("total 450")
-  totals_at("ann") == expected and totals_at("bo") == expected
-}
 
 test "a backlog crosses a link of 1,200 bits a second" {
   with_radio(() => {
@@ -298,85 +259,5 @@ test "the log says when a neighbor has gone silent, and when it's back" {
     expect is_true_within(200s, () => since.was_logged("the peer didn't answer"))
     Air.set(Conditions {})
     expect is_true_within(10s, () => since.was_logged("in step"))
-  })
-}
-
-// ## A crowded channel
-
-type Absent = Int where 0 <= it <= 30
-
-test "a peer doesn't jam the channel by calling neighbors that are out of range" (
-  absent: Absent,
-  has_run_a_while: Bool,
-) {
-  set_time_limit(120s)
-  with_radio(ann_names: List.filled_by(1 + absent, n => "air:{7501 + n}"), () => {
-    enter_backlog()
-    Air.set(Conditions { ..channel.slow, percent_lost: 100 })
-    if has_run_a_while { wait(10m) }
-
-    Air.set(channel.slow)
-    expect is_true_within(10m, both_show_backlog)
-    expect Air.longest_queue() < 2m
-  })
-}
-
-test "a peer with ten neighbors catches up with one that comes back in 16 seconds for each" {
-  with_radio(ann_names: List.filled_by(10, n => "air:{7501 + n}"), () => {
-    enter_backlog()
-    wait(5m + 11s * each(0..15))
-    Air.set(Conditions {})
-    expect is_true_within(16s * 10 + 5s, both_show_backlog)
-  })
-}
-
-type Neighbors = Int where 1 <= it <= 7
-type Minutes = Int where 2 <= it <= 10
-
-// Only Bo comes back, so the calls to the others go unanswered.
-test "however many neighbors a peer had on a slow channel, it's soon in step with one that's back" (
-  count: Neighbors,
-  seconds_up: u8,
-  seconds_down: u8,
-  minutes_down: Minutes,
-) {
-  set_time_limit(120s)
-  with_radio(ann_names: List.filled_by(count, n => "air:{7501 + n}"), () => {
-    enter_backlog()
-    for name in ["cy", "di"] { start_peer(name) }
-
-    Air.set(channel.slow)
-    wait(1s * seconds_up)
-    for name in ["bo", "cy", "di"] { host(name).kill() }
-
-    pass(1m * minutes_down + 1s * seconds_down)
-    enter("ann", "add 2026-09-20 merlin 1")
-    Air.set(Conditions {})
-    host("bo").start()
-    expect is_true_within(
-      match count {
-        1 => 30s
-        2 => 45s
-        else => 2m
-      },
-      () => ["ann", "bo"].all(name => totals_at(name).has("total 451")),
-    )
-  })
-}
-
-fn all_of_four_but(device: Int) -> List<Text> {
-  [0, 1, 2, 3].filter(n => n != device).map(n => "air:{7500 + n}")
-}
-
-test "four peers that all name each other agree over one slow channel" {
-  with_radio(ann_names: all_of_four_but(0), bo_names: all_of_four_but(1), () => {
-    enter_backlog()
-    start_peer("cy", all_of_four_but(2))
-    start_peer("di", all_of_four_but(3))
-    Air.set(Conditions { ..channel.slow, percent_lost: each(0, 20) })
-    expect is_true_within(
-      1h,
-      () => ["ann", "bo", "cy", "di"].all(name => totals_at(name).has("total 450")),
-    )
   })
 }
