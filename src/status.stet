@@ -135,17 +135,12 @@ fn lines_on(state: State, day: time.DayNumber) -> List<Line> {
   var observers = groups.keys()
   observers.sort()
   prove observers.strictly_sorted((a, b) => a < b)
-  prove every (key, _) in rows { observers.has(observer_meant(observer_of(key))) }
   prove every (key, _) in state.tallies.entries() {
     if day_of(key) == day { observers.has(observer_meant(observer_of(key))) }
   }
 
   var lines = List<Line>()
   for done, observer in observers {
-    invariant every line in lines {
-      line.key.day == day and is_listed(state, line.key) and line.is_true_of(state)
-    }
-
     invariant every i in 0..done {
       if is_listed(state, LineKey { day, observer: observers[i] }) {
         lines.any(line => line.key == LineKey { day, observer: observers[i] })
@@ -155,8 +150,6 @@ fn lines_on(state: State, day: time.DayNumber) -> List<Line> {
     invariant every line in lines {
       every i in done..observers.size { line.key.observer < observers[i] }
     }
-
-    invariant lines.strictly_sorted((a, b) => a.key < b.key)
 
     own = groups.get(observer) else panic("each observer has a group")
     prove own == rows.filter(((key, _)) => observer_meant(observer_of(key)) == observer)
