@@ -26,7 +26,7 @@ fn has_ospreys(birds: Int) -> Bool { totals_at("ann") == only("osprey", birds) }
 
 const id_in_use = "that id belongs to a different entry"
 
-fn not_saved(birds: Int) -> CommandResult {
+fn abandoned(birds: Int) -> CommandResult {
   refused([
     "the correction wasn't saved, and your count is {birds}",
     "if that's too high, correct it again without --id",
@@ -109,11 +109,11 @@ test "the repeat of a correction that wasn't saved changes nothing, and gives th
     host("ann").start()
     enter("ann", "add 2026-09-15 osprey 40")
     enter("ann", "close 2026-09-15")
-    for _ in 0..2 { expect hawks(repeat) == not_saved(45) }
+    for _ in 0..2 { expect hawks(repeat) == abandoned(45) }
 
     expect has_ospreys(45) and status_at("ann") == ["2026-09-15 ann 45 closed", "1 of 1 closed"]
     enter("ann", "correct 2026-09-15 osprey 43")
-    expect has_ospreys(43) and hawks(repeat) == not_saved(43)
+    expect has_ospreys(43) and hawks(repeat) == abandoned(43)
   })
 }
 
@@ -149,7 +149,7 @@ test "a correction that wasn't saved is refused though the disk is still full, a
   with_five_ospreys(() => {
     host("ann").set_disk_fault(:full)
     repeat = advised_repeat("correct 2026-09-15 osprey 3")
-    expect hawks(repeat) == not_saved(5)
+    expect hawks(repeat) == abandoned(5)
     host("ann").set_disk_fault(:ok)
     expect hawks("add 2026-09-15 osprey 2 {advised_id(repeat)}") == confirmed("osprey", 7)
   })

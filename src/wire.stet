@@ -41,7 +41,7 @@ pub type Reply =
   // this, so it repeats its request, and a repeat gets `entered`.
   | reopened(Outcome)
 
-Reply is Bytes { maybe_saved as "not_saved" }
+Reply is Bytes { maybe_saved as "not_saved" }  // as older builds know it
 
 pub fn Reply.answer(self) -> Answer? {
   claim (result is not none) == (self is :entered(_) | :reopened(_))
